@@ -1,0 +1,14 @@
+# Notes
+
+## Open questions about the spec
+- **What if a fixed rule tests a forbidden field?** It can't both keep its wording and leave the field out, so learning is refused, and the failure names the rule and the field.
+- **Do the limits apply to fixed rules?** We say no. The limits on length, count and coverage are for learned rules. The closing `otherwise` line isn't a learned rule either.
+- **Who chooses the held-out records?** The package does, afresh for each rule, from a seed. The reported counts are over all the records, whether or not they were held out.
+
+## Rules that must always hold
+1. The coverage and mistakes beside each rule are exactly what I get by running the finished list on my records.
+2. My fixed rules are at the top, in my order and in my words.
+3. A field that I forbade appears in no rule.
+4. No learned rule decides fewer of my records than the minimum that I chose. A record that an earlier rule took doesn't count.
+5. There are no more learned rules than I allowed, and none is longer than I allowed.
+6. Every record gets one decision, from the first rule that it matches.
