@@ -1,0 +1,52 @@
+// The tests that a rule can make of a record's fields.
+import ./records { Record, Value }
+
+pub type Threshold = F64 where it.is_finite()
+
+pub table Comparison | symbol: Str {
+  below              | "<"
+  at_most            | "<="
+  equal              | "="
+  unequal            | "!="
+  at_least           | ">="
+  above              | ">"
+}
+
+pub type Test =
+  | compare(Comparison, Threshold)
+  | is_category(Text)
+  | is_not_category(Text)
+  | is_missing
+  | is_not_missing
+
+pub data Condition { field: Text, test: Test }
+
+fn Comparison.holds(self, number: F64, threshold: F64) -> Bool {
+  match self {
+    :below => number < threshold
+    :at_most => number <= threshold
+    :equal => number == threshold
+    :unequal => number != threshold
+    :at_least => number >= threshold
+    :above => number > threshold
+  }
+}
+
+// A missing value passes only `is_missing`. Nobody knows that it isn't some category.
+pub fn Test.accepts(self, value: Value) -> Bool {
+  match self {
+    :compare(comparison, threshold) => value is :number(n) and comparison.holds(n, threshold)
+    :is_category(wanted) => value is :category(name) and name == wanted
+    :is_not_category(unwanted) => value is :category(name) and name != unwanted
+    :is_missing => value is :missing
+    :is_not_missing => value is not :missing
+  }
+}
+
+pub fn Condition.holds(self, record: Record) -> Bool {
+  record.get(@field) is some(value) and @test.accepts(value)
+}
+
+pub fn all_hold(conditions: [Condition], record: Record) -> Bool {
+  conditions.all(condition => condition.holds(record))
+}

@@ -1,0 +1,10 @@
+// The records that rules are learned from and run on.
+
+// A missing value has to be spelled out, so that a misspelled field isn't taken for a missing one.
+pub type Value = number(F64) | category(Text) | missing
+
+// Maps each field's name to its value.
+pub type Record = Map<Text, Value>
+
+// A past decision.
+pub data Example { record: Record, label: Text }
