@@ -1,0 +1,62 @@
+test "a handwritten rule keeps its spacing and the spelling of its numbers" {
+  wording = ` if amount>5000.00   and "home region" is not "New York" then review `
+  rule = Rule.parse(wording)
+  expect rule.wording == wording and "{rule}" == wording
+  expect rule.label == "review"
+  expect rule.conditions == [
+    Condition { field: "amount", test: :compare(:above, 5000.0) },
+    Condition { field: "home region", test: :is_not_category("New York") },
+  ]
+}
+
+fn test_of(text: Str) -> Test { Rule.parse("if x {text} then y").conditions[0].test }
+
+test "a keyword is a category only in quotes" {
+  expect test_of("is missing") == :is_missing
+  expect test_of("is not missing") == :is_not_missing
+  expect test_of(`is "missing"`) == :is_category("missing")
+  expect test_of("is notable") == :is_category("notable")
+  expect test_of("is not-paid") == :is_category("not-paid")
+}
+
+test "a new rule quotes only the names that need it" {
+  rule = Rule.new(
+    [
+      Condition { field: "größe", test: :compare(:at_most, -1.5) },
+      Condition { field: "a<b", test: :is_category("not") },
+      Condition { field: "", test: :is_missing },
+    ],
+    "ask\nAnn",
+  )
+  expect rule.wording == `if größe <= -1.5 and "a<b" is "not" and "" is missing then "ask\nAnn"`
+  expect Rule.new([], "approve").wording == "otherwise approve"
+}
+
+test "any rule reads back from its wording" (conditions: List<Condition>, label: Text) {
+  rule = Rule.new(conditions, label)
+  expect Rule.parse(rule.wording) == rule
+}
+
+test "awkward names read back" {
+  name: Text = each("and", "then", "missing", "not", "\"", "a\\", "\u{a0}", "\u{feff}a", "12")
+  rule = Rule.new([Condition { field: name, test: :is_category(name) }], name)
+  expect Rule.parse(rule.wording) == rule
+}
+
+test "a mistake is refused, with where it is" {
+  expect Rule.parse("") fails ParseError { offset: 0, .. }
+  expect Rule.parse("if age == 3 then a") fails ParseError { offset: 7, .. }
+  expect Rule.parse("if age = old then a") fails ParseError { offset: 9, .. }
+  expect Rule.parse("if age > 1e999 then a") fails ParseError { offset: 9, .. }
+  expect Rule.parse("if age > 5,000 then a") fails ParseError { offset: 9, .. }
+  expect Rule.parse("if a is b or c then d") fails ParseError { offset: 10, .. }
+  expect Rule.parse("if a is b then") fails ParseError { offset: 14, .. }
+  expect Rule.parse("if a is b then ask Ann") fails ParseError { offset: 19, .. }
+  expect Rule.parse(`if a is "b then c`) fails ParseError { offset: 8, .. }
+}
+
+test "any text is either refused or kept as it is" (rest: Text) {
+  wording = each("", "otherwise ", "if a ", "otherwise \"") + rest
+  rule = Rule.parse(wording) catch _ { return }
+  expect rule.wording == wording
+}
