@@ -1,4 +1,5 @@
 // The tests that a rule can make of a record's fields.
+import ./problems { Flaw }
 import ./records { Record, Value }
 
 pub type Threshold = F64 where it.is_finite()
@@ -49,4 +50,16 @@ pub fn Condition.holds(self, record: Record) -> Bool {
 
 pub fn all_hold(conditions: [Condition], record: Record) -> Bool {
   conditions.all(condition => condition.holds(record))
+}
+
+// Says why the condition can't be asked of this record, if it can't. It would just be false there,
+// and the record would quietly get some later rule's label.
+pub fn Condition.flaw_in(self, record: Record) -> Flaw? {
+  value = record.get(@field) else return :absent
+  match value {
+    :number(n) if not n.is_finite() => :not_finite
+    :number(_) if @test is :is_category(_) | :is_not_category(_) => :not_a_category
+    :category(_) if @test is :compare(_, _) => :not_a_number
+    else => none
+  }
 }

@@ -1,0 +1,142 @@
+// A finished rule list: running it, and counting what each rule decides.
+import ./problems { BadExample, BadField }
+import ./records { Example, Record }
+import ./rules { Rule }
+
+pub type Origin = fixed | learned | fallback
+
+// `covered` counts the examples that the rule decides, so it leaves out those that an earlier rule
+// takes. `mistakes` counts the covered examples that have another label.
+pub data Row { rule: Rule, origin: Origin, covered: Int = 0, mistakes: Int = 0 }
+
+pub type RuleList { pub readonly rows: List<Row> } where ends_with_catch_all(rows)
+
+pub RuleList is Equal
+
+// `row` is the position in `rows` of the rule that gave the label.
+pub data Decision { label: Text, row: Int }
+
+fn ends_with_catch_all(rows: [Row]) -> Bool {
+  rows.last() is some(last) and last.rule.conditions.is_empty()
+}
+
+// Whether the rule at this position is the first that the record matches.
+pub spec fn decides(rows: [Row], at: Int, record: Record) -> Bool {
+  0 <= at < rows.size
+    and rows[at].rule.matches(record)
+    and every earlier in 0..at { not rows[earlier].rule.matches(record) }
+}
+
+pub spec fn coverage_of(rows: [Row], at: Int, examples: [Example]) -> Int {
+  examples.count(example => decides(rows, at, example.record))
+}
+
+pub spec fn mistakes_of(rows: [Row], at: Int, examples: [Example]) -> Int {
+  examples.count(
+    example => decides(rows, at, example.record) and example.label != rows[at].rule.label
+  )
+}
+
+pub spec fn has_exact_counts(rows: [Row], examples: [Example]) -> Bool {
+  every at, row in rows {
+    row.covered == coverage_of(rows, at, examples)
+      and row.mistakes == mistakes_of(rows, at, examples)
+  }
+}
+
+pub spec fn have_same_rules(a: [Row], b: [Row]) -> Bool {
+  a.size == b.size and every at in 0..a.size {
+    identical(a[at].rule, b[at].rule) and a[at].origin == b[at].origin
+  }
+}
+
+// A rule's counts depend only on it and the rules above it.
+pub proof fn later_rows_change_nothing(a: [Row], b: [Row], at: Int, examples: [Example]) {
+  require 0 <= at < a.size, at < b.size
+  require every above in 0..=at { identical(a[above].rule, b[above].rule) }
+  claim coverage_of(a, at, examples) == coverage_of(b, at, examples)
+  claim mistakes_of(a, at, examples) == mistakes_of(b, at, examples)
+
+  prove every example in examples {
+    decides(a, at, example.record) == decides(b, at, example.record)
+  }
+}
+
+// Closes the rows with a rule that gives the fallback label to whatever they leave.
+pub fn close(take rows: List<Row>, fallback: Str) -> RuleList {
+  rows.push(Row { rule: Rule.new([], fallback), origin: :fallback })
+  RuleList { rows }
+}
+
+// Gives a record the label of the first rule that it matches. The record has to have every field
+// that the list tests, with a value of the kind that's tested. Its other fields are ignored.
+pub fn RuleList.decide(self, record: Record) -> Decision fails BadField {
+  claim if succeeds {
+    decides(@rows, result.row, record) and result.label == @rows[result.row].rule.label
+  }
+
+  claim fails == any row in @rows {
+    any condition in row.rule.conditions { condition.flaw_in(record) is not none }
+  }
+
+  for row in @rows {
+    for condition in row.rule.conditions {
+      if condition.flaw_in(record) is some(flaw) { fail BadField { field: condition.field, flaw } }
+    }
+  }
+
+  at = @rows.find_where(row => row.rule.matches(record)) else panic("the last rule always matches")
+  Decision { label: @rows[at].rule.label, row: at }
+}
+
+// Returns the same rules, with the counts that running them on these examples gives.
+pub fn RuleList.recount(self, examples: [Example]) -> RuleList fails BadExample {
+  claim if succeeds { have_same_rules(result.rows, @rows) }
+  claim if succeeds { has_exact_counts(result.rows, examples) }
+
+  var covered = List.filled(@rows.size, 0), mistakes = List.filled(@rows.size, 0)
+  for index, example in examples {
+    invariant every at in 0..@rows.size { covered[at] == coverage_of(@rows, at, examples[..index]) }
+    invariant every at in 0..@rows.size {
+      mistakes[at] == mistakes_of(@rows, at, examples[..index])
+    }
+
+    decision = @decide(example.record) catch e {
+      fail BadExample { index, field: e.field, flaw: e.flaw }
+    }
+
+    covered[decision.row] += 1
+    if decision.label != example.label { mistakes[decision.row] += 1 }
+  }
+
+  rows = List.filled_by(@rows.size, at => Row {
+    ..@rows[at],
+    covered: covered[at],
+    mistakes: mistakes[at],
+  })
+
+  prove every at in 0..rows.size {
+    covered[at] == coverage_of(rows, at, examples)
+      and mistakes[at] == mistakes_of(rows, at, examples)
+  } by {
+    later_rows_change_nothing(rows, @rows, at, examples)
+  }
+
+  RuleList { rows }
+}
+
+// The wording comes last, so that it never has to be padded or cut.
+pub RuleList is Shown {
+  fn text(self) -> Text {
+    var lines = [table_line("origin", "covered", "mistakes", "rule")].list()
+    for row in @rows {
+      lines.push(table_line(row.origin.name, "{row.covered}", "{row.mistakes}", row.rule.wording))
+    }
+
+    lines.join("\n")
+  }
+}
+
+fn table_line(origin: Str, covered: Str, mistakes: Str, rule: Str) -> Text {
+  "{origin.pad_end(8)}  {covered.pad_start(7)}  {mistakes.pad_start(8)}  {rule}"
+}
