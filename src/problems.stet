@@ -21,3 +21,25 @@ pub BadExample is Shown {
     "in example {@index}, {BadField { field: @field, flaw: @flaw }}"
   }
 }
+
+pub data NoExamples {}
+
+pub NoExamples is Shown {
+  fn text(self) -> Text { "there are no examples to learn from" }
+}
+
+// If a misspelled name were ignored, the field that was meant could be used.
+pub data UnknownForbiddenField { field: Text }
+
+pub UnknownForbiddenField is Shown {
+  fn text(self) -> Text { "the field \"{@field}\" is forbidden, but no example has it" }
+}
+
+// Such a rule can't both keep its wording and leave the field out.
+pub data ForbiddenInFixedRule { field: Text, wording: Text }
+
+pub ForbiddenInFixedRule is Shown {
+  fn text(self) -> Text {
+    "the fixed rule `{@wording}` tests the forbidden field \"{@field}\""
+  }
+}

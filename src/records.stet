@@ -8,3 +8,10 @@ pub type Record = Map<Text, Value>
 
 // A past decision.
 pub data Example { record: Record, label: Text }
+
+// Returns the label that most of these examples have. A tie goes to the one that sorts first.
+pub fn commonest_label(examples: [Example], indexes: [Int]) -> Text? {
+  var counts = Map<Text, Int>()
+  for index in indexes { counts.increment(examples[index].label) }
+  counts.keys().min_by(label => (-counts[label], label[..]))
+}

@@ -1,0 +1,43 @@
+// Finds the fields that rules may be learned from, and checks their values.
+import ./problems { BadExample, Flaw, UnknownForbiddenField }
+import ./records { Example, Value }
+
+// The names are sorted, so that ties don't depend on the order of a record's entries. The values of
+// forbidden fields are never looked at.
+pub fn allowed_fields(examples: [Example], forbidden: [Text]) -> List<Text> {
+  claim if succeeds {
+    every field in result { not forbidden.has(field) }
+  }
+
+  var names = Set<Text>()
+  for example in examples {
+    for field, _ in example.record { names.add(field) }
+  }
+
+  for field in forbidden {
+    if not names.has(field) { fail UnknownForbiddenField { field } }
+  }
+
+  fields = names.keys().sorted().filter(field => not forbidden.has(field))
+  for field in fields { check_field(examples, field) }
+  fields
+}
+
+// Every example has to have the field, and its first value settles whether it's numeric.
+fn check_field(examples: [Example], field: Str) fails BadExample {
+  var first = Value.missing
+  for index, example in examples {
+    value = example.record.get(field) else fail BadExample { index, field, flaw: :absent }
+    if flaw_of(value, first) is some(flaw) { fail BadExample { index, field, flaw } }
+    if first is :missing { first = value }
+  }
+}
+
+fn flaw_of(value: Value, first: Value) -> Flaw? {
+  match value {
+    :number(n) if not n.is_finite() => :not_finite
+    :number(_) if first is :category(_) => :not_a_category
+    :category(_) if first is :number(_) => :not_a_number
+    else => none
+  }
+}
