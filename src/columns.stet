@@ -1,0 +1,126 @@
+// One field of all the examples, indexed so that one pass over some cases finds its best test.
+import ./conditions { Test, Threshold }
+import ./information { Case, Tally, gain }
+import ./records { Example }
+import ./thresholds { Side, separating_test }
+
+// The field's different values are in `numbers` or in `categories`, in rising order. `levels` has
+// the position there of each example's value, and the position after the last if it's missing.
+pub type Column {
+  pub readonly field: Text,
+  numbers: List<Threshold>,
+  categories: List<Text>,
+  levels: List<Int>,
+}
+
+pub data ScoredTest { test: Test, gain: F64 }
+
+// Held-out cases count toward a test's coverage, but their labels aren't looked at.
+data Bin { coverage: Int = 0, growing: Tally = Tally {} }
+
+fn Bin.plus(self, other: Bin) -> Bin {
+  Bin { coverage: @coverage + other.coverage, growing: @growing.plus(other.growing) }
+}
+
+fn Bin.minus(self, part: Bin) -> Bin {
+  Bin { coverage: @coverage - part.coverage, growing: @growing.minus(part.growing) }
+}
+
+// `bins` has one for each of the column's values.
+data Histogram { bins: List<Bin>, missing: Bin, all: Bin }
+
+// The field has to be one that `allowed_fields` returned for these examples.
+pub fn Column.new(field: Str, examples: [Example]) -> Column {
+  values = examples.map(example => example.record[field])
+  var numbers = List<Threshold>(), names = Set<Text>()
+  for value in values {
+    match value {
+      :number(n) => numbers.push(Threshold(n))
+      :category(name) => names.add(name)
+      :missing => {}
+    }
+  }
+
+  numbers.sort()
+  numbers.dedup()
+  categories = names.keys().sorted()
+  levels = values.map(value => match value {
+    :number(n) => numbers.partition_point(other => other < n)
+    :category(name) => categories.partition_point(other => other < name)
+    :missing => numbers.size + categories.size
+  })
+
+  Column { field, numbers, categories, levels }
+}
+
+pub fn Column.value_count(self) -> Int { @numbers.size + @categories.size }
+
+// Returns the test with the most gain on the growing cases, of those that keep enough cases.
+pub fn Column.best_test(self, cases: [Case], min_coverage: Int) -> ScoredTest? {
+  histogram = @histogram(cases)
+  present = histogram.all.minus(histogram.missing)
+  var contest = Contest { all: histogram.all.growing, min_coverage }
+
+  // A tie goes to the earlier entry, so `is yes` is preferred to `is not no`.
+  for level, name in @categories {
+    contest.enter(histogram.bins[level], () => :is_category(name))
+  }
+
+  contest.enter(histogram.missing, () => :is_missing)
+  contest.enter(present, () => :is_not_missing)
+  for level, name in @categories {
+    contest.enter(present.minus(histogram.bins[level]), () => :is_not_category(name))
+  }
+
+  for side in Side.all { contest.enter_thresholds(@numbers, histogram.bins, side) }
+  contest.best
+}
+
+fn Column.histogram(self, cases: [Case]) -> Histogram {
+  var bins = List.filled(@value_count() + 1, Bin {}), all = Bin {}
+  for case in cases {
+    edit bin = bins[@levels[case.index]]
+    bin.coverage += 1
+    if not case.is_held_out { bin.growing.add(case) }
+  }
+
+  for bin in bins { all = all.plus(bin) }
+  missing = bins.remove(@value_count())
+  Histogram { bins, missing, all }
+}
+
+// Keeps the best of the tests that are entered.
+data Contest { all: Tally, min_coverage: Int, best: ScoredTest? = none }
+
+fn Contest.enter(edit self, kept: Bin, make_test: fn() -> Test) {
+  if kept.coverage < @min_coverage { return }
+  bits = gain(kept.growing, @all)
+  if bits > (@best?.gain else 0.0) { @best = ScoredTest { test: make_test(), gain: bits } }
+}
+
+// Takes in the numbers one by one from that side, and enters the best place to stop.
+fn Contest.enter_thresholds(edit self, numbers: [Threshold], bins: [Bin], side: Side) {
+  var kept = Bin {}, last_kept: Threshold? = none, best: Gap? = none, best_gain = 0.0
+  for step in 0..numbers.size {
+    level = if side is :lower { step } else { numbers.size - 1 - step }
+    if last_kept is some(inside) and kept.coverage >= @min_coverage {
+      // A number that no growing case has is left in the gap, which allows a rounder threshold.
+      if bins[level].growing.total() == 0 { continue }
+      bits = gain(kept.growing, @all)
+      if bits > best_gain {
+        best = Gap { inside, outside: numbers[level], kept }
+        best_gain = bits
+      }
+    }
+
+    kept = kept.plus(bins[level])
+    last_kept = numbers[level]
+  }
+
+  if best is some(gap) {
+    @enter(gap.kept, () => separating_test(gap.inside, gap.outside))
+  }
+}
+
+// A threshold between `inside` and `outside` keeps at least these cases.
+data Gap { inside: Threshold, outside: Threshold, kept: Bin }
