@@ -1,0 +1,26 @@
+// Examples for the other tests: each point of a grid, with x and y from 0 to 9.
+import ./columns { Column }
+import ./conditions { Condition }
+import ./information { Case }
+import ./records { Example }
+import ./rules { Rule }
+
+pub data Grid { examples: List<Example>, columns: List<Column>, cases: List<Case> }
+
+// Each point is there twice, once to grow on and once held out, and the two may disagree.
+pub fn Grid.new(growing: fn(Int, Int) -> Bool, held_out: fn(Int, Int) -> Bool) -> Grid {
+  var examples = List<Example>(), cases = List<Case>()
+  for index in 0..200 {
+    (x, y, is_held_out) = (index % 10, index / 10 % 10, index >= 100)
+    is_positive = if is_held_out { held_out(x, y) } else { growing(x, y) }
+    cases.push(Case { index, is_positive, is_held_out })
+    examples.push(Example {
+      record: Map.of_pairs([("x", :number(F64(x))), ("y", :number(F64(y)))]),
+      label: if is_positive { "yes" } else { "no" },
+    })
+  }
+
+  Grid { columns: [Column.new("x", examples), Column.new("y", examples)], examples, cases }
+}
+
+pub fn conditions_of(text: Str) -> List<Condition> { Rule.parse("if {text} then yes").conditions }

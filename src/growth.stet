@@ -1,0 +1,63 @@
+// Grows a rule's conditions, one at a time, by information gain.
+import ./columns { Column }
+import ./conditions { Condition, all_hold }
+import ./information { Case }
+import ./records { Example }
+import ./thresholds { side_of }
+
+// Excluding a single case gains at most log2(e) bits, about 1.44. Asking for more stops a rule from
+// listing its exceptions one by one, such as by their ids.
+const min_gain = 1.5
+
+// Adds the condition that gains the most, until none gains enough or the rule is full.
+pub fn grow(
+  examples: [Example],
+  columns: [Column],
+  cases: [Case],
+  max_conditions: Size,
+  min_coverage: Size,
+) -> List<Condition> {
+  claim result.size <= max_conditions
+  claim tests_only(result, columns)
+
+  var conditions = List<Condition>(), covered = copy cases
+  while conditions.size < max_conditions {
+    next = best_condition(columns, covered, min_coverage) else break
+    covered = covered_by([next], examples, covered)
+    conditions.retain(earlier => not tightens(next, earlier))
+    conditions.push(next)
+  }
+
+  conditions
+}
+
+pub spec fn tests_only(conditions: [Condition], columns: [Column]) -> Bool {
+  every condition in conditions {
+    any column in columns { column.field == condition.field }
+  }
+}
+
+pub fn covered_by(conditions: [Condition], examples: [Example], cases: [Case]) -> List<Case> {
+  cases.filter(case => all_hold(conditions, examples[case.index].record))
+}
+
+fn best_condition(columns: [Column], cases: [Case], min_coverage: Size) -> Condition? {
+  claim if result is some(condition) {
+    any column in columns { column.field == condition.field }
+  }
+
+  var best: Condition? = none, best_gain = min_gain
+  for column in columns {
+    if column.best_test(cases, min_coverage) is some(found) and found.gain > best_gain {
+      best = Condition { field: column.field, test: found.test }
+      best_gain = found.gain
+    }
+  }
+
+  best
+}
+
+// A new condition always excludes something, so `x > 5` after `x > 3` can take its place.
+fn tightens(next: Condition, earlier: Condition) -> Bool {
+  next.field == earlier.field and side_of(next.test) is some(side) and side_of(earlier.test) == side
+}
