@@ -1,0 +1,29 @@
+import ./grid { Grid, conditions_of }
+
+// The growing cases favor both conditions of `x >= 5 and y < 3`, and should have no say.
+fn pruned(grown: Str, held_out: fn(Int, Int) -> Bool) -> List<Condition> {
+  points = Grid.new((x, y) => x >= 5 and y < 3, held_out)
+  prune(conditions_of(grown), points.examples, points.cases)
+}
+
+test "conditions that the held-out cases bear out are kept" {
+  expect pruned("x >= 5 and y < 3", (x, y) => x >= 5 and y < 3) == conditions_of("x >= 5 and y < 3")
+}
+
+test "a condition that they don't bear out is dropped, wherever it stands" {
+  expect pruned("x >= 5 and y < 3", (x, _) => x >= 5) == conditions_of("x >= 5")
+  expect pruned("x >= 5 and y < 3", (_, y) => y < 3) == conditions_of("y < 3")
+}
+
+test "one stray case isn't enough to keep a condition" {
+  expect pruned("x >= 5 and y < 3", (x, y) => x >= 5 and (x, y) != (9, 9))
+    == conditions_of("x >= 5")
+}
+
+test "of two conditions that say the same, one stays" {
+  expect pruned("x > 4 and x >= 5", (x, _) => x >= 5) == conditions_of("x >= 5")
+}
+
+test "nothing is left of a rule that they contradict" {
+  expect pruned("x >= 5 and y < 3", (x, _) => x < 5).is_empty()
+}
