@@ -6,6 +6,7 @@ pub module
 import ./src/conditions
 import ./src/learner
 import ./src/lists
+import ./src/options as choices
 import ./src/problems
 import ./src/records
 import ./src/rules
@@ -20,7 +21,8 @@ pub type Test = conditions.Test
 pub type Condition = conditions.Condition
 pub type Rule = rules.Rule
 
-pub type Options = learner.Options
+pub type Options = choices.Options
+pub type HeldOutPercent = choices.HeldOutPercent
 pub type RuleList = lists.RuleList
 pub type Row = lists.Row
 pub type Origin = lists.Origin

@@ -43,7 +43,7 @@ pub fn gain(kept: Tally, all: Tally) -> F64 {
 // chance.
 pub fn evidence(kept: Tally, excluded: Tally) -> F64 {
   if not kept.is_purer_than(excluded) { return 0.0 }
-  kept.plus(excluded).bits() - kept.bits() - excluded.bits()
+  kept.plus(excluded).bits() - (kept.bits() + excluded.bits())
 }
 
 // The bits that it takes to say which of the cases are positive.

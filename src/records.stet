@@ -9,9 +9,14 @@ pub type Record = Map<Text, Value>
 // A past decision.
 pub data Example { record: Record, label: Text }
 
-// Returns the label that most of these examples have. A tie goes to the one that sorts first.
-pub fn commonest_label(examples: [Example], indexes: [Int]) -> Text? {
+pub fn label_counts(examples: [Example], indexes: [Int]) -> Map<Text, Int> {
   var counts = Map<Text, Int>()
   for index in indexes { counts.increment(examples[index].label) }
+  counts
+}
+
+// Returns the label that most of these examples have. A tie goes to the one that sorts first.
+pub fn commonest_label(examples: [Example], indexes: [Int]) -> Text? {
+  counts = label_counts(examples, indexes)
   counts.keys().min_by(label => (-counts[label], label[..]))
 }

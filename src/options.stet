@@ -1,0 +1,21 @@
+// What the caller asks of the list.
+import ./rules { Rule }
+
+pub type HeldOutPercent = Int where 0 < it < 100
+
+pub data Options {
+  // These go at the top of the list, in this order. The limits below don't apply to them.
+  fixed: List<Rule> = [],
+  // No rule may test these fields.
+  forbidden: List<Text> = [],
+  // The most rules to learn, not counting the fallback.
+  max_rules: Size = 10,
+  // The most conditions in a learned rule.
+  max_conditions: Size = 3,
+  // The fewest examples that a learned rule may decide.
+  min_coverage: Size = 5,
+  // The share of the examples that each rule is pruned against, and not grown on.
+  held_out_percent: HeldOutPercent = 33,
+  // Chooses which examples are held out.
+  seed: Int = 0,
+}

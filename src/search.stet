@@ -1,0 +1,112 @@
+// Finds the next rule for the examples that the rules so far have left.
+import random { Rng }
+import ./columns { Column }
+import ./growth { grow }
+import ./information { Case, Tally, evidence }
+import ./options { HeldOutPercent, Options }
+import ./pruning { prune }
+import ./records { Example, label_counts }
+import ./rules { Rule }
+
+// With one split, an unlucky choice of held-out examples could spoil a rule or end the list early.
+const splits_per_rule = 3
+
+// `saved` is how many fewer mistakes the list makes with this rule than without it. `net_bits` is
+// how much more it explains than it takes to state.
+data Candidate { rule: Rule, coverage: Int, saved: Int, net_bits: F64 }
+
+// Grows and prunes rules for each label, and returns the best that's worth having.
+pub fn next_rule(
+  examples: [Example],
+  columns: [Column],
+  remaining: [Int],
+  options: Options,
+  edit rng: Rng,
+) -> Rule? {
+  var candidates = List<Candidate>()
+  for label in label_counts(examples, remaining).keys().sorted() {
+    for _ in 0..splits_per_rule {
+      cases = split(examples, remaining, label, options.held_out_percent, edit rng)
+      grown = grow(examples, columns, cases, options.max_conditions, options.min_coverage)
+      rule = Rule.new(prune(grown, examples, cases), label)
+      if assess(rule, examples, columns, remaining, options.min_coverage) is some(candidate) {
+        candidates.push(candidate)
+      }
+    }
+  }
+
+  // A rule ties with its opposite. The narrower one wins, leaving the usual label to the fallback.
+  candidates.max_by(candidate => (candidate.saved, candidate.net_bits, -candidate.coverage))?.rule
+}
+
+// Holds out the same share of the positives as of the negatives, so a rare label is on both sides.
+fn split(
+  examples: [Example],
+  remaining: [Int],
+  label: Str,
+  percent: HeldOutPercent,
+  edit rng: Rng,
+) -> List<Case> {
+  var cases = remaining.map(index => Case {
+    index,
+    is_positive: examples[index].label == label,
+    is_held_out: false,
+  })
+
+  for is_positive in [true, false] {
+    group = List.filled_by(cases.size, at => at).filter(at => cases[at].is_positive == is_positive)
+    for at in rng.sample(group, (group.size * percent + 50) / 100) { cases[at].is_held_out = true }
+  }
+
+  cases
+}
+
+// Runs a rule on the remaining examples, and returns none if it isn't worth having.
+fn assess(
+  take rule: Rule,
+  examples: [Example],
+  columns: [Column],
+  remaining: [Int],
+  min_coverage: Size,
+) -> Candidate? {
+  matched = remaining.filter(index => rule.matches(examples[index].record))
+  if matched.size < min_coverage { return none }
+
+  all = label_counts(examples, remaining)
+  inside = label_counts(examples, matched)
+  var outside = copy all
+  for label, count in inside { outside[label] -= count }
+
+  covered = tally_for(rule.label, inside)
+  if covered.positives < largest(inside) { return none }
+
+  // The best of many rules looks good by chance alone, so it has to explain more than it costs.
+  explained = evidence(covered, tally_for(rule.label, outside))
+  net_bits = explained - bits_to_state(rule, columns, all.size)
+  if net_bits <= 0.0 { return none }
+
+  // A rule for the commonest label may save nothing yet, but clear the way for a later one.
+  saved = covered.positives + largest(outside) - largest(all)
+  if saved == 0 and all.get(rule.label) != largest(all) { return none }
+  Candidate { rule, coverage: matched.size, saved, net_bits }
+}
+
+fn tally_for(label: Str, counts: Map<Text, Int>) -> Tally {
+  positives = counts.get(label) else 0
+  Tally { positives, negatives: counts.values().sum() - positives }
+}
+
+// How many examples a fallback would get right.
+fn largest(counts: Map<Text, Int>) -> Int { counts.values().max() else 0 }
+
+// The bits that it takes to pick the label, and each condition's field, value and direction.
+fn bits_to_state(rule: Rule, columns: [Column], label_count: Int) -> F64 {
+  var bits = F64(label_count).log2()
+  for condition in rule.conditions {
+    column = columns.first_where(column => column.field == condition.field)
+      else panic("a rule is grown from the columns")
+    bits += F64(columns.size).log2() + F64(column.value_count()).log2() + 1.0
+  }
+
+  bits
+}
