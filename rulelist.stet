@@ -8,6 +8,7 @@ import ./src/learner
 import ./src/lists
 import ./src/options as choices
 import ./src/problems
+import ./src/promises
 import ./src/records
 import ./src/rules
 
@@ -39,5 +40,7 @@ pub type ForbiddenInFixedRule = problems.ForbiddenInFixedRule
 // Each row has the counts that running the list on these examples gives.
 pub fn learn(examples: [Example], options: Options = Options {}) -> RuleList
     fails BadExample | ForbiddenInFixedRule | NoExamples | UnknownForbiddenField {
+  claim if succeeds { promises.keeps_promises(result.rows, examples, options) }
+
   learner.learn(examples, options)
 }

@@ -2,37 +2,81 @@
 import random
 import ./columns { Column }
 import ./fields { allowed_fields }
-import ./lists { Row, RuleList, close }
+import ./lists { Row, RuleList, close, coverage_of, later_rows_change_nothing }
 import ./options { Options }
 import ./problems { ForbiddenInFixedRule, NoExamples }
+import ./promises { avoids, has_no_forbidden_field, keeps_promises, starts_with_fixed_rules }
 import ./records { Example, commonest_label }
-import ./search { next_rule }
+import ./rules { Rule }
+import ./search { match_count, next_rule }
 
 pub fn learn(examples: [Example], options: Options) -> RuleList {
+  claim if succeeds { keeps_promises(result.rows, examples, options) }
+
   usual_label = commonest_label(examples, left_by([], examples)) else fail NoExamples {}
   check_fixed_rules(options)
   columns = allowed_fields(examples, options.forbidden).map(field => Column.new(field, examples))
+  rows = cover(examples, columns, options)
+  fallback = commonest_label(examples, left_by(rows, examples)) else usual_label
+  finish(rows, fallback, examples, options)
+}
+
+// Returns the fixed rules, and then each rule that's learned from what those above it leave.
+fn cover(examples: [Example], columns: [Column], options: Options) -> List<Row> {
+  proved require every rule in options.fixed { avoids(rule.conditions, options.forbidden) }
+  proved require every column in columns { not options.forbidden.has(column.field) }
+  claim is_sound_draft(result, examples, options)
+  claim result.size <= options.fixed.size + options.max_rules
 
   var rows = options.fixed.map(rule => Row { rule, origin: :fixed })
   var rng = random.new(options.seed)
-  for _ in 0..options.max_rules {
+  for learned in 0..options.max_rules {
+    invariant rows.size == options.fixed.size + learned
+    invariant is_sound_draft(rows, examples, options)
+
     rule = next_rule(examples, columns, left_by(rows, examples), options, edit rng) else break
-    rows.push(Row { rule, origin: :learned })
+    row = Row { rule, origin: :learned }
+    proof adding_keeps_sound(rows, row, examples, options)
+    rows.push(row)
   }
+
+  rows
+}
+
+// Adds the fallback and the counts.
+fn finish(rows: [Row], fallback: Str, examples: [Example], options: Options) -> RuleList {
+  proved require is_sound_draft(rows, examples, options)
+  proved require rows.size <= options.fixed.size + options.max_rules
+  claim if succeeds { keeps_promises(result.rows, examples, options) }
 
   // A rule just above the fallback changes no decision if it gives the same label.
-  fallback = commonest_label(examples, left_by(rows, examples)) else usual_label
-  while rows.size > options.fixed.size and rows[rows.size - 1].rule.label == fallback {
-    _ = rows.pop()
+  var needed = rows.size
+  while needed > options.fixed.size and rows[needed - 1].rule.label == fallback { needed -= 1 }
+
+  list = close(rows[..needed], fallback).recount(examples)
+  prove every at in 0..needed {
+    identical(list.rows[at].rule, rows[at].rule) and list.rows[at].origin == rows[at].origin
   }
 
-  close(rows, fallback).recount(examples)
+  prove every at in 0..needed { list.rows[at].covered == coverage_of(rows, at, examples) } by {
+    later_rows_change_nothing(list.rows, rows, at, examples)
+  }
+
+  list
 }
 
 // Returns the positions of the examples that match none of the rules.
 fn left_by(rows: [Row], examples: [Example]) -> List<Int> {
+  claim every rule: Rule {
+    match_count(rule, examples, result) == coverage_below(rows, rule, examples)
+  }
+
   var left = List<Int>()
   for index, example in examples {
+    invariant every rule: Rule {
+      match_count(rule, examples, left) == coverage_below(rows, rule, examples[..index])
+    }
+
     if not rows.any(row => row.rule.matches(example.record)) { left.push(index) }
   }
 
@@ -46,5 +90,43 @@ fn check_fixed_rules(options: Options) fails ForbiddenInFixedRule {
         fail ForbiddenInFixedRule { field: condition.field, wording: rule.wording }
       }
     }
+  }
+}
+
+// What holds of the rows before they have a fallback or counts.
+spec fn is_sound_draft(rows: [Row], examples: [Example], options: Options) -> Bool {
+  starts_with_fixed_rules(rows, options)
+    and has_no_forbidden_field(rows, options)
+    and every at, row in rows {
+      if at < options.fixed.size {
+        row.origin is :fixed
+      } else {
+        row.origin is :learned
+          and row.rule.conditions.size <= options.max_conditions
+          and coverage_of(rows, at, examples) >= options.min_coverage
+      }
+    }
+}
+
+// How many examples a rule would decide if it came after these rows.
+spec fn coverage_below(rows: [Row], rule: Rule, examples: [Example]) -> Int {
+  examples.count(
+    example => rule.matches(example.record)
+      and every row in rows { not row.rule.matches(example.record) }
+  )
+}
+
+proof fn adding_keeps_sound(rows: [Row], row: Row, examples: [Example], options: Options) {
+  require is_sound_draft(rows, examples, options), row.origin is :learned
+  require avoids(row.rule.conditions, options.forbidden)
+  require row.rule.conditions.size <= options.max_conditions
+  require coverage_below(rows, row.rule, examples) >= options.min_coverage
+  claim is_sound_draft(rows + [row], examples, options)
+
+  prove coverage_of(rows + [row], rows.size, examples) == coverage_below(rows, row.rule, examples)
+  prove every at in 0..rows.size {
+    coverage_of(rows + [row], at, examples) == coverage_of(rows, at, examples)
+  } by {
+    later_rows_change_nothing(rows + [row], rows, at, examples)
   }
 }

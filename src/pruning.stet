@@ -10,6 +10,11 @@ const min_evidence = 1.95
 // last, since later ones can make it needless. They go one at a time, as two may stand in for each
 // other.
 pub fn prune(grown: [Condition], examples: [Example], cases: [Case]) -> List<Condition> {
+  claim result.size <= grown.size
+  claim every kept in result {
+    any original in grown { identical(original, kept) }
+  }
+
   var conditions = copy grown
   loop {
     decreases conditions.size

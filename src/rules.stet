@@ -27,6 +27,8 @@ pub fn Rule.matches(self, record: Record) -> Bool { all_hold(@conditions, record
 
 // Makes a rule, and words it so that `parse` reads it back.
 pub fn Rule.new(take conditions: List<Condition>, take label: Text) -> Rule {
+  claim identical(result.conditions, old conditions) and result.label == old label
+
   wording = if conditions.is_empty() {
     "otherwise {name_text(label)}"
   } else {

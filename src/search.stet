@@ -1,7 +1,7 @@
 // Finds the next rule for the examples that the rules so far have left.
 import random { Rng }
 import ./columns { Column }
-import ./growth { grow }
+import ./growth { grow, tests_only }
 import ./information { Case, Tally, evidence }
 import ./options { HeldOutPercent, Options }
 import ./pruning { prune }
@@ -23,6 +23,8 @@ pub fn next_rule(
   options: Options,
   edit rng: Rng,
 ) -> Rule? {
+  claim if result is some(rule) { is_admissible(rule, examples, columns, remaining, options) }
+
   var candidates = List<Candidate>()
   for label in label_counts(examples, remaining).keys().sorted() {
     for _ in 0..splits_per_rule {
@@ -37,6 +39,22 @@ pub fn next_rule(
 
   // A rule ties with its opposite. The narrower one wins, leaving the usual label to the fallback.
   candidates.max_by(candidate => (candidate.saved, candidate.net_bits, -candidate.coverage))?.rule
+}
+
+pub spec fn is_admissible(
+  rule: Rule,
+  examples: [Example],
+  columns: [Column],
+  remaining: [Int],
+  options: Options,
+) -> Bool {
+  rule.conditions.size <= options.max_conditions
+    and tests_only(rule.conditions, columns)
+    and match_count(rule, examples, remaining) >= options.min_coverage
+}
+
+pub spec fn match_count(rule: Rule, examples: [Example], indexes: [Int]) -> Int {
+  indexes.count(index => 0 <= index < examples.size and rule.matches(examples[index].record))
 }
 
 // Holds out the same share of the positives as of the negatives, so a rare label is on both sides.
@@ -69,6 +87,11 @@ fn assess(
   remaining: [Int],
   min_coverage: Size,
 ) -> Candidate? {
+  claim if result is some(candidate) {
+    identical(candidate.rule, old rule)
+      and match_count(old rule, examples, remaining) >= min_coverage
+  }
+
   matched = remaining.filter(index => rule.matches(examples[index].record))
   if matched.size < min_coverage { return none }
 
