@@ -3,6 +3,7 @@
 
 pub module
 
+import csv
 import ./src/conditions
 import ./src/learner
 import ./src/lists
@@ -11,6 +12,7 @@ import ./src/problems
 import ./src/promises
 import ./src/records
 import ./src/rules
+import ./src/spreadsheets
 
 pub type Value = records.Value
 pub type Record = records.Record
@@ -35,6 +37,7 @@ pub type BadExample = problems.BadExample
 pub type NoExamples = problems.NoExamples
 pub type UnknownForbiddenField = problems.UnknownForbiddenField
 pub type ForbiddenInFixedRule = problems.ForbiddenInFixedRule
+pub type BadCsv = spreadsheets.BadCsv
 
 // Returns the fixed rules, then the learned ones, and last a fallback that matches every record.
 // Each row has the counts that running the list on these examples gives.
@@ -43,4 +46,16 @@ pub fn learn(examples: [Example], options: Options = Options {}) -> RuleList
   claim if succeeds { promises.keeps_promises(result.rows, examples, options) }
 
   learner.learn(examples, options)
+}
+
+// Reads one example from each row under a header. `label` names the column of decisions. The
+// `numeric` columns hold numbers and the rest hold categories. A blank cell is a missing value, and
+// a column with no name is left out.
+pub fn read_csv(
+  text: Str,
+  label: Str,
+  numeric: [Str],
+  separator: csv.Separator = ',',
+) -> List<Example> fails BadCsv | csv.ParseError {
+  spreadsheets.read_csv(text, label, numeric, separator)
 }
