@@ -1,4 +1,5 @@
 // A finished rule list: running it, and counting what each rule decides.
+import json { Json }
 import ./problems { BadExample, BadField }
 import ./records { Example, Record }
 import ./rules { Rule }
@@ -12,6 +13,7 @@ pub data Row { rule: Rule, origin: Origin, covered: Int = 0, mistakes: Int = 0 }
 pub type RuleList { pub readonly rows: List<Row> } where ends_with_catch_all(rows)
 
 pub RuleList is Equal
+pub RuleList is Json
 
 // `row` is the position in `rows` of the rule that gave the label.
 pub data Decision { label: Text, row: Int }

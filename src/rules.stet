@@ -23,6 +23,15 @@ pub Rule is Shown {
   fn text(self) -> Text { @wording }
 }
 
+// A rule is saved as its wording.
+pub Rule is FromText {
+  misfit = "must be a rule, such as `if age < 18 then deny`"
+
+  fn read(text: Str) -> Rule? {
+    some(Rule.parse(text)) catch _ { none }
+  }
+}
+
 pub fn Rule.matches(self, record: Record) -> Bool { all_hold(@conditions, record) }
 
 // Makes a rule, and words it so that `parse` reads it back.

@@ -1,0 +1,22 @@
+// A list that's learned in one program can be run in another.
+import json
+import rulelist { Options, Rule, RuleList, learn }
+import ./samples { loans }
+
+test "a list reads back from its JSON" {
+  list = learn(loans(500, 0.1, 1), Options { fixed: [Rule.parse(" if age<21.0 then \"ask Ann\"")] })
+  expect json.decode<RuleList>(json.encode(list)) == list
+}
+
+const saved = `{"rows":[{"rule":"otherwise deny","origin":"fallback","covered":7,"mistakes":2}]}`
+
+test "a rule is saved as its wording" { expect json.encode(json.decode<RuleList>(saved)) == saved }
+
+test "a list is refused if it has a garbled rule, or could leave a record undecided" {
+  damaged = each(
+    saved.replace("otherwise", "else"),
+    saved.replace("otherwise", "if age < 3 then"),
+    `{"rows":[]}`,
+  )
+  expect json.decode<RuleList>(damaged) fails json.Error { .. }
+}
