@@ -1,6 +1,6 @@
 // One field of all the examples, indexed so that one pass over some cases finds its best test.
 import ./conditions { Test, Threshold }
-import ./information { Case, Tally, gain }
+import ./information { Case, Tally, evidence, gain }
 import ./records { Example }
 import ./thresholds { Side, separating_test }
 
@@ -13,7 +13,7 @@ pub type Column {
   levels: List<Int>,
 }
 
-pub data ScoredTest { test: Test, gain: F64 }
+pub data ScoredTest { test: Test, bits: F64 }
 
 // Held-out cases count toward a test's coverage, but their labels aren't looked at.
 data Bin { coverage: Int = 0, growing: Tally = Tally {} }
@@ -55,13 +55,18 @@ pub fn Column.new(field: Str, examples: [Example]) -> Column {
   Column { field, numbers, categories, levels }
 }
 
+pub fn column_for(field: Str, columns: [Column]) -> read Column {
+  columns.first_where(column => column.field == field)
+    else panic("rules are grown from the columns")
+}
+
 pub fn Column.value_count(self) -> Int { @numbers.size + @categories.size }
 
 // Returns the test with the most gain on the growing cases, of those that keep enough cases.
 pub fn Column.best_test(self, cases: [Case], min_coverage: Int) -> ScoredTest? {
   histogram = @histogram(cases)
   present = histogram.all.minus(histogram.missing)
-  var contest = Contest { all: histogram.all.growing, min_coverage }
+  var contest = Contest { measure: :gain, all: histogram.all.growing, min_coverage }
 
   // A tie goes to the earlier entry, so `is yes` is preferred to `is not no`.
   for level, name in @categories {
@@ -78,6 +83,15 @@ pub fn Column.best_test(self, cases: [Case], min_coverage: Int) -> ScoredTest? {
   contest.best
 }
 
+// Returns the threshold with the most evidence for it, of those that keep enough cases on that
+// side.
+pub fn Column.clearest_threshold(self, cases: [Case], side: Side, min_coverage: Int) -> Test? {
+  histogram = @histogram(cases)
+  var contest = Contest { measure: :evidence, all: histogram.all.growing, min_coverage }
+  contest.enter_thresholds(@numbers, histogram.bins, side)
+  contest.best?.test
+}
+
 fn Column.histogram(self, cases: [Case]) -> Histogram {
   var bins = List.filled(@value_count() + 1, Bin {}), all = Bin {}
   for case in cases {
@@ -91,27 +105,36 @@ fn Column.histogram(self, cases: [Case]) -> Histogram {
   Histogram { bins, missing, all }
 }
 
+type Measure = gain | evidence
+
 // Keeps the best of the tests that are entered.
-data Contest { all: Tally, min_coverage: Int, best: ScoredTest? = none }
+data Contest { measure: Measure, all: Tally, min_coverage: Int, best: ScoredTest? = none }
+
+fn Contest.score(self, kept: Tally) -> F64 {
+  match @measure {
+    :gain => gain(kept, @all)
+    :evidence => evidence(kept, @all.minus(kept))
+  }
+}
 
 fn Contest.enter(edit self, kept: Bin, make_test: fn() -> Test) {
   if kept.coverage < @min_coverage { return }
-  bits = gain(kept.growing, @all)
-  if bits > (@best?.gain else 0.0) { @best = ScoredTest { test: make_test(), gain: bits } }
+  bits = @score(kept.growing)
+  if bits > (@best?.bits else 0.0) { @best = ScoredTest { test: make_test(), bits } }
 }
 
 // Takes in the numbers one by one from that side, and enters the best place to stop.
 fn Contest.enter_thresholds(edit self, numbers: [Threshold], bins: [Bin], side: Side) {
-  var kept = Bin {}, last_kept: Threshold? = none, best: Gap? = none, best_gain = 0.0
+  var kept = Bin {}, last_kept: Threshold? = none, best: Gap? = none, best_bits = 0.0
   for step in 0..numbers.size {
     level = if side is :lower { step } else { numbers.size - 1 - step }
     if last_kept is some(inside) and kept.coverage >= @min_coverage {
       // A number that no growing case has is left in the gap, which allows a rounder threshold.
       if bins[level].growing.total() == 0 { continue }
-      bits = gain(kept.growing, @all)
-      if bits > best_gain {
+      bits = @score(kept.growing)
+      if bits > best_bits {
         best = Gap { inside, outside: numbers[level], kept }
-        best_gain = bits
+        best_bits = bits
       }
     }
 

@@ -76,11 +76,11 @@ test "no test that covers enough gains more" (
   best = column_of(values).best_test(cases, minimum)
   if best is some(found) {
     expect values.count(value => found.test.accepts(value)) >= minimum
-    expect (plain_gain(found.test, values, cases) - found.gain).abs() < 1e-9
+    expect (plain_gain(found.test, values, cases) - found.bits).abs() < 1e-9
   }
 
   for rival in every_test() {
     if values.count(value => rival.accepts(value)) < minimum { continue }
-    expect plain_gain(rival, values, cases) < (best?.gain else 0.0) + 1e-9
+    expect plain_gain(rival, values, cases) < (best?.bits else 0.0) + 1e-9
   }
 }

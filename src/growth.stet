@@ -1,5 +1,5 @@
 // Grows a rule's conditions, one at a time, by information gain.
-import ./columns { Column }
+import ./columns { Column, column_for }
 import ./conditions { Condition, all_hold }
 import ./information { Case }
 import ./records { Example }
@@ -31,6 +31,33 @@ pub fn grow(
   conditions
 }
 
+// Moves each threshold to where it best divides the cases that the other conditions let through.
+// Growth didn't see the held-out cases or the later conditions, and on noisy labels it tends to
+// give up good cases for a slightly purer rule.
+pub fn settle_thresholds(
+  pruned: [Condition],
+  examples: [Example],
+  columns: [Column],
+  cases: [Case],
+  min_coverage: Size,
+) -> List<Condition> {
+  claim result.size == pruned.size
+  claim every at, condition in result { condition.field == pruned[at].field }
+
+  everything = cases.map(case => Case { ..case, is_held_out: false })
+  var conditions = copy pruned
+  for at, condition in pruned {
+    side = side_of(condition.test) else continue
+    covered = covered_by(conditions[..at] + conditions[at + 1..], examples, everything)
+    column = column_for(condition.field, columns)
+    if column.clearest_threshold(covered, side, min_coverage) is some(settled) {
+      conditions[at].test = settled
+    }
+  }
+
+  conditions
+}
+
 pub spec fn tests_only(conditions: [Condition], columns: [Column]) -> Bool {
   every condition in conditions {
     any column in columns { column.field == condition.field }
@@ -48,9 +75,9 @@ fn best_condition(columns: [Column], cases: [Case], min_coverage: Size) -> Condi
 
   var best: Condition? = none, best_gain = min_gain
   for column in columns {
-    if column.best_test(cases, min_coverage) is some(found) and found.gain > best_gain {
+    if column.best_test(cases, min_coverage) is some(found) and found.bits > best_gain {
       best = Condition { field: column.field, test: found.test }
-      best_gain = found.gain
+      best_gain = found.bits
     }
   }
 

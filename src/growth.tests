@@ -35,3 +35,22 @@ test "nothing is grown when the cases all agree" {
   answer = each(true, false)
   expect grown((_, _) => answer, 9).is_empty()
 }
+
+fn settled(pruned: Str, min_coverage: Size) -> List<Condition> {
+  points = Grid.new(corner, corner)
+  settle_thresholds(
+    conditions_of(pruned),
+    points.examples,
+    points.columns,
+    points.cases,
+    min_coverage,
+  )
+}
+
+test "thresholds that are too tight or too loose move to the boundary" {
+  expect settled("x > 7 and y < 5", 1) == conditions_of("x >= 5 and y < 3")
+}
+
+test "a threshold stops short of the boundary to keep the minimum" {
+  expect settled("x >= 5 and y < 6", 50) == conditions_of("x >= 5 and y < 5")
+}

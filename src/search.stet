@@ -1,7 +1,7 @@
 // Finds the next rule for the examples that the rules so far have left.
 import random { Rng }
-import ./columns { Column }
-import ./growth { grow, tests_only }
+import ./columns { Column, column_for }
+import ./growth { grow, settle_thresholds, tests_only }
 import ./information { Case, Tally, evidence }
 import ./options { HeldOutPercent, Options }
 import ./pruning { prune }
@@ -30,7 +30,9 @@ pub fn next_rule(
     for _ in 0..splits_per_rule {
       cases = split(examples, remaining, label, options.held_out_percent, edit rng)
       grown = grow(examples, columns, cases, options.max_conditions, options.min_coverage)
-      rule = Rule.new(prune(grown, examples, cases), label)
+      pruned = prune(grown, examples, cases)
+      settled = settle_thresholds(pruned, examples, columns, cases, options.min_coverage)
+      rule = Rule.new(settled, label)
       if assess(rule, examples, columns, remaining, options.min_coverage) is some(candidate) {
         candidates.push(candidate)
       }
@@ -126,8 +128,7 @@ fn largest(counts: Map<Text, Int>) -> Int { counts.values().max() else 0 }
 fn bits_to_state(rule: Rule, columns: [Column], label_count: Int) -> F64 {
   var bits = F64(label_count).log2()
   for condition in rule.conditions {
-    column = columns.first_where(column => column.field == condition.field)
-      else panic("a rule is grown from the columns")
+    column = column_for(condition.field, columns)
     bits += F64(columns.size).log2() + F64(column.value_count()).log2() + 1.0
   }
 
