@@ -32,7 +32,9 @@ pub fn next_rule(
       grown = grow(examples, columns, cases, options.max_conditions, options.min_coverage)
       pruned = prune(grown, examples, cases)
       settled = settle_thresholds(pruned, examples, columns, cases, options.min_coverage)
-      rule = Rule.new(settled, label)
+
+      // The order in which the conditions were grown is an accident of the split.
+      rule = Rule.new(settled.sorted_by(condition => condition.field[..]), label)
       if assess(rule, examples, columns, remaining, options.min_coverage) is some(candidate) {
         candidates.push(candidate)
       }

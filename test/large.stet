@@ -30,6 +30,6 @@ fn main() -> u8 {
 
   is_right = list.rows.sum(row => row.covered) == record_count
     and list.rows.map(row => row.rule.wording)
-      == ["if n1 >= 600 and n0 < 500 then a", "if c2 is 3 then b", "otherwise c"]
+      == ["if n0 < 500 and n1 >= 600 then a", "if c2 is 3 then b", "otherwise c"]
   if is_right { 0 } else { 1 }
 }

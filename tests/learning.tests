@@ -6,7 +6,7 @@ test "a clean history gives back its policy" {
   expect wordings(learn(loans(3000, 0.0, 1))) == [
     "if score < 400 then deny",
     "if score is missing then review",
-    "if home is rented and amount > 30000 then deny",
+    "if amount > 30000 and home is rented then deny",
     "otherwise approve",
   ]
 }
