@@ -25,8 +25,10 @@ pub fn next_rule(
 ) -> Rule? {
   claim if result is some(rule) { is_admissible(rule, examples, columns, remaining, options) }
 
+  counts = label_counts(examples, remaining)
   var candidates = List<Candidate>()
-  for label in label_counts(examples, remaining).keys().sorted() {
+  for label in counts.keys().sorted_by(label => (-counts[label], label[..])) {
+    if is_too_rare(counts[label], candidates) { break }
     for _ in 0..splits_per_rule {
       cases = split(examples, remaining, label, options.held_out_percent, edit rng)
       grown = grow(examples, columns, cases, options.max_conditions, options.min_coverage)
@@ -59,6 +61,12 @@ pub spec fn is_admissible(
 
 pub spec fn match_count(rule: Rule, examples: [Example], indexes: [Int]) -> Int {
   indexes.count(index => 0 <= index < examples.size and rule.matches(examples[index].record))
+}
+
+// A label needs an example to grow on and another to prune against. And its rule can't save more
+// mistakes than the label has examples.
+fn is_too_rare(example_count: Int, rivals: [Candidate]) -> Bool {
+  example_count < 2 or rivals.any(rival => rival.saved > example_count)
 }
 
 // Holds out the same share of the positives as of the negatives, so a rare label is on both sides.

@@ -1,5 +1,5 @@
 // How good the learned rules are.
-import rulelist { Example, Options, Rule, learn }
+import rulelist { Example, Options, Rule, learn, read_csv }
 import ./samples { loans, mistakes, wordings }
 
 test "a clean history gives back its policy" {
@@ -62,4 +62,16 @@ test "short rules work together where one long rule isn't allowed" {
 test "a last rule that only repeats the fallback is left out" {
   list = learn(grid((x, y) => x < 8 and y < 8), Options { max_conditions: 1, max_rules: 1 })
   expect wordings(list) == ["otherwise no"]
+}
+
+test "a rare label gets its rule, after the common ones" {
+  text = "x,y\n" + "a,p\n".repeat(2000) + "b,rare\n".repeat(5) + "c,q\n".repeat(1000)
+  expect wordings(learn(read_csv(text, "y", [])))
+    == ["if x is a then p", "if x is b then rare", "otherwise q"]
+}
+
+test "no time is spent on thousands of labels that each come up once" {
+  var examples = loans(10_000, 0.0, 1)
+  for index in 0..examples.size { examples[index].label = "{index}" }
+  expect wordings(learn(examples)) == ["otherwise 0"]
 }
