@@ -12,3 +12,14 @@
 4. No learned rule decides fewer of my records than the minimum that I chose. A record that an earlier rule took doesn't count.
 5. There are no more learned rules than I allowed, and none is longer than I allowed.
 6. Every record gets one decision, from the first rule that it matches.
+
+## Other rules that a user would notice
+- Field names, categories and labels are compared exactly, so case and spaces matter. In a CSV, only numbers are trimmed.
+- A CSV row with a blank label is refused, and a column with no name is left out.
+- A forbidden field has no effect on the list, and its values aren't checked. Other fields that give away the same thing are still used.
+- A fixed rule stays even if it's wrong, repeated or covers nothing.
+- A learned rule tests one category at a time, and never uses `=` or `!=`. Its conditions are in the order of their fields' names.
+- A learned threshold is the roundest number between the two values that it separates.
+- No other label is commoner among the records that a learned rule decides.
+- The last learned rule never has the fallback's label, since it would change no decision.
+- A tie for the fallback goes to the label that sorts first. If the fixed rules leave no records, it's the commonest label of all.

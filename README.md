@@ -1,2 +1,93 @@
 # rulelist
-Learns a short, readable first-match rule list from labeled records, around any rules that you've fixed.
+A Stet package that turns past decisions into a short table of rules that people can read and programs can run. The first rule that a record matches decides it. Your handwritten rules stay on top, and the rest are learned from the records that they leave.
+
+Add it to your project with `stet add DIR team/rulelist`, where DIR is this folder. This example is in demo/, with its expenses.csv, and `stet build demo/main.stet -o tmp/demo` builds it.
+
+```stet
+import team/rulelist { Options, Record, Rule }
+
+const history: Str = embed "expenses.csv"
+
+fn main() {
+  examples = rulelist.read_csv(history, label: "decision", numeric: ["amount", "days_late"])
+  list = rulelist.learn(examples, Options {
+    fixed: [Rule.parse("if amount > 1000.00 then review")],
+    forbidden: ["employee"],
+    max_rules: 5,
+    max_conditions: 3,
+    min_coverage: 10,
+  })
+
+  Console.print("{list}")
+
+  dinner: Record = Map.of_pairs([
+    ("kind", :category("meal")),
+    ("amount", :number(95.0)),
+    ("receipt", :category("yes")),
+    ("days_late", :number(3.0)),
+  ])
+
+  decision = list.decide(dinner)
+  Console.print("The dinner gets `{decision.label}`, by: {list.rows[decision.row].rule}")
+}
+```
+```text
+origin    covered  mistakes  rule
+fixed          25         0  if amount > 1000.00 then review
+learned        43         3  if days_late > 60 then reject
+learned        35         0  if amount > 80 and kind is meal and receipt is yes then review
+learned        29         0  if receipt is no then reject
+fallback      168         3  otherwise approve
+The dinner gets `review`, by: if amount > 80 and kind is meal and receipt is yes then review
+```
+
+`covered` counts the records that a rule decides, so it leaves out those that an earlier rule took. `mistakes` counts the covered records that have another label. These are the records that the list was learned from, so `recount` on others to see how well it holds up.
+
+## Calls
+| Call | What it does |
+|-|-|
+| `learn(examples, options)` | Returns a `RuleList`. Each of its `rows` has a `rule`, an `origin`, `covered` and `mistakes`. |
+| `list.decide(record)` | Returns the `label`, and the `row` that gave it. |
+| `list.recount(examples)` | Returns the same rules, with their counts on those examples. |
+| `Rule.parse(wording)`, `Rule.new(conditions, label)` | Make a rule to fix. A learned row's `rule` will do too. |
+| `read_csv(text, label, numeric, separator)` | Reads examples. Columns that aren't `numeric` hold categories, and a blank cell is missing. |
+| `json.encode(list)`, `json.decode<RuleList>(text)` | Save a list and read it back. |
+
+An `Example` has a `record` and a `label`. A `Record` maps each field's name to `:number(x)`, `:category(name)` or `:missing`.
+
+| Option | Default | Meaning |
+|-|-|-|
+| `fixed` | `[]` | Rules to keep on top. The limits don't apply to them. |
+| `forbidden` | `[]` | Fields that no rule may test. |
+| `max_rules` | 10 | The most rules to learn, not counting the fallback. |
+| `max_conditions` | 3 | The most conditions in a learned rule. |
+| `min_coverage` | 5 | The fewest records that a learned rule may decide. |
+| `held_out_percent` | 33 | The share of the records that each rule is pruned against, from 1 to 99. |
+| `seed` | 0 | Chooses the held-out records. The same input always gives the same list. |
+
+`learn` fails, and says why, if there are no examples, an example lacks a field that another has or that a fixed rule tests, a field mixes numbers and categories, or a number isn't finite. It also fails if no example has a forbidden field, or a fixed rule tests a forbidden field or the wrong kind of value. `decide` fails if any field that the list tests is left out, of the wrong kind or not finite.
+
+## Writing a rule
+    if amount >= 5000 and region is not "New York" then review
+    if score is missing then "ask a manager"
+    otherwise approve
+
+Numbers are tested with `<`, `<=`, `=`, `!=`, `>=` and `>`, and categories with `is` and `is not`. Any field can be tested with `is missing` or `is not missing`, and a missing value passes no test but the first. A name that has a space or one of `"<>=!`, or is a keyword, goes in quotes, as in JSON.
+
+## How it learns
+For each label, it holds out some of the remaining records and grows a rule on the others, adding the condition with the most information gain each time. It prunes the conditions that the held-out records don't bear out, and then settles the thresholds on all the remaining records. After three tries for each label, it keeps the rule that saves the most mistakes, and removes the records that it covers. It stops at `max_rules`, or when no rule explains more bits than it takes to state. The fallback gives the commonest label of what's left.
+
+The search is greedy, so a shorter or better list may exist, and a pattern that shows in no single field may be missed. A handful of records may be too few to support any rule. With 20 fields and three labels, 5,000 records take about 0.3 seconds, and 50,000 about 3. More labels and rules take longer.
+
+## What's proved
+Whenever `learn` returns a list:
+- Each row's `covered` and `mistakes` are exactly what running the list on the examples gives. That holds for `recount` too.
+- The fixed rules come first, in their order, with their wording, conditions and labels unchanged.
+- No rule has a condition on a forbidden field.
+- Each learned rule decides at least `min_coverage` examples and has at most `max_conditions` conditions, and there are at most `max_rules` of them.
+
+Whenever `decide` answers, it gives the label of the first rule that matches.
+
+## What's only tested or checked
+- Tested: what each condition means, that a rule's wording says what it does, the printed table, CSV and JSON, that `learn` accepts good input and refuses bad, and how good the learned rules are. The promises above are also tested by a separate reader of the printed rules.
+- Checked at run time: that a list read from JSON ends with a rule that matches every record. Its counts are taken on trust. Some indexes and sums are checked too, and aren't proved.
