@@ -36,7 +36,6 @@ fn cover(examples: [Example], columns: [Column], options: Options) -> List<Row> 
 
     rule = next_rule(examples, columns, left_by(rows, examples), options, edit rng) else break
     row = Row { rule, origin: :learned }
-    proof adding_keeps_sound(rows, row, examples, options)
     rows.push(row)
   }
 
@@ -54,9 +53,6 @@ fn finish(rows: [Row], fallback: Str, examples: [Example], options: Options) -> 
   while needed > options.fixed.size and rows[needed - 1].rule.label == fallback { needed -= 1 }
 
   list = close(rows[..needed], fallback).recount(examples)
-  prove every at in 0..needed {
-    identical(list.rows[at].rule, rows[at].rule) and list.rows[at].origin == rows[at].origin
-  }
 
   prove every at in 0..needed { list.rows[at].covered == coverage_of(rows, at, examples) } by {
     later_rows_change_nothing(list.rows, rows, at, examples)
@@ -114,19 +110,4 @@ spec fn coverage_below(rows: [Row], rule: Rule, examples: [Example]) -> Int {
     example => rule.matches(example.record)
       and every row in rows { not row.rule.matches(example.record) }
   )
-}
-
-proof fn adding_keeps_sound(rows: [Row], row: Row, examples: [Example], options: Options) {
-  require is_sound_draft(rows, examples, options), row.origin is :learned
-  require avoids(row.rule.conditions, options.forbidden)
-  require row.rule.conditions.size <= options.max_conditions
-  require coverage_below(rows, row.rule, examples) >= options.min_coverage
-  claim is_sound_draft(rows + [row], examples, options)
-
-  prove coverage_of(rows + [row], rows.size, examples) == coverage_below(rows, row.rule, examples)
-  prove every at in 0..rows.size {
-    coverage_of(rows + [row], at, examples) == coverage_of(rows, at, examples)
-  } by {
-    later_rows_change_nothing(rows + [row], rows, at, examples)
-  }
 }

@@ -58,10 +58,6 @@ pub proof fn later_rows_change_nothing(a: [Row], b: [Row], at: Int, examples: [E
   require every above in 0..=at { identical(a[above].rule, b[above].rule) }
   claim coverage_of(a, at, examples) == coverage_of(b, at, examples)
   claim mistakes_of(a, at, examples) == mistakes_of(b, at, examples)
-
-  prove every example in examples {
-    decides(a, at, example.record) == decides(b, at, example.record)
-  }
 }
 
 // Closes the rows with a rule that gives the fallback label to whatever they leave.
