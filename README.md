@@ -65,7 +65,7 @@ An `Example` has a `record` and a `label`. A `Record` maps each field's name to 
 | `held_out_percent` | 33 | The share of the records that each rule is pruned against, from 1 to 99. |
 | `seed` | 0 | Chooses the held-out records. The same input always gives the same list. |
 
-`learn` fails, and says why, if there are no examples, an example lacks a field that another has or that a fixed rule tests, a field mixes numbers and categories, or a number isn't finite. It also fails if no example has a forbidden field, or a fixed rule tests a forbidden field or the wrong kind of value. `decide` fails if any field that the list tests is left out, of the wrong kind or not finite.
+`learn` fails, and says why, if there are no examples, an example lacks a field that another has or that a fixed rule tests, a field mixes numbers and categories, or a number isn't finite. It also fails if a name in `forbidden` isn't a field of any example, or if a fixed rule tests a forbidden field or the wrong kind of value. `decide` fails if any field that the list tests is left out, of the wrong kind or not finite.
 
 ## Writing a rule
     if amount >= 5000 and region is not "New York" then review
