@@ -84,7 +84,7 @@ Whenever `learn` returns a list:
 - Each row's `covered` and `mistakes` are exactly what running the list on the examples gives. That holds for `recount` too.
 - The fixed rules come first, in their order, with their wording, conditions and labels unchanged.
 - No rule has a condition on a forbidden field.
-- Each learned rule decides at least `min_coverage` examples and has at most `max_conditions` conditions, and there are at most `max_rules` of them.
+- Each learned rule decides at least `min_coverage` examples and has at most `max_conditions` conditions, and there are at most `max_rules` of them. The coverage is checked for every proposed rule, and one that falls short is dropped.
 
 Whenever `decide` answers, it gives the label of the first rule that matches.
 

@@ -31,6 +31,7 @@ data Histogram { bins: List<Bin>, missing: Bin, all: Bin }
 
 // The field has to be one that `allowed_fields` returned for these examples.
 pub fn Column.new(field: Str, examples: [Example]) -> Column {
+  require examples.all(example => example.record.has(field))
   claim result.field == field
 
   values = examples.map(example => example.record[field])
