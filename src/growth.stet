@@ -41,6 +41,7 @@ pub fn settle_thresholds(
   cases: [Case],
   min_coverage: Size,
 ) -> List<Condition> {
+  require pruned.all(condition => columns.any(column => column.field == condition.field))
   claim result.size == pruned.size
   claim every at, condition in result { condition.field == pruned[at].field }
 
