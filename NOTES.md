@@ -19,6 +19,7 @@
 - A forbidden field has no effect on the list, and its values aren't checked. Other fields that give away the same thing are still used.
 - A fixed rule stays even if it's wrong, repeated or covers nothing.
 - A learned rule tests one category at a time, and never uses `=` or `!=`. Its conditions are in the order of their fields' names.
+- The order of a record's entries has no effect. Of two fields that gain the same, a rule tests the one whose name sorts first.
 - A learned threshold is the roundest number between the two values that it separates.
 - No other label is commoner among the records that a learned rule decides.
 - The last learned rule never has the fallback's label, since it would change no decision.
