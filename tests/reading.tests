@@ -1,6 +1,6 @@
 // Reading examples from CSV.
 import csv
-import rulelist { BadCsv, read_csv }
+import rulelist { BadCsv, Example, Record, Value, read_csv }
 
 test "only the named columns are numbers, and the label isn't a field" {
   examples =
@@ -9,6 +9,31 @@ test "only the named columns are numbers, and the label isn't a field" {
   expect examples[0].record.keys() == ["zip", "amount"]
   expect examples[0].record.values() == [:category("01234"), :number(12.5)]
   expect examples[1].record.values() == [:missing, :missing]
+}
+
+test "only numbers are trimmed, and names, categories and labels keep their spaces and case" {
+  examples = read_csv(" Kind ,amount,y\n Big Meal ,\t12.5 , Ask Ann ", "y", ["amount"])
+  expect examples[0].record.keys() == [" Kind ", "amount"]
+  expect examples[0].record.values() == [:category(" Big Meal "), :number(12.5)]
+  expect examples[0].label == " Ask Ann "
+}
+
+fn quoted(cell: Str) -> Text { "\"{cell.replace("\"", "\"\"")}\"" }
+
+test "any cell is read as it was written, unless it's blank" (
+  category: Text,
+  number: rulelist.Threshold,
+  label: Text,
+) {
+  text = "kind,amount,y\n{quoted(category)},{number},{quoted(label)}\n"
+  if label.is_blank() {
+    expect read_csv(text, "y", ["amount"]) fails BadCsv.no_label(2)
+    return
+  }
+
+  kind: Value = if category.is_blank() { :missing } else { :category(category) }
+  record: Record = Map.of_pairs([("kind", kind), ("amount", :number(number))])
+  expect read_csv(text, "y", ["amount"]) == [Example { record, label }]
 }
 
 test "a spreadsheet's byte-order mark, semicolons and unnamed columns are accepted" {
@@ -27,4 +52,14 @@ test "a bad row is refused, with its line" {
   ]) fails BadCsv.not_a_number(3, "x")
   expect read_csv("x,y\n1, ", "y", []) fails BadCsv.no_label(2)
   expect read_csv("x,y\n1", "y", []) fails csv.ParseError { line: 2, .. }
+}
+
+test "a refusal's line counts the line breaks in quoted cells" {
+  above = "x,y\n1,\"ask\nAnn\"\n"
+  expect read_csv(above + "2,", "y", ["x"]) fails BadCsv.no_label(4)
+  expect read_csv(above + "two,a", "y", ["x"]) fails BadCsv.not_a_number(4, "x")
+}
+
+test "a repeated column is refused, so that neither hides the other" {
+  expect read_csv(each("x,x,y", "x,y,y") + "\n1,2,3", "y", []) fails csv.ParseError { line: 1, .. }
 }
