@@ -34,6 +34,7 @@ test "a record that the rules can't test is refused, and doesn't fall through" {
   expect list.decide(Map()) fails BadField { field: "amount", flaw: :absent }
   expect list.decide(purchase(:category("500"))) fails BadField { flaw: :not_a_number, .. }
   expect list.decide(purchase(:number(F64.nan()))) fails BadField { flaw: :not_finite, .. }
+  expect list.decide(purchase(:number(F64.infinity()))) fails BadField { flaw: :not_finite, .. }
   expect list.decide(purchase(:missing, :number(1.0))) fails BadField { flaw: :not_a_category, .. }
 }
 

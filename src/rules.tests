@@ -11,6 +11,15 @@ test "a handwritten rule keeps its spacing and the spelling of its numbers" {
 
 fn test_of(text: Str) -> Test { Rule.parse("if x {text} then y").conditions[0].test }
 
+test "each symbol is read as its own comparison" {
+  expect test_of("< 5") == :compare(:below, 5.0)
+  expect test_of("<= 5") == :compare(:at_most, 5.0)
+  expect test_of("= 5") == :compare(:equal, 5.0)
+  expect test_of("!= 5") == :compare(:unequal, 5.0)
+  expect test_of(">= 5") == :compare(:at_least, 5.0)
+  expect test_of("> 5") == :compare(:above, 5.0)
+}
+
 test "a keyword is a category only in quotes" {
   expect test_of("is missing") == :is_missing
   expect test_of("is not missing") == :is_not_missing
@@ -32,6 +41,12 @@ test "a new rule quotes only the names that need it" {
   expect Rule.new([], "approve").wording == "otherwise approve"
 }
 
+test "every keyword is quoted, and a control character is escaped" {
+  keyword = each("if", "and", "then", "otherwise", "is", "not", "missing")
+  expect Rule.new([], keyword).wording == "otherwise \"{keyword}\""
+  expect Rule.new([], "a\u{1b}b").wording == `otherwise "a\u001bb"`
+}
+
 test "any rule reads back from its wording" (conditions: List<Condition>, label: Text) {
   rule = Rule.new(conditions, label)
   expect Rule.parse(rule.wording) == rule
@@ -48,6 +63,7 @@ test "a mistake is refused, with where it is" {
   expect Rule.parse("if age == 3 then a") fails ParseError { offset: 7, .. }
   expect Rule.parse("if age = old then a") fails ParseError { offset: 9, .. }
   expect Rule.parse("if age > 1e999 then a") fails ParseError { offset: 9, .. }
+  expect Rule.parse("if age > {each("NaN", "inf")} then a") fails ParseError { offset: 9, .. }
   expect Rule.parse("if age > 5,000 then a") fails ParseError { offset: 9, .. }
   expect Rule.parse("if a is b or c then d") fails ParseError { offset: 10, .. }
   expect Rule.parse("if a is b then") fails ParseError { offset: 14, .. }
