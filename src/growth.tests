@@ -36,6 +36,16 @@ test "nothing is grown when the cases all agree" {
   expect grown((_, _) => answer, 9).is_empty()
 }
 
+test "a rule doesn't list its exceptions by their ids" {
+  examples = List.filled_by(20, id => Example {
+    record: Map.of_pairs([("id", :category("{id}"))]),
+    label: "",
+  })
+
+  cases = List.filled_by(20, index => Case { index, is_positive: index > 0, is_held_out: false })
+  expect grow(examples, [Column.new("id", examples)], cases, 9, 1).is_empty()
+}
+
 fn settled(pruned: Str, min_coverage: Size) -> List<Condition> {
   points = Grid.new(corner, corner)
   settle_thresholds(
@@ -53,4 +63,10 @@ test "thresholds that are too tight or too loose move to the boundary" {
 
 test "a threshold stops short of the boundary to keep the minimum" {
   expect settled("x >= 5 and y < 6", 50) == conditions_of("x >= 5 and y < 5")
+}
+
+test "the held-out cases have a say in where a threshold settles" {
+  points = Grid.new((_, _) => false, (x, _) => x >= 5)
+  expect settle_thresholds(conditions_of("x > 7"), points.examples, points.columns, points.cases, 1)
+    == conditions_of("x >= 5")
 }

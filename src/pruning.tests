@@ -20,6 +20,13 @@ test "one stray case isn't enough to keep a condition" {
     == conditions_of("x >= 5")
 }
 
+// Of the 35 cases that only `y < 3` excludes, three negatives show 1.6 bits, and four show 2.2.
+test "a condition stays once chance is unlikely to explain it" {
+  grown = "x >= 5 and y < 3"
+  expect pruned(grown, (x, y) => x >= 5 and (x < 9 or y < 7)) == conditions_of("x >= 5")
+  expect pruned(grown, (x, y) => x >= 5 and (x < 9 or y < 6)) == conditions_of(grown)
+}
+
 test "of two conditions that say the same, one stays" {
   expect pruned("x > 4 and x >= 5", (x, _) => x >= 5) == conditions_of("x >= 5")
 }

@@ -54,6 +54,23 @@ test "a rule may cover exactly the minimum" {
   expect learn(examples, Options { min_coverage: 31 }).rows[0].covered > 30
 }
 
+test "a rule that would cover too few is widened, and not given up" {
+  options = Options { min_coverage: 31, max_rules: 1 }
+  expect wordings(learn(grid((x, y) => x < 5 and y < 6), options))[0]
+    == "if x < 5 and y < 7 then yes"
+
+  text = "u,v,y\n" + "a,a,p\n".repeat(30) + "a,b,q\n".repeat(15) + "b,a,q\n".repeat(100)
+  examples = read_csv(text, "y", [])
+  expect wordings(learn(examples))[0] == "if u is a and v is a then p"
+  expect wordings(learn(examples, options))[0] == "if u is a then p"
+}
+
+test "a rule can exclude several categories of one field" {
+  others = List.filled_by(30, x => "{x},p\n".repeat(5)).join("")
+  expect wordings(learn(read_csv("x,y\n" + others + "a,q\nb,q\n".repeat(100), "y", [])))
+    == ["if x is not a and x is not b then p", "otherwise q"]
+}
+
 test "short rules work together where one long rule isn't allowed" {
   list = learn(grid((x, y) => x < 8 and y < 8), Options { max_conditions: 1 })
   expect list.rows.size == 3 and mistakes(list) == 0
@@ -68,6 +85,12 @@ test "a rare label gets its rule, after the common ones" {
   text = "x,y\n" + "a,p\n".repeat(2000) + "b,rare\n".repeat(5) + "c,q\n".repeat(1000)
   expect wordings(learn(read_csv(text, "y", [])))
     == ["if x is a then p", "if x is b then rare", "otherwise q"]
+}
+
+test "two examples are enough for a label to get a rule" {
+  text = "x,y\n" + "a,p\n".repeat(2) + "b,q\n".repeat(100)
+  expect wordings(learn(read_csv(text, "y", []), Options { min_coverage: 1 }))
+    == ["if x is a then p", "otherwise q"]
 }
 
 test "no time is spent on thousands of labels that each come up once" {
