@@ -1,5 +1,6 @@
 // A finished rule list: running it, and counting what each rule decides.
 import json { Json }
+import ./meaning { can_test, shows_flaw }
 import ./problems { BadExample, BadField }
 import ./records { Example, Record }
 import ./rules { Rule }
@@ -20,6 +21,10 @@ pub data Decision { label: Text, row: Int }
 
 fn ends_with_catch_all(rows: [Row]) -> Bool {
   rows.last() is some(last) and last.rule.conditions.is_empty()
+}
+
+pub spec fn can_run(rows: [Row], record: Record) -> Bool {
+  every row in rows { can_test(row.rule.conditions, record) }
 }
 
 // Whether the rule at this position is the first that the record matches.
@@ -73,9 +78,10 @@ pub fn RuleList.decide(self, record: Record) -> Decision fails BadField {
     decides(@rows, result.row, record) and result.label == @rows[result.row].rule.label
   }
 
-  claim fails == any row in @rows {
-    any condition in row.rule.conditions { condition.flaw_in(record) is not none }
-  }
+  claim succeeds == can_run(@rows, record)
+  claim if fails BadField { field, flaw } { shows_flaw(record, field, flaw) }
+  claim never panics
+  claim terminates
 
   for row in @rows {
     for condition in row.rule.conditions {

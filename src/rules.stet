@@ -6,6 +6,7 @@
 import json
 import scan { ParseError, Scanner }
 import ./conditions { Comparison, Condition, Test, Threshold, all_hold }
+import ./meaning { are_true_of, can_test }
 import ./records { Record }
 
 const keywords: List<Text> = ["if", "and", "then", "otherwise", "is", "not", "missing"]
@@ -32,7 +33,11 @@ pub Rule is FromText {
   }
 }
 
-pub fn Rule.matches(self, record: Record) -> Bool { all_hold(@conditions, record) }
+pub fn Rule.matches(self, record: Record) -> Bool {
+  claim if can_test(@conditions, record) { result == are_true_of(@conditions, record) }
+
+  all_hold(@conditions, record)
+}
 
 // Makes a rule, and words it so that `parse` reads it back.
 pub fn Rule.new(take conditions: List<Condition>, take label: Text) -> Rule {
