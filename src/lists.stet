@@ -97,6 +97,13 @@ pub fn RuleList.decide(self, record: Record) -> Decision fails BadField {
 pub fn RuleList.recount(self, examples: [Example]) -> RuleList fails BadExample {
   claim if succeeds { have_same_rules(result.rows, @rows) }
   claim if succeeds { has_exact_counts(result.rows, examples) }
+  claim succeeds == every example in examples { can_run(@rows, example.record) }
+  claim if fails BadExample { index, field, flaw } {
+    examples.get(index) is some(example) and shows_flaw(example.record, field, flaw)
+  }
+
+  claim never panics
+  claim terminates
 
   var covered = List.filled(@rows.size, 0), mistakes = List.filled(@rows.size, 0)
   for index, example in examples {
