@@ -43,6 +43,7 @@ pub type BadCsv = spreadsheets.BadCsv
 // Each row has the counts that running the list on these examples gives.
 pub fn learn(examples: [Example], options: Options = Options {}) -> RuleList
     fails BadExample | ForbiddenInFixedRule | NoExamples | UnknownForbiddenField {
+  claim succeeds == promises.is_good_input(examples, options)
   claim if succeeds { promises.keeps_promises(result.rows, examples, options) }
 
   learner.learn(examples, options)

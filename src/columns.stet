@@ -1,6 +1,7 @@
 // One field of all the examples, indexed so that one pass over some cases finds its best test.
 import ./conditions { Test, Threshold }
 import ./information { Case, Tally, evidence, gain }
+import ./promises { has_category, has_number, is_usable }
 import ./records { Example }
 import ./thresholds { Side, separating_test }
 
@@ -29,10 +30,27 @@ fn Bin.minus(self, part: Bin) -> Bin {
 // `bins` has one for each of the column's values.
 data Histogram { bins: List<Bin>, missing: Bin, all: Bin }
 
+// Whether the column has values of the kind that the test asks about.
+pub spec fn Column.offers(self, test: Test) -> Bool {
+  match test {
+    :compare(_, _) => not @numbers.is_empty()
+    :is_category(_) | :is_not_category(_) => not @categories.is_empty()
+    :is_missing | :is_not_missing => true
+  }
+}
+
+// Whether the column's field is usable, and holds the same kind of value as the column does.
+pub spec fn Column.agrees_with(self, examples: [Example]) -> Bool {
+  is_usable(@field, examples)
+    and (@numbers.is_empty() or has_number(@field, examples))
+    and (@categories.is_empty() or has_category(@field, examples))
+}
+
 // The field has to be one that `allowed_fields` returned for these examples.
 pub fn Column.new(field: Str, examples: [Example]) -> Column {
   require examples.all(example => example.record.has(field))
   claim result.field == field
+  claim if is_usable(field, examples) { result.agrees_with(examples) }
 
   values = examples.map(example => example.record[field])
   var numbers = List<Threshold>(), names = Set<Text>()
@@ -65,6 +83,8 @@ pub fn Column.value_count(self) -> Int { @numbers.size + @categories.size }
 
 // Returns the test with the most gain on the growing cases, of those that keep enough cases.
 pub fn Column.best_test(self, cases: [Case], min_coverage: Int) -> ScoredTest? {
+  claim if result is some(best) { @offers(best.test) }
+
   histogram = @histogram(cases)
   present = histogram.all.minus(histogram.missing)
   var contest = Contest { measure: :gain, all: histogram.all.growing, min_coverage }
@@ -87,6 +107,8 @@ pub fn Column.best_test(self, cases: [Case], min_coverage: Int) -> ScoredTest? {
 // Returns the threshold with the most evidence for it, of those that keep enough cases on that
 // side.
 pub fn Column.clearest_threshold(self, cases: [Case], side: Side, min_coverage: Int) -> Test? {
+  claim if result is some(clearest) { @offers(clearest) }
+
   histogram = @histogram(cases)
   var contest = Contest { measure: :evidence, all: histogram.all.growing, min_coverage }
   contest.enter_thresholds(@numbers, histogram.bins, side)
@@ -126,6 +148,9 @@ fn Contest.enter(edit self, kept: Bin, make_test: fn() -> Test) {
 
 // Takes in the numbers one by one from that side, and enters the best place to stop.
 fn Contest.enter_thresholds(edit self, numbers: [Threshold], bins: [Bin], side: Side) {
+  claim identical(@best, old @best)
+    or (not numbers.is_empty() and @best is some(entered) and entered.test is :compare(_, _))
+
   var kept = Bin {}, last_kept: Threshold? = none, best: Gap? = none, best_bits = 0.0
   for step in 0..numbers.size {
     level = if side is :lower { step } else { numbers.size - 1 - step }

@@ -1,19 +1,17 @@
 // Finds the fields that rules may be learned from, and checks their values.
 import ./problems { BadExample, Flaw, UnknownForbiddenField }
+import ./promises { has_category, has_good_fields, has_number, is_field, is_usable }
 import ./records { Example, Value }
 
 // The names are sorted, so that ties don't depend on the order of a record's entries. The values of
 // forbidden fields are never looked at.
 pub fn allowed_fields(examples: [Example], forbidden: [Text]) -> List<Text> {
+  claim succeeds == has_good_fields(examples, forbidden)
   claim if succeeds {
-    every field in result { not forbidden.has(field) }
+    every field in result { not forbidden.has(field) and is_usable(field, examples) }
   }
 
-  var names = Set<Text>()
-  for example in examples {
-    for field, _ in example.record { names.add(field) }
-  }
-
+  names = field_names(examples)
   for field in forbidden {
     if not names.has(field) { fail UnknownForbiddenField { field } }
   }
@@ -23,10 +21,28 @@ pub fn allowed_fields(examples: [Example], forbidden: [Text]) -> List<Text> {
   fields
 }
 
+fn field_names(examples: [Example]) -> Set<Text> {
+  claim every name: Text { result.has(name) == is_field(name, examples) }
+
+  var names = Set<Text>()
+  for index, example in examples {
+    invariant every name: Text { names.has(name) == is_field(name, examples[..index]) }
+
+    for field, _ in example.record { names.add(field) }
+  }
+
+  names
+}
+
 // Every example has to have the field, and its first value settles whether it's numeric.
 fn check_field(examples: [Example], field: Str) fails BadExample {
+  claim succeeds == is_usable(field, examples)
+
   var first = Value.missing
   for index, example in examples {
+    invariant (first is :number(_)) == has_number(field, examples[..index])
+    invariant (first is :category(_)) == has_category(field, examples[..index])
+
     value = example.record.get(field) else fail BadExample { index, field, flaw: :absent }
     if flaw_of(value, first) is some(flaw) { fail BadExample { index, field, flaw } }
     if first is :missing { first = value }

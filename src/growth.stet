@@ -44,6 +44,7 @@ pub fn settle_thresholds(
   require pruned.all(condition => columns.any(column => column.field == condition.field))
   claim result.size == pruned.size
   claim every at, condition in result { condition.field == pruned[at].field }
+  claim if tests_only(pruned, columns) { tests_only(result, columns) }
 
   everything = cases.map(case => Case { ..case, is_held_out: false })
   var conditions = copy pruned
@@ -61,7 +62,9 @@ pub fn settle_thresholds(
 
 pub spec fn tests_only(conditions: [Condition], columns: [Column]) -> Bool {
   every condition in conditions {
-    any column in columns { column.field == condition.field }
+    any column in columns {
+      column.field == condition.field and column.offers(condition.test)
+    }
   }
 }
 
@@ -71,7 +74,9 @@ pub fn covered_by(conditions: [Condition], examples: [Example], cases: [Case]) -
 
 fn best_condition(columns: [Column], cases: [Case], min_coverage: Size) -> Condition? {
   claim if result is some(condition) {
-    any column in columns { column.field == condition.field }
+    any column in columns {
+      column.field == condition.field and column.offers(condition.test)
+    }
   }
 
   var best: Condition? = none, best_gain = min_gain

@@ -5,12 +5,16 @@ import ./fields { allowed_fields }
 import ./lists { Row, RuleList, close, coverage_of, later_rows_change_nothing }
 import ./options { Options }
 import ./problems { ForbiddenInFixedRule, NoExamples }
-import ./promises { avoids, has_no_forbidden_field, keeps_promises, starts_with_fixed_rules }
+import ./promises {
+  avoids, can_test_all, has_no_forbidden_field, is_good_input, keeps_promises,
+  starts_with_fixed_rules,
+}
 import ./records { Example, commonest_label }
 import ./rules { Rule }
 import ./search { match_count, next_rule }
 
 pub fn learn(examples: [Example], options: Options) -> RuleList {
+  claim succeeds == is_good_input(examples, options)
   claim if succeeds { keeps_promises(result.rows, examples, options) }
 
   usual_label = commonest_label(examples, left_by([], examples)) else fail NoExamples {}
@@ -25,6 +29,7 @@ pub fn learn(examples: [Example], options: Options) -> RuleList {
 fn cover(examples: [Example], columns: [Column], options: Options) -> List<Row> {
   proved require every rule in options.fixed { avoids(rule.conditions, options.forbidden) }
   proved require every column in columns { not options.forbidden.has(column.field) }
+  proved require every column in columns { column.agrees_with(examples) }
   claim is_sound_draft(result, examples, options)
   claim result.size <= options.fixed.size + options.max_rules
 
@@ -46,6 +51,7 @@ fn cover(examples: [Example], columns: [Column], options: Options) -> List<Row> 
 fn finish(rows: [Row], fallback: Str, examples: [Example], options: Options) -> RuleList {
   proved require is_sound_draft(rows, examples, options)
   proved require rows.size <= options.fixed.size + options.max_rules
+  claim succeeds == every rule in options.fixed { can_test_all(rule.conditions, examples) }
   claim if succeeds { keeps_promises(result.rows, examples, options) }
 
   // A rule just above the fallback changes no decision if it gives the same label.
@@ -80,6 +86,8 @@ fn left_by(rows: [Row], examples: [Example]) -> List<Int> {
 }
 
 fn check_fixed_rules(options: Options) fails ForbiddenInFixedRule {
+  claim succeeds == every rule in options.fixed { avoids(rule.conditions, options.forbidden) }
+
   for rule in options.fixed {
     for condition in rule.conditions {
       if options.forbidden.has(condition.field) {
@@ -98,6 +106,7 @@ spec fn is_sound_draft(rows: [Row], examples: [Example], options: Options) -> Bo
         row.origin is :fixed
       } else {
         row.origin is :learned
+          and can_test_all(row.rule.conditions, examples)
           and row.rule.conditions.size <= options.max_conditions
           and coverage_of(rows, at, examples) >= options.min_coverage
       }

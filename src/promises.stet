@@ -1,8 +1,51 @@
-// What `learn` promises of the rows that it returns.
+// What `learn` promises: which input it accepts, and what holds of the rows that it returns.
 import ./conditions { Condition }
 import ./lists { Row, has_exact_counts }
+import ./meaning { can_test, is_finite }
 import ./options { Options }
 import ./records { Example }
+
+pub spec fn is_good_input(examples: [Example], options: Options) -> Bool {
+  not examples.is_empty()
+    and has_good_fields(examples, options.forbidden)
+    and every rule in options.fixed {
+      avoids(rule.conditions, options.forbidden) and can_test_all(rule.conditions, examples)
+    }
+}
+
+// Each forbidden name is a field of some example, and all the other fields are usable.
+pub spec fn has_good_fields(examples: [Example], forbidden: [Text]) -> Bool {
+  every field: Text {
+    if forbidden.has(field) {
+      is_field(field, examples)
+    } else {
+      is_usable(field, examples) or not is_field(field, examples)
+    }
+  }
+}
+
+pub spec fn is_field(name: Str, examples: [Example]) -> Bool {
+  any example in examples { example.record.has(name) }
+}
+
+pub spec fn is_usable(field: Str, examples: [Example]) -> Bool {
+  not (has_number(field, examples) and has_category(field, examples))
+    and every example in examples {
+      example.record.get(field) is some(value) and is_finite(value)
+    }
+}
+
+pub spec fn has_number(field: Str, examples: [Example]) -> Bool {
+  any example in examples { example.record.get(field) is some(:number(_)) }
+}
+
+pub spec fn has_category(field: Str, examples: [Example]) -> Bool {
+  any example in examples { example.record.get(field) is some(:category(_)) }
+}
+
+pub spec fn can_test_all(conditions: [Condition], examples: [Example]) -> Bool {
+  every example in examples { can_test(conditions, example.record) }
+}
 
 pub spec fn keeps_promises(rows: [Row], examples: [Example], options: Options) -> Bool {
   has_exact_counts(rows, examples)

@@ -10,6 +10,8 @@ pub type Record = Map<Text, Value>
 pub data Example { record: Record, label: Text }
 
 pub fn label_counts(examples: [Example], indexes: [Int]) -> Map<Text, Int> {
+  claim result.is_empty() == indexes.is_empty()
+
   var counts = Map<Text, Int>()
   for index in indexes { counts.increment(examples[index].label) }
   counts
@@ -17,6 +19,8 @@ pub fn label_counts(examples: [Example], indexes: [Int]) -> Map<Text, Int> {
 
 // Returns the label that most of these examples have. A tie goes to the one that sorts first.
 pub fn commonest_label(examples: [Example], indexes: [Int]) -> Text? {
+  claim (result is none) == indexes.is_empty()
+
   counts = label_counts(examples, indexes)
   counts.keys().min_by(label => (-counts[label], label[..]))
 }
