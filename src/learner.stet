@@ -2,7 +2,9 @@
 import random
 import ./columns { Column }
 import ./fields { allowed_fields }
-import ./lists { Row, RuleList, close, coverage_of, later_rows_change_nothing }
+import ./lists {
+  Row, RuleList, close, coverage_of, gives_commonest_label, later_rows_change_nothing, votes_at,
+}
 import ./options { Options }
 import ./problems { ForbiddenInFixedRule, NoExamples }
 import ./promises {
@@ -11,7 +13,7 @@ import ./promises {
 }
 import ./records { Example, commonest_label }
 import ./rules { Rule }
-import ./search { match_count, next_rule }
+import ./search { match_count, match_votes, next_rule }
 
 pub fn learn(examples: [Example], options: Options) -> RuleList {
   claim succeeds == is_good_input(examples, options)
@@ -41,6 +43,7 @@ fn cover(examples: [Example], columns: [Column], options: Options) -> List<Row> 
 
     rule = next_rule(examples, columns, left_by(rows, examples), options, edit rng) else break
     row = Row { rule, origin: :learned }
+    proof adding_a_row(rows, row, examples)
     rows.push(row)
   }
 
@@ -60,7 +63,11 @@ fn finish(rows: [Row], fallback: Str, examples: [Example], options: Options) -> 
 
   list = close(rows[..needed], fallback).recount(examples)
 
-  prove every at in 0..needed { list.rows[at].covered == coverage_of(rows, at, examples) } by {
+  prove every at in 0..needed {
+    list.rows[at].covered == coverage_of(rows, at, examples)
+      and gives_commonest_label(list.rows, at, examples)
+        == gives_commonest_label(rows, at, examples)
+  } by {
     later_rows_change_nothing(list.rows, rows, at, examples)
   }
 
@@ -73,10 +80,23 @@ fn left_by(rows: [Row], examples: [Example]) -> List<Int> {
     match_count(rule, examples, result) == coverage_below(rows, rule, examples)
   }
 
+  claim every rule: Rule {
+    every label: Text {
+      match_votes(rule, label, examples, result) == votes_below(rows, rule, label, examples)
+    }
+  }
+
   var left = List<Int>()
   for index, example in examples {
     invariant every rule: Rule {
       match_count(rule, examples, left) == coverage_below(rows, rule, examples[..index])
+    }
+
+    invariant every rule: Rule {
+      every label: Text {
+        match_votes(rule, label, examples, left)
+          == votes_below(rows, rule, label, examples[..index])
+      }
     }
 
     if not rows.any(row => row.rule.matches(example.record)) { left.push(index) }
@@ -109,6 +129,7 @@ spec fn is_sound_draft(rows: [Row], examples: [Example], options: Options) -> Bo
           and can_test_all(row.rule.conditions, examples)
           and row.rule.conditions.size <= options.max_conditions
           and coverage_of(rows, at, examples) >= options.min_coverage
+          and gives_commonest_label(rows, at, examples)
       }
     }
 }
@@ -119,4 +140,30 @@ spec fn coverage_below(rows: [Row], rule: Rule, examples: [Example]) -> Int {
     example => rule.matches(example.record)
       and every row in rows { not row.rule.matches(example.record) }
   )
+}
+
+// How many of those have the label.
+spec fn votes_below(rows: [Row], rule: Rule, label: Str, examples: [Example]) -> Int {
+  examples.count(
+    example => example.label == label
+      and rule.matches(example.record)
+      and every row in rows { not row.rule.matches(example.record) }
+  )
+}
+
+// A new last row decides what it matches of the examples that were left, and disturbs no other.
+proof fn adding_a_row(rows: [Row], row: Row, examples: [Example]) {
+  spec longer = rows + [row]
+
+  claim coverage_of(longer, rows.size, examples) == coverage_below(rows, row.rule, examples)
+  claim every label: Text {
+    votes_at(longer, rows.size, label, examples) == votes_below(rows, row.rule, label, examples)
+  }
+
+  claim every at in 0..rows.size {
+    coverage_of(longer, at, examples) == coverage_of(rows, at, examples)
+      and gives_commonest_label(longer, at, examples) == gives_commonest_label(rows, at, examples)
+  } by {
+    later_rows_change_nothing(longer, rows, at, examples)
+  }
 }

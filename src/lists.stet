@@ -44,6 +44,17 @@ pub spec fn mistakes_of(rows: [Row], at: Int, examples: [Example]) -> Int {
   )
 }
 
+// How many of the examples that the rule at this position decides have the label.
+pub spec fn votes_at(rows: [Row], at: Int, label: Str, examples: [Example]) -> Int {
+  examples.count(example => decides(rows, at, example.record) and example.label == label)
+}
+
+pub spec fn gives_commonest_label(rows: [Row], at: Int, examples: [Example]) -> Bool {
+  0 <= at < rows.size and every other: Text {
+    votes_at(rows, at, other, examples) <= votes_at(rows, at, rows[at].rule.label, examples)
+  }
+}
+
 pub spec fn has_exact_counts(rows: [Row], examples: [Example]) -> Bool {
   every at, row in rows {
     row.covered == coverage_of(rows, at, examples)
@@ -63,6 +74,11 @@ pub proof fn later_rows_change_nothing(a: [Row], b: [Row], at: Int, examples: [E
   require every above in 0..=at { identical(a[above].rule, b[above].rule) }
   claim coverage_of(a, at, examples) == coverage_of(b, at, examples)
   claim mistakes_of(a, at, examples) == mistakes_of(b, at, examples)
+  claim every label: Text {
+    votes_at(a, at, label, examples) == votes_at(b, at, label, examples)
+  }
+
+  claim gives_commonest_label(a, at, examples) == gives_commonest_label(b, at, examples)
 }
 
 // Closes the rows with a rule that gives the fallback label to whatever they leave.

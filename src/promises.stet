@@ -1,6 +1,6 @@
 // What `learn` promises: which input it accepts, and what holds of the rows that it returns.
 import ./conditions { Condition }
-import ./lists { Row, has_exact_counts }
+import ./lists { Row, gives_commonest_label, has_exact_counts }
 import ./meaning { can_test, is_finite }
 import ./options { Options }
 import ./records { Example }
@@ -53,6 +53,7 @@ pub spec fn keeps_promises(rows: [Row], examples: [Example], options: Options) -
     and has_true_origins(rows, options)
     and has_no_forbidden_field(rows, options)
     and stays_within_limits(rows, options)
+    and has_best_labels(rows, examples)
 }
 
 pub spec fn starts_with_fixed_rules(rows: [Row], options: Options) -> Bool {
@@ -81,5 +82,11 @@ spec fn stays_within_limits(rows: [Row], options: Options) -> Bool {
     if row.origin is :learned {
       row.covered >= options.min_coverage and row.rule.conditions.size <= options.max_conditions
     }
+  }
+}
+
+spec fn has_best_labels(rows: [Row], examples: [Example]) -> Bool {
+  every at, row in rows {
+    row.origin is not :learned or gives_commonest_label(rows, at, examples)
   }
 }

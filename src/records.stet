@@ -9,8 +9,15 @@ pub type Record = Map<Text, Value>
 // A past decision.
 pub data Example { record: Record, label: Text }
 
+pub spec fn label_count(label: Str, examples: [Example], indexes: [Int]) -> Int {
+  indexes.count(index => 0 <= index < examples.size and examples[index].label == label)
+}
+
 pub fn label_counts(examples: [Example], indexes: [Int]) -> Map<Text, Int> {
   claim result.is_empty() == indexes.is_empty()
+  claim every label: Text {
+    (result.get(label) else 0) == label_count(label, examples, indexes)
+  }
 
   var counts = Map<Text, Int>()
   for index in indexes { counts.increment(examples[index].label) }

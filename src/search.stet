@@ -28,8 +28,16 @@ pub fn next_rule(
   counts = label_counts(examples, remaining)
   var candidates = List<Candidate>()
   for label in counts.keys().sorted_by(label => (-counts[label], label[..])) {
+    invariant every candidate in candidates {
+      is_admissible(candidate.rule, examples, columns, remaining, options)
+    }
+
     if is_too_rare(counts[label], candidates) { break }
     for _ in 0..splits_per_rule {
+      invariant every candidate in candidates {
+        is_admissible(candidate.rule, examples, columns, remaining, options)
+      }
+
       cases = split(examples, remaining, label, options.held_out_percent, edit rng)
       grown = grow(examples, columns, cases, options.max_conditions, options.min_coverage)
       pruned = prune(grown, examples, cases)
@@ -37,6 +45,7 @@ pub fn next_rule(
 
       // The order in which the conditions were grown is an accident of the split.
       rule = Rule.new(settled.sorted_by(condition => condition.field[..]), label)
+      prove tests_only(rule.conditions, columns)
       if assess(rule, examples, columns, remaining, options.min_coverage) is some(candidate) {
         candidates.push(candidate)
       }
@@ -57,6 +66,22 @@ pub spec fn is_admissible(
   rule.conditions.size <= options.max_conditions
     and tests_only(rule.conditions, columns)
     and match_count(rule, examples, remaining) >= options.min_coverage
+    and has_commonest_label(rule, examples, remaining)
+}
+
+spec fn has_commonest_label(rule: Rule, examples: [Example], indexes: [Int]) -> Bool {
+  every other: Text {
+    match_votes(rule, other, examples, indexes) <= match_votes(rule, rule.label, examples, indexes)
+  }
+}
+
+// How many of these examples match the rule and have the label.
+pub spec fn match_votes(rule: Rule, label: Str, examples: [Example], indexes: [Int]) -> Int {
+  indexes.count(
+    index => 0 <= index < examples.size
+      and rule.matches(examples[index].record)
+      and examples[index].label == label
+  )
 }
 
 pub spec fn match_count(rule: Rule, examples: [Example], indexes: [Int]) -> Int {
@@ -102,6 +127,7 @@ fn assess(
   claim if result is some(candidate) {
     identical(candidate.rule, old rule)
       and match_count(old rule, examples, remaining) >= min_coverage
+      and has_commonest_label(old rule, examples, remaining)
   }
 
   matched = remaining.filter(index => rule.matches(examples[index].record))
