@@ -8,10 +8,10 @@ import ./lists {
 import ./options { Options }
 import ./problems { ForbiddenInFixedRule, NoExamples }
 import ./promises {
-  avoids, can_test_all, has_no_forbidden_field, is_good_input, keeps_promises,
-  starts_with_fixed_rules,
+  avoids, can_test_all, has_no_forbidden_field, is_best_fallback, is_good_input, is_left,
+  keeps_promises, left_count, starts_with_fixed_rules, votes_left,
 }
-import ./records { Example, commonest_label }
+import ./records { Example, commonest_label, label_count }
 import ./rules { Rule }
 import ./search { match_count, match_votes, next_rule }
 
@@ -54,12 +54,19 @@ fn cover(examples: [Example], columns: [Column], options: Options) -> List<Row> 
 fn finish(rows: [Row], fallback: Str, examples: [Example], options: Options) -> RuleList {
   proved require is_sound_draft(rows, examples, options)
   proved require rows.size <= options.fixed.size + options.max_rules
+  proved require is_best_fallback(fallback, rows, examples)
   claim succeeds == every rule in options.fixed { can_test_all(rule.conditions, examples) }
   claim if succeeds { keeps_promises(result.rows, examples, options) }
 
   // A rule just above the fallback changes no decision if it gives the same label.
   var needed = rows.size
-  while needed > options.fixed.size and rows[needed - 1].rule.label == fallback { needed -= 1 }
+  while needed > options.fixed.size and rows[needed - 1].rule.label == fallback {
+    invariant is_best_fallback(fallback, rows[..needed], examples)
+    invariant needed == options.fixed.size or left_count(rows[..needed], examples) > 0
+
+    needed -= 1
+    proof dropping_a_row(rows, needed, examples)
+  }
 
   list = close(rows[..needed], fallback).recount(examples)
 
@@ -71,11 +78,17 @@ fn finish(rows: [Row], fallback: Str, examples: [Example], options: Options) -> 
     later_rows_change_nothing(list.rows, rows, at, examples)
   }
 
+  proof same_rules_leave_the_same(list.rows[..needed], rows[..needed], examples)
   list
 }
 
 // Returns the positions of the examples that match none of the rules.
 fn left_by(rows: [Row], examples: [Example]) -> List<Int> {
+  claim result.size == left_count(rows, examples)
+  claim every label: Text {
+    label_count(label, examples, result) == votes_left(rows, label, examples)
+  }
+
   claim every rule: Rule {
     match_count(rule, examples, result) == coverage_below(rows, rule, examples)
   }
@@ -88,6 +101,11 @@ fn left_by(rows: [Row], examples: [Example]) -> List<Int> {
 
   var left = List<Int>()
   for index, example in examples {
+    invariant left.size == left_count(rows, examples[..index])
+    invariant every label: Text {
+      label_count(label, examples, left) == votes_left(rows, label, examples[..index])
+    }
+
     invariant every rule: Rule {
       match_count(rule, examples, left) == coverage_below(rows, rule, examples[..index])
     }
@@ -121,6 +139,7 @@ fn check_fixed_rules(options: Options) fails ForbiddenInFixedRule {
 spec fn is_sound_draft(rows: [Row], examples: [Example], options: Options) -> Bool {
   starts_with_fixed_rules(rows, options)
     and has_no_forbidden_field(rows, options)
+    and (rows.size == options.fixed.size or left_count(rows, examples) > 0)
     and every at, row in rows {
       if at < options.fixed.size {
         row.origin is :fixed
@@ -128,7 +147,7 @@ spec fn is_sound_draft(rows: [Row], examples: [Example], options: Options) -> Bo
         row.origin is :learned
           and can_test_all(row.rule.conditions, examples)
           and row.rule.conditions.size <= options.max_conditions
-          and coverage_of(rows, at, examples) >= options.min_coverage
+          and coverage_of(rows, at, examples) >= max(options.min_coverage, 1)
           and gives_commonest_label(rows, at, examples)
       }
     }
@@ -136,10 +155,7 @@ spec fn is_sound_draft(rows: [Row], examples: [Example], options: Options) -> Bo
 
 // How many examples a rule would decide if it came after these rows.
 spec fn coverage_below(rows: [Row], rule: Rule, examples: [Example]) -> Int {
-  examples.count(
-    example => rule.matches(example.record)
-      and every row in rows { not row.rule.matches(example.record) }
-  )
+  examples.count(example => rule.matches(example.record) and is_left(rows, example.record))
 }
 
 // How many of those have the label.
@@ -147,7 +163,7 @@ spec fn votes_below(rows: [Row], rule: Rule, label: Str, examples: [Example]) ->
   examples.count(
     example => example.label == label
       and rule.matches(example.record)
-      and every row in rows { not row.rule.matches(example.record) }
+      and is_left(rows, example.record)
   )
 }
 
@@ -155,6 +171,8 @@ spec fn votes_below(rows: [Row], rule: Rule, label: Str, examples: [Example]) ->
 proof fn adding_a_row(rows: [Row], row: Row, examples: [Example]) {
   spec longer = rows + [row]
 
+  claim left_count(longer, examples)
+    == left_count(rows, examples) - coverage_below(rows, row.rule, examples)
   claim coverage_of(longer, rows.size, examples) == coverage_below(rows, row.rule, examples)
   claim every label: Text {
     votes_at(longer, rows.size, label, examples) == votes_below(rows, row.rule, label, examples)
@@ -165,5 +183,23 @@ proof fn adding_a_row(rows: [Row], row: Row, examples: [Example]) {
       and gives_commonest_label(longer, at, examples) == gives_commonest_label(rows, at, examples)
   } by {
     later_rows_change_nothing(longer, rows, at, examples)
+  }
+}
+
+// Without the row at this position, what it decided is left as well.
+proof fn dropping_a_row(rows: [Row], at: Int, examples: [Example]) {
+  require 0 <= at < rows.size
+  claim left_count(rows[..at], examples) >= left_count(rows[..at + 1], examples)
+  claim every label: Text {
+    votes_left(rows[..at], label, examples)
+      == votes_left(rows[..at + 1], label, examples) + votes_at(rows, at, label, examples)
+  }
+}
+
+proof fn same_rules_leave_the_same(a: [Row], b: [Row], examples: [Example]) {
+  require lists.have_same_rules(a, b)
+  claim left_count(a, examples) == left_count(b, examples)
+  claim every label: Text {
+    votes_left(a, label, examples) == votes_left(b, label, examples)
   }
 }

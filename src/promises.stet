@@ -3,7 +3,7 @@ import ./conditions { Condition }
 import ./lists { Row, gives_commonest_label, has_exact_counts }
 import ./meaning { can_test, is_finite }
 import ./options { Options }
-import ./records { Example }
+import ./records { Example, Record, wins }
 
 pub spec fn is_good_input(examples: [Example], options: Options) -> Bool {
   not examples.is_empty()
@@ -54,6 +54,7 @@ pub spec fn keeps_promises(rows: [Row], examples: [Example], options: Options) -
     and has_no_forbidden_field(rows, options)
     and stays_within_limits(rows, options)
     and has_best_labels(rows, examples)
+    and has_best_fallback(rows, examples)
 }
 
 pub spec fn starts_with_fixed_rules(rows: [Row], options: Options) -> Bool {
@@ -80,7 +81,8 @@ pub spec fn avoids(conditions: [Condition], forbidden: [Text]) -> Bool {
 spec fn stays_within_limits(rows: [Row], options: Options) -> Bool {
   rows.size <= options.fixed.size + options.max_rules + 1 and every row in rows {
     if row.origin is :learned {
-      row.covered >= options.min_coverage and row.rule.conditions.size <= options.max_conditions
+      row.covered >= max(options.min_coverage, 1)
+        and row.rule.conditions.size <= options.max_conditions
     }
   }
 }
@@ -89,4 +91,42 @@ spec fn has_best_labels(rows: [Row], examples: [Example]) -> Bool {
   every at, row in rows {
     row.origin is not :learned or gives_commonest_label(rows, at, examples)
   }
+}
+
+// The last learned rule has to leave the fallback some examples, and give another label.
+spec fn has_best_fallback(rows: [Row], examples: [Example]) -> Bool {
+  fallback = rows.last() else return false
+  above = rows[..rows.size - 1]
+  if above.last() is some(row) and row.origin is :learned {
+    if left_count(above, examples) == 0 or row.rule.label == fallback.rule.label { return false }
+  }
+
+  is_best_fallback(fallback.rule.label, above, examples)
+}
+
+// The examples that the rows leave choose the label. If there are none, all the examples do.
+pub spec fn is_best_fallback(label: Str, rows: [Row], examples: [Example]) -> Bool {
+  if left_count(rows, examples) > 0 {
+    wins_below(rows, label, examples)
+  } else {
+    wins_below([], label, examples)
+  }
+}
+
+spec fn wins_below(rows: [Row], label: Str, examples: [Example]) -> Bool {
+  every other: Text {
+    wins(label, votes_left(rows, label, examples), other, votes_left(rows, other, examples))
+  }
+}
+
+pub spec fn left_count(rows: [Row], examples: [Example]) -> Int {
+  examples.count(example => is_left(rows, example.record))
+}
+
+pub spec fn votes_left(rows: [Row], label: Str, examples: [Example]) -> Int {
+  examples.count(example => is_left(rows, example.record) and example.label == label)
+}
+
+pub spec fn is_left(rows: [Row], record: Record) -> Bool {
+  every row in rows { not row.rule.matches(record) }
 }

@@ -15,6 +15,7 @@ pub spec fn label_count(label: Str, examples: [Example], indexes: [Int]) -> Int 
 
 pub fn label_counts(examples: [Example], indexes: [Int]) -> Map<Text, Int> {
   claim result.is_empty() == indexes.is_empty()
+  claim every _, count in result { count > 0 }
   claim every label: Text {
     (result.get(label) else 0) == label_count(label, examples, indexes)
   }
@@ -24,9 +25,19 @@ pub fn label_counts(examples: [Example], indexes: [Int]) -> Map<Text, Int> {
   counts
 }
 
+// More votes win, and a tie goes to the label that sorts first.
+pub spec fn wins(label: Str, votes: Int, other: Str, other_votes: Int) -> Bool {
+  votes > other_votes or (votes == other_votes and label <= other)
+}
+
 // Returns the label that most of these examples have. A tie goes to the one that sorts first.
 pub fn commonest_label(examples: [Example], indexes: [Int]) -> Text? {
   claim (result is none) == indexes.is_empty()
+  claim if result is some(best) {
+    every other: Text {
+      wins(best, label_count(best, examples, indexes), other, label_count(other, examples, indexes))
+    }
+  }
 
   counts = label_counts(examples, indexes)
   counts.keys().min_by(label => (-counts[label], label[..]))

@@ -5,7 +5,7 @@ import ./growth { grow, settle_thresholds, tests_only }
 import ./information { Case, Tally, evidence }
 import ./options { HeldOutPercent, Options }
 import ./pruning { prune }
-import ./records { Example, label_counts }
+import ./records { Example, label_count, label_counts }
 import ./rules { Rule }
 
 // With one split, an unlucky choice of held-out examples could spoil a rule or end the list early.
@@ -66,6 +66,7 @@ pub spec fn is_admissible(
   rule.conditions.size <= options.max_conditions
     and tests_only(rule.conditions, columns)
     and match_count(rule, examples, remaining) >= options.min_coverage
+    and 0 < match_count(rule, examples, remaining) < remaining.size
     and has_commonest_label(rule, examples, remaining)
 }
 
@@ -127,16 +128,22 @@ fn assess(
   claim if result is some(candidate) {
     identical(candidate.rule, old rule)
       and match_count(old rule, examples, remaining) >= min_coverage
+      and 0 < match_count(old rule, examples, remaining) < remaining.size
       and has_commonest_label(old rule, examples, remaining)
   }
 
   matched = remaining.filter(index => rule.matches(examples[index].record))
   if matched.size < min_coverage { return none }
+  if matched.is_empty() or matched.size == remaining.size { return none }
 
   all = label_counts(examples, remaining)
   inside = label_counts(examples, matched)
   var outside = copy all
   for label, count in inside { outside[label] -= count }
+
+  prove every label: Text {
+    label_count(label, examples, matched) == match_votes(rule, label, examples, remaining)
+  }
 
   covered = tally_for(rule.label, inside)
   if covered.positives < largest(inside) { return none }
@@ -158,7 +165,11 @@ fn tally_for(label: Str, counts: Map<Text, Int>) -> Tally {
 }
 
 // How many examples a fallback would get right.
-fn largest(counts: Map<Text, Int>) -> Int { counts.values().max() else 0 }
+fn largest(counts: Map<Text, Int>) -> Int {
+  claim every _, count in counts { count <= result }
+
+  counts.values().max() else 0
+}
 
 // The bits that it takes to pick the label, and each condition's field, value and direction.
 fn bits_to_state(rule: Rule, columns: [Column], label_count: Int) -> F64 {
