@@ -5,6 +5,7 @@ pub module
 
 import csv
 import ./src/conditions
+import ./src/harms
 import ./src/learner
 import ./src/lists
 import ./src/options as choices
@@ -45,8 +46,16 @@ pub fn learn(examples: [Example], options: Options = Options {}) -> RuleList
     fails BadExample | ForbiddenInFixedRule | NoExamples | UnknownForbiddenField {
   claim succeeds == promises.is_good_input(examples, options)
   claim if succeeds { promises.keeps_promises(result.rows, examples, options) }
+  claim if succeeds { harms.counts_each_once(result.rows, examples) }
+  claim if succeeds {
+    every label: Text {
+      harms.is_no_worse_than(label, result.rows, options.fixed.size, examples)
+    }
+  }
 
-  learner.learn(examples, options)
+  list = learner.learn(examples, options)
+  proof harms.promises_prevent_harm(list, examples, options)
+  list
 }
 
 // Reads one example from each row under a header. `label` names the column of decisions. The

@@ -67,16 +67,6 @@ proof fn adding_a_row(rows: [Row], row: Row, examples: [Example]) {
   }
 }
 
-// Without the row at this position, what it decided is left as well.
-proof fn dropping_a_row(rows: [Row], at: Int, examples: [Example]) {
-  require 0 <= at < rows.size
-  claim left_count(rows[..at], examples) >= left_count(rows[..at + 1], examples)
-  claim every label: Text {
-    votes_left(rows[..at], label, examples)
-      == votes_left(rows[..at + 1], label, examples) + votes_at(rows, at, label, examples)
-  }
-}
-
 proof fn same_rules_leave_the_same(a: [Row], b: [Row], examples: [Example]) {
   require lists.have_same_rules(a, b)
   claim left_count(a, examples) == left_count(b, examples)

@@ -8,8 +8,8 @@ import ./lists {
 import ./options { Options }
 import ./problems { ForbiddenInFixedRule, NoExamples }
 import ./promises {
-  avoids, can_test_all, has_no_forbidden_field, is_best_fallback, is_good_input, is_left,
-  keeps_promises, left_count, starts_with_fixed_rules, votes_left,
+  avoids, can_test_all, decided_or_left, has_no_forbidden_field, is_best_fallback, is_good_input,
+  is_left, keeps_promises, left_count, starts_with_fixed_rules, votes_left,
 }
 import ./records { Example, commonest_label, label_count }
 import ./rules { Rule }
@@ -67,7 +67,7 @@ fn finish(rows: [Row], fallback: Str, examples: [Example], options: Options) -> 
     invariant needed == options.fixed.size or left_count(rows[..needed], examples) > 0
 
     needed -= 1
-    proof dropping_a_row(rows, needed, examples)
+    proof decided_or_left(rows, needed, examples)
   }
 
   list = close(rows[..needed], fallback).recount(examples)

@@ -1,6 +1,6 @@
 // What `learn` promises: which input it accepts, and what holds of the rows that it returns.
 import ./conditions { Condition }
-import ./lists { Row, gives_commonest_label, has_exact_counts }
+import ./lists { Row, coverage_of, gives_commonest_label, has_exact_counts, mistakes_of, votes_at }
 import ./meaning { can_test, is_finite }
 import ./options { Options }
 import ./records { Example, Record, wins }
@@ -129,4 +129,17 @@ pub spec fn votes_left(rows: [Row], label: Str, examples: [Example]) -> Int {
 
 pub spec fn is_left(rows: [Row], record: Record) -> Bool {
   every row in rows { not row.rule.matches(record) }
+}
+
+// A row decides each example that reaches it rightly or wrongly, or else leaves it to the next.
+pub proof fn decided_or_left(rows: [Row], at: Int, examples: [Example]) {
+  require 0 <= at < rows.size
+  claim left_count(rows[..at], examples)
+    == left_count(rows[..at + 1], examples) + coverage_of(rows, at, examples)
+  claim coverage_of(rows, at, examples)
+    == votes_at(rows, at, rows[at].rule.label, examples) + mistakes_of(rows, at, examples)
+  claim every label: Text {
+    votes_left(rows[..at], label, examples)
+      == votes_left(rows[..at + 1], label, examples) + votes_at(rows, at, label, examples)
+  }
 }
