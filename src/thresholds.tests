@@ -20,3 +20,19 @@ test "even neighboring floats are told apart" {
   expect found.accepts(:number(inside)) and not found.accepts(:number(outside))
   expect side_of(found) == if inside < outside { Side.lower } else { Side.upper }
 }
+
+type Digits = Int where 1 <= it <= 999_999
+type Exponent = Int where -300 <= it <= 300
+
+test "no number in the gap is rounder" (low: Digits, width: Digits, exponent: Exponent) {
+  // The roundest are the multiples of the largest power of ten that has any in the gap.
+  var unit = 10_000_000
+  while low.round_up(unit) > low + width { unit /= 10 }
+  roundest = List.filled_by(10, n => low.round_up(unit) + n * unit).filter(n => n <= low + width)
+
+  sign = each(1, -1)
+  inside = Threshold(F64.from_decimal(sign * low, exponent))
+  outside = Threshold(F64.from_decimal(sign * (low + width), exponent))
+  expect separating_test(inside, outside) is :compare(_, threshold)
+    and roundest.any(digits => F64.from_decimal(sign * digits, exponent) == threshold)
+}
