@@ -8,6 +8,7 @@ import ./src/conditions
 import ./src/harms
 import ./src/learner
 import ./src/lists
+import ./src/meaning
 import ./src/options as choices
 import ./src/problems
 import ./src/promises
@@ -45,6 +46,10 @@ pub type BadCsv = spreadsheets.BadCsv
 pub fn learn(examples: [Example], options: Options = Options {}) -> RuleList
     fails BadExample | ForbiddenInFixedRule | NoExamples | UnknownForbiddenField {
   claim succeeds == promises.is_good_input(examples, options)
+  claim if fails BadExample { index, field, flaw } {
+    meaning.has_flaw_at(examples, index, field, flaw)
+  }
+
   claim if succeeds { promises.keeps_promises(result.rows, examples, options) }
   claim if succeeds { harms.counts_each_once(result.rows, examples) }
   claim if succeeds {

@@ -1,4 +1,5 @@
 // Finds the fields that rules may be learned from, and checks their values.
+import ./meaning { has_flaw_at }
 import ./problems { BadExample, Flaw, UnknownForbiddenField }
 import ./promises { has_category, has_good_fields, has_number, is_field, is_usable }
 import ./records { Example, Value }
@@ -7,6 +8,7 @@ import ./records { Example, Value }
 // forbidden fields are never looked at.
 pub fn allowed_fields(examples: [Example], forbidden: [Text]) -> List<Text> {
   claim succeeds == has_good_fields(examples, forbidden)
+  claim if fails BadExample { index, field, flaw } { has_flaw_at(examples, index, field, flaw) }
   claim if succeeds {
     every field in result { not forbidden.has(field) and is_usable(field, examples) }
   }
@@ -37,6 +39,9 @@ fn field_names(examples: [Example]) -> Set<Text> {
 // Every example has to have the field, and its first value settles whether it's numeric.
 fn check_field(examples: [Example], field: Str) fails BadExample {
   claim succeeds == is_usable(field, examples)
+  claim if fails BadExample { index, field: named, flaw } {
+    has_flaw_at(examples, index, named, flaw)
+  }
 
   var first = Value.missing
   for index, example in examples {

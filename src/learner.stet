@@ -5,8 +5,9 @@ import ./fields { allowed_fields }
 import ./lists {
   Row, RuleList, close, coverage_of, gives_commonest_label, later_rows_change_nothing, votes_at,
 }
+import ./meaning { has_flaw_at }
 import ./options { Options }
-import ./problems { ForbiddenInFixedRule, NoExamples }
+import ./problems { BadExample, ForbiddenInFixedRule, NoExamples }
 import ./promises {
   avoids, can_test_all, decided_or_left, has_no_forbidden_field, is_best_fallback, is_good_input,
   is_left, keeps_promises, left_count, starts_with_fixed_rules, votes_left,
@@ -19,6 +20,7 @@ part drafts
 
 pub fn learn(examples: [Example], options: Options) -> RuleList {
   claim succeeds == is_good_input(examples, options)
+  claim if fails BadExample { index, field, flaw } { has_flaw_at(examples, index, field, flaw) }
   claim if succeeds { keeps_promises(result.rows, examples, options) }
 
   usual_label = commonest_label(examples, left_by([], examples)) else fail NoExamples {}
@@ -58,6 +60,7 @@ fn finish(rows: [Row], fallback: Str, examples: [Example], options: Options) -> 
   proved require rows.size <= options.fixed.size + options.max_rules
   proved require is_best_fallback(fallback, rows, examples)
   claim succeeds == every rule in options.fixed { can_test_all(rule.conditions, examples) }
+  claim if fails BadExample { index, field, flaw } { has_flaw_at(examples, index, field, flaw) }
   claim if succeeds { keeps_promises(result.rows, examples, options) }
 
   // A rule just above the fallback changes no decision if it gives the same label.

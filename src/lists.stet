@@ -1,6 +1,6 @@
 // A finished rule list: running it, and counting what each rule decides.
 import json { Json }
-import ./meaning { can_test, shows_flaw }
+import ./meaning { can_test, has_flaw_at, shows_flaw }
 import ./problems { BadExample, BadField }
 import ./records { Example, Record }
 import ./rules { Rule }
@@ -114,9 +114,7 @@ pub fn RuleList.recount(self, examples: [Example]) -> RuleList fails BadExample 
   claim if succeeds { have_same_rules(result.rows, @rows) }
   claim if succeeds { has_exact_counts(result.rows, examples) }
   claim succeeds == every example in examples { can_run(@rows, example.record) }
-  claim if fails BadExample { index, field, flaw } {
-    examples.get(index) is some(example) and shows_flaw(example.record, field, flaw)
-  }
+  claim if fails BadExample { index, field, flaw } { has_flaw_at(examples, index, field, flaw) }
 
   claim never panics
   claim terminates

@@ -2,7 +2,7 @@
 // mustn't call it.
 import ./conditions { Comparison, Condition, Test }
 import ./problems { Flaw }
-import ./records { Record, Value }
+import ./records { Example, Record, Value }
 
 // Whether the record can be asked all of these conditions.
 pub spec fn can_test(conditions: [Condition], record: Record) -> Bool {
@@ -31,6 +31,10 @@ pub spec fn shows_flaw(record: Record, field: Text, flaw: Flaw) -> Bool {
     :not_a_category => record.get(field) is some(:number(_))
     :not_finite => record.get(field) is some(value) and not is_finite(value)
   }
+}
+
+pub spec fn has_flaw_at(examples: [Example], index: Int, field: Text, flaw: Flaw) -> Bool {
+  examples.get(index) is some(example) and shows_flaw(example.record, field, flaw)
 }
 
 // Whether all of the conditions are true of a record that can be asked them.

@@ -77,6 +77,8 @@ fn is_comparison_char(c: Char) -> Bool { c is '<' | '>' | '=' | '!' }
 // Reads a handwritten rule, such as `if amount > 5000 and region is not "New York" then review`.
 // The rule keeps the text exactly as it was written.
 pub fn Rule.parse(wording: Str) -> Rule fails ParseError {
+  claim if succeeds { result.wording == wording }
+
   var scanner = scan.new(wording), conditions = List<Condition>()
   if not eat_keyword(edit scanner, "otherwise") {
     if not eat_keyword(edit scanner, "if") { fail scanner.error("expected `if` or `otherwise`") }
