@@ -121,7 +121,10 @@ pub fn RuleList.recount(self, examples: [Example]) -> RuleList fails BadExample 
 
   var covered = List.filled(@rows.size, 0), mistakes = List.filled(@rows.size, 0)
   for index, example in examples {
+    // Each row's coverage is exact for the examples so far.
     invariant every at in 0..@rows.size { covered[at] == coverage_of(@rows, at, examples[..index]) }
+
+    // So are its mistakes.
     invariant every at in 0..@rows.size {
       mistakes[at] == mistakes_of(@rows, at, examples[..index])
     }

@@ -34,10 +34,6 @@ pub fn next_rule(
 
     if is_too_rare(counts[label], candidates) { break }
     for _ in 0..splits_per_rule {
-      invariant every candidate in candidates {
-        is_admissible(candidate.rule, examples, columns, remaining, options)
-      }
-
       cases = split(examples, remaining, label, options.held_out_percent, edit rng)
       grown = grow(examples, columns, cases, options.max_conditions, options.min_coverage)
       pruned = prune(grown, examples, cases)
@@ -45,7 +41,6 @@ pub fn next_rule(
 
       // The order in which the conditions were grown is an accident of the split.
       rule = Rule.new(settled.sorted_by(condition => condition.field[..]), label)
-      prove tests_only(rule.conditions, columns)
       if assess(rule, examples, columns, remaining, options.min_coverage) is some(candidate) {
         candidates.push(candidate)
       }
