@@ -12,6 +12,8 @@
 4. No learned rule decides fewer of my records than the minimum that I chose. A record that an earlier rule took doesn't count.
 5. There are no more learned rules than I allowed, and none is longer than I allowed.
 6. Every record gets one decision, from the first rule that it matches.
+7. `learn`, `decide` and `recount` refuse my input only for a reason that README.md gives.
+8. The learned rules never leave me with more mistakes on my records than I'd have without them.
 
 ## Other rules that a user would notice
 - Field names, categories and labels are compared exactly, so case and spaces matter. In a CSV, only numbers are trimmed.
@@ -21,6 +23,8 @@
 - A learned rule tests one category at a time, and never uses `=` or `!=`. Its conditions are in the order of their fields' names.
 - The order of a record's entries has no effect. Of two fields that gain the same, a rule tests the one whose name sorts first.
 - A learned threshold is the roundest number between the two values that it separates.
+- A learned rule decides at least one record, even if the minimum is 0, and leaves at least one for the fallback.
+- A learned rule has to save a mistake, unless its label is the commonest among the records that reach it.
 - No other label is commoner among the records that a learned rule decides.
 - The last learned rule never has the fallback's label, since it would change no decision.
 - A tie for the fallback goes to the label that sorts first. If the fixed rules leave no records, it's the commonest label of all.

@@ -80,14 +80,24 @@ For each label, it holds out some of the remaining records and grows a rule on t
 The search is greedy, so a shorter or better list may exist, and a pattern that shows in no single field may be missed. A handful of records may be too few to support any rule. With 20 fields and three labels, 5,000 records take about 0.3 seconds, and 50,000 about 3. More labels and rules take longer.
 
 ## What's proved
-Whenever `learn` returns a list:
-- Each row's `covered` and `mistakes` are exactly what running the list on the examples gives. That holds for `recount` too.
-- The fixed rules come first, in their order, with their wording, conditions and labels unchanged.
+`learn` refuses the bad input that's listed under Calls, and no other. Whenever it returns a list:
+- Each row's `covered` and `mistakes` are exactly what running the list on the examples gives, and each example is counted once.
+- The fixed rules come first, in their order, with their wording, conditions and labels unchanged. `Rule.parse` keeps the words that you gave it.
 - No rule has a condition on a forbidden field.
-- Each learned rule decides at least `min_coverage` examples and has at most `max_conditions` conditions, and there are at most `max_rules` of them. The coverage is checked for every proposed rule, and one that falls short is dropped.
+- Each learned rule decides at least `min_coverage` examples, and at least one. It has at most `max_conditions` conditions, and there are at most `max_rules` of them.
+- No label is commoner than a learned rule's own among the examples that it decides. This and the coverage are checked for every proposed rule, and one that falls short is dropped.
+- The fallback gives the commonest label of the examples that reach it, or of all of them if the fixed rules leave none. A tie goes to the label that sorts first. The last learned rule has another label.
+- The learned rules and the fallback together make no more mistakes on the examples than any single label would in their place.
 
-Whenever `decide` answers, it gives the label of the first rule that matches.
+A rule matches a record just when each of its comparisons and tests is true of that field's value, with missing values as under Writing a rule. That covers every record that `decide` accepts.
+
+`decide` answers just when the record has every field that the list tests, with a value that's missing, or of the right kind and finite. It gives the label of the first rule that matches. `recount` succeeds just when that's so of every example, and then gives the same rules with exact counts. Neither can panic or loop forever.
+
+The definitions are in src/meaning.stet, src/lists.stet, src/promises.stet and src/harms.stet.
 
 ## What's only tested or checked
-- Tested: what each condition means, that a rule's wording says what it does, the printed table, CSV and JSON, that `learn` accepts good input and refuses bad, and how good the learned rules are. The promises above are also tested by a separate reader of the printed rules.
-- Checked at run time: that a list read from JSON ends with a rule that matches every record. Its counts are taken on trust. Some indexes and sums are checked too, and aren't proved.
+- **The search.** The proofs would allow a list with no learned rules. Tests cover how good the rules are, growing and pruning, round thresholds, ties between fields, the defaults, and the effect of `seed` and `held_out_percent`. They also cover that a forbidden field's values have no effect on the list.
+- **That `learn` finishes without a panic.** Some of its indexes and sums are checked at run time, and aren't proved. It's tested on generated records, extreme numbers and awkward names, and on 50,000 records.
+- **Words.** The proofs are about a rule's conditions. That its wording says the same is tested, partly by a separate reader of the printed rules. So are the printed table, CSV and JSON.
+- **Which reason a refusal gives,** and its message. It's only proved that the field which a `BadExample` or a `BadField` names is absent, not finite, or of the kind that it complains of.
+- **A list that's read from JSON** is checked at run time to end with a rule that matches every record. Its counts and origins are taken on trust.
