@@ -60,3 +60,15 @@ test "the chosen share of the positives and of the negatives is held out, to the
   expect held_out_at(37) == Tally { positives: 4, negatives: 74 }
   expect held_out_at(99) == Tally { positives: 10, negatives: 198 }
 }
+
+// A try shows in the random numbers that its split uses up.
+test "each label gets three tries, each with a fresh split" {
+  examples = examples_of([("a", "p", 30), ("b", "q", 20)])
+  var rng = random.new(0), expected = random.new(0)
+  _ = next_rule(examples, [Column.new("x", examples)], positions(examples), Options {}, edit rng)
+  for label in ["p", "p", "p", "q", "q", "q"] {
+    _ = split(examples, positions(examples), label, 33, edit expected)
+  }
+
+  expect rng.float() == expected.float()
+}
