@@ -1,0 +1,18 @@
+// Histories where a label gets likelier as a number grows or shrinks.
+import rulelist { Example, Options, learn }
+import ./samples { mistakes, wordings }
+
+// Each x from 0 to 49 has 20 examples, and `denials` says how many of them are denied.
+fn graded(denials: fn(Int) -> Int) -> List<Example> {
+  List.filled_by(1000, at => Example {
+    record: Map.of_pairs([("x", :number(F64(at / 20)))]),
+    label: if at % 20 < denials(at / 20) { "deny" } else { "approve" },
+  })
+}
+
+test "a rule that denies doesn't take in a band that's mostly approved" {
+  band_start = each(27, 35)
+  examples = graded(x => if x >= 45 { 20 } else if x >= band_start { 6 } else { 0 })
+  expect wordings(learn(examples, Options { max_rules: each(1, 10) }))
+    == ["if x >= 45 then deny", "otherwise approve"]
+}
