@@ -16,3 +16,21 @@ test "a rule that denies doesn't take in a band that's mostly approved" {
   expect wordings(learn(examples, Options { max_rules: each(1, 10) }))
     == ["if x >= 45 then deny", "otherwise approve"]
 }
+
+type Width = Int where 3 <= it <= 20
+type Minority = Int where 0 <= it < 10
+
+test "where one threshold is the best that any list can do, the list does as well" (
+  sure: Width,
+  doubtful: Width,
+  denials: Minority,
+  is_rising: Bool,
+  seed: Int,
+) {
+  examples = graded(x => {
+    from_end = if is_rising { 49 - x } else { x }
+    if from_end < sure { 20 } else if from_end < sure + doubtful { denials } else { 0 }
+  })
+
+  expect mistakes(learn(examples, Options { max_rules: each(1, 10), seed })) == doubtful * denials
+}
