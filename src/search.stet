@@ -35,13 +35,7 @@ pub fn next_rule(
     if is_too_rare(counts[label], candidates) { break }
     for _ in 0..splits_per_rule {
       cases = split(examples, remaining, label, options.held_out_percent, edit rng)
-      grown = grow(examples, columns, cases, options.max_conditions, options.min_coverage)
-      pruned = prune(grown, examples, cases)
-      settled = settle_thresholds(pruned, examples, columns, cases, options.min_coverage)
-
-      // The order in which the conditions were grown is an accident of the split.
-      rule = Rule.new(settled.sorted_by(condition => condition.field[..]), label)
-      if assess(rule, examples, columns, remaining, options.min_coverage) is some(candidate) {
+      if try_split(cases, label, examples, columns, remaining, options) is some(candidate) {
         candidates.push(candidate)
       }
     }
@@ -49,6 +43,38 @@ pub fn next_rule(
 
   // A rule ties with its opposite. The narrower one wins, leaving the usual label to the fallback.
   candidates.max_by(candidate => (candidate.saved, candidate.net_bits, -candidate.coverage))?.rule
+}
+
+// Grows and prunes one rule for the label, and returns it if it's worth having.
+fn try_split(
+  cases: [Case],
+  label: Str,
+  examples: [Example],
+  columns: [Column],
+  remaining: [Int],
+  options: Options,
+) -> Candidate? {
+  claim if result is some(found) {
+    is_admissible(found.rule, examples, columns, remaining, options)
+  }
+
+  grown = grow(examples, columns, cases, options.max_conditions, options.min_coverage)
+  pruned = prune(grown, examples, cases)
+  settled = settle_thresholds(pruned, examples, columns, cases, options.min_coverage)
+
+  // The clearest threshold may take in a band where other labels are commoner, so the settled
+  // rule gives way if it saves fewer mistakes.
+  var versions = [settled].list(), best: Candidate? = none
+  versions.push_unique(pruned)
+  for conditions in versions {
+    // The order in which the conditions were grown is an accident of the split.
+    rule = Rule.new(conditions.sorted_by(condition => condition.field[..]), label)
+    candidate = assess(rule, examples, columns, remaining, options.min_coverage) else continue
+    if best is some(rival) and rival.saved >= candidate.saved { continue }
+    best = candidate
+  }
+
+  best
 }
 
 pub spec fn is_admissible(
