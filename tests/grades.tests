@@ -34,3 +34,9 @@ test "where one threshold is the best that any list can do, the list does as wel
 
   expect mistakes(learn(examples, Options { max_rules: each(1, 10), seed })) == doubtful * denials
 }
+
+test "no rule is kept for records that would get its label anyway" {
+  examples = graded(x => if x >= 48 { 20 } else if x >= 30 { 6 } else { 0 })
+  expect wordings(learn(examples, Options { max_conditions: 1 }))
+    == ["if x >= 48 then deny", "otherwise approve"]
+}
