@@ -26,5 +26,6 @@
 - A learned rule decides at least one record, even if the minimum is 0, and leaves at least one for the fallback.
 - A learned rule has to save a mistake, unless its label is the commonest among the records that reach it.
 - No other label is commoner among the records that a learned rule decides.
-- The last learned rule never has the fallback's label, since it would change no decision.
+- A learned rule that changes no decision on my records is left out, unless a later rule or the fallback would then no longer have its records' commonest label. So the last learned rule never has the fallback's label.
+- A rule that's left out still used up one of `max_rules`.
 - A tie for the fallback goes to the label that sorts first. If the fixed rules leave no records, it's the commonest label of all.

@@ -67,6 +67,25 @@ proof fn adding_a_row(rows: [Row], row: Row, examples: [Example]) {
   }
 }
 
+// Without a row, those above it decide the same, and those below it and the fallback no fewer.
+proof fn removing_a_row(rows: [Row], gone: Int, examples: [Example]) {
+  require 0 <= gone < rows.size
+
+  spec shorter = rows[..gone] + rows[gone + 1..]
+
+  claim left_count(shorter, examples) >= left_count(rows, examples)
+  claim every at in gone..shorter.size {
+    coverage_of(shorter, at, examples) >= coverage_of(rows, at + 1, examples)
+  }
+
+  claim every at in 0..gone {
+    coverage_of(shorter, at, examples) == coverage_of(rows, at, examples)
+      and gives_commonest_label(shorter, at, examples) == gives_commonest_label(rows, at, examples)
+  } by {
+    later_rows_change_nothing(shorter, rows, at, examples)
+  }
+}
+
 proof fn same_rules_leave_the_same(a: [Row], b: [Row], examples: [Example]) {
   require lists.have_same_rules(a, b)
   claim left_count(a, examples) == left_count(b, examples)

@@ -12,11 +12,11 @@ import ./promises {
   avoids, can_test_all, decided_or_left, has_no_forbidden_field, is_best_fallback, is_good_input,
   is_left, keeps_promises, left_count, starts_with_fixed_rules, votes_left,
 }
-import ./records { Example, commonest_label, label_count }
+import ./records { Example, commonest_label, label_count, label_counts }
 import ./rules { Rule }
 import ./search { match_count, match_votes, next_rule }
 
-part drafts
+part drafts, trimming
 
 pub fn learn(examples: [Example], options: Options) -> RuleList {
   claim succeeds == is_good_input(examples, options)
@@ -54,7 +54,7 @@ fn cover(examples: [Example], columns: [Column], options: Options) -> List<Row> 
   rows
 }
 
-// Adds the fallback and the counts.
+// Drops the needless rules, and adds the fallback and the counts.
 fn finish(rows: [Row], fallback: Str, examples: [Example], options: Options) -> RuleList {
   proved require is_sound_draft(rows, examples, options)
   proved require rows.size <= options.fixed.size + options.max_rules
@@ -63,27 +63,18 @@ fn finish(rows: [Row], fallback: Str, examples: [Example], options: Options) -> 
   claim if fails BadExample { index, field, flaw } { has_flaw_at(examples, index, field, flaw) }
   claim if succeeds { keeps_promises(result.rows, examples, options) }
 
-  // A rule just above the fallback changes no decision if it gives the same label.
-  var needed = rows.size
-  while needed > options.fixed.size and rows[needed - 1].rule.label == fallback {
-    invariant is_best_fallback(fallback, rows[..needed], examples)
-    invariant needed == options.fixed.size or left_count(rows[..needed], examples) > 0
+  needed = trim(rows, fallback, examples, options)
+  list = close(copy needed, fallback).recount(examples)
 
-    needed -= 1
-    proof decided_or_left(rows, needed, examples)
-  }
-
-  list = close(rows[..needed], fallback).recount(examples)
-
-  prove every at in 0..needed {
-    list.rows[at].covered == coverage_of(rows, at, examples)
+  prove every at in 0..needed.size {
+    list.rows[at].covered == coverage_of(needed, at, examples)
       and gives_commonest_label(list.rows, at, examples)
-        == gives_commonest_label(rows, at, examples)
+        == gives_commonest_label(needed, at, examples)
   } by {
-    later_rows_change_nothing(list.rows, rows, at, examples)
+    later_rows_change_nothing(list.rows, needed, at, examples)
   }
 
-  proof same_rules_leave_the_same(list.rows[..needed], rows[..needed], examples)
+  proof same_rules_leave_the_same(list.rows[..needed.size], needed, examples)
   list
 }
 

@@ -9,3 +9,31 @@ test "every rule at the end that repeats the fallback is left out, but not one a
   expect finish(rows, "a", examples, Options { min_coverage: 1 }).rows.map(row => row.rule.wording)
     == ["if x < 1 then a", "if x < 2 then b", "otherwise a"]
 }
+
+// Each example is written as three letters: its x, its y and its label.
+fn trimmed(history: Str, wordings: [Str], fallback: Str) -> List<Text> {
+  examples = history.words().map(word => Example {
+    record: Map.of_pairs([("x", :category(word[..1])), ("y", :category(word[1..2]))]),
+    label: word[2..],
+  })
+
+  rows = wordings.map(wording => Row { rule: Rule.parse(wording), origin: :learned })
+  trim(rows, fallback, examples, Options { min_coverage: 1 }).map(row => row.rule.wording)
+}
+
+test "a rule that changes no decision stays if its mistakes would outvote a later rule" {
+  wordings = ["if x is p then a", "if y is p then a", "if x is r then b"]
+  others = "pqa pqa pqa qpa rqb qqa"
+  expect trimmed("ppb {others}", wordings, "a") == ["if x is r then b"]
+
+  // Now the second rule is needed, and decides two examples. A tie doesn't outvote it.
+  expect trimmed("rpa ppb ppb {others}", wordings, "a") == ["if y is p then a", "if x is r then b"]
+  expect trimmed("rpa ppb ppb ppb {others}", wordings, "a").size == 3
+}
+
+test "it also stays if they would outvote the fallback" {
+  wordings = ["if x is p then a", "if y is p then a", "if x is r then b"]
+  others = "ppa ppa rpa rqb qqa"
+  expect trimmed("pqb {others}", wordings, "a") == ["if y is p then a", "if x is r then b"]
+  expect trimmed("pqb pqb {others}", wordings, "a").size == 3
+}

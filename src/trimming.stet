@@ -1,0 +1,75 @@
+// Leaves out the learned rules that turn out to change no decision.
+part of learner
+
+// It works upward, since dropping a rule can make one above it needless, but never one below.
+fn trim(rows: [Row], fallback: Str, examples: [Example], options: Options) -> List<Row> {
+  proved require is_sound_draft(rows, examples, options)
+  proved require is_best_fallback(fallback, rows, examples)
+  claim is_sound_draft(result, examples, options) and result.size <= rows.size
+  claim is_best_fallback(fallback, result, examples)
+  claim result.size == options.fixed.size or result[result.size - 1].rule.label != fallback
+
+  var kept = copy rows
+  for at in reverse options.fixed.size..rows.size {
+    invariant is_sound_draft(kept, examples, options) and at <= kept.size <= rows.size
+    invariant is_best_fallback(fallback, kept, examples)
+    invariant kept.size == at or kept[kept.size - 1].rule.label != fallback
+
+    others = kept[..at] + kept[at + 1..]
+    proof removing_a_row(kept, at, examples)
+    proof decided_or_left(kept, at, examples)
+    if is_idle(kept, at, fallback, examples) and labels_stand(others, at, fallback, examples) {
+      kept = others
+    }
+  }
+
+  kept
+}
+
+// Whether each example that the rule decides would get the same label from the rules below it.
+fn is_idle(rows: [Row], at: Size, fallback: Str, examples: [Example]) -> Bool {
+  require at < rows.size
+  claim if at == rows.size - 1 and rows[at].rule.label == fallback { result }
+
+  decided_by(rows, at, examples).all(index => {
+    heir = rows[at + 1..].first_where(row => row.rule.matches(examples[index].record))
+    rows[at].rule.label == (heir?.rule.label else fallback)
+  })
+}
+
+// Whether the rules from this position on, and the fallback, each give their examples' commonest
+// label. The mistakes that a dropped rule hands down could outvote one of them.
+fn labels_stand(rows: [Row], from: Size, fallback: Str, examples: [Example]) -> Bool {
+  claim result
+    == (left_count(rows, examples) > 0
+      and is_best_fallback(fallback, rows, examples)
+      and every at in from..rows.size { gives_commonest_label(rows, at, examples) })
+
+  for at in from..rows.size {
+    votes = label_counts(examples, decided_by(rows, at, examples))
+    own = votes.get(rows[at].rule.label) else 0
+    if votes.any((_, count) => count > own) { return false }
+  }
+
+  commonest_label(examples, left_by(rows, examples)) is some(label) and label == fallback
+}
+
+// Returns the positions of the examples that the rule at this position decides.
+fn decided_by(rows: [Row], at: Size, examples: [Example]) -> List<Int> {
+  require at < rows.size
+  claim every label: Text {
+    label_count(label, examples, result) == votes_at(rows, at, label, examples)
+  }
+
+  var decided = List<Int>()
+  for index, example in examples {
+    invariant every label: Text {
+      label_count(label, examples, decided) == votes_at(rows, at, label, examples[..index])
+    }
+
+    if not rows[at].rule.matches(example.record) { continue }
+    if not rows[..at].any(row => row.rule.matches(example.record)) { decided.push(index) }
+  }
+
+  decided
+}
