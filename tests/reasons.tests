@@ -1,5 +1,5 @@
 // Clean histories that have more reasons for a decision than one rule has room for.
-import rulelist { Example, Options, learn, read_csv }
+import rulelist { Example, Options, Record, learn, read_csv }
 import ./samples { mistakes, wordings }
 
 test "five kinds that are always denied get five rules" {
@@ -7,4 +7,50 @@ test "five kinds that are always denied get five rules" {
   list = learn(read_csv("kind,y\n" + lines.join("").repeat(50), "y", []))
   expect wordings(list).sorted()
     == List.filled_by(5, kind => "if kind is {kind} then deny") + ["otherwise approve"]
+}
+
+test "rare reasons are found too, though a sweeping rule would be right 99 times in 100" {
+  lines =
+    List.filled_by(400, kind => if kind < 5 { "{kind},deny\n" } else { "k{kind % 50},approve\n" })
+  expect mistakes(learn(read_csv("kind,y\n" + lines.join("").repeat(20), "y", []))) == 0
+}
+
+type Several = Int where 1 <= it <= 10
+
+test "any way of sorting up to twenty kinds into two groups is learned exactly" (
+  denied: Several,
+  approved: Several,
+  max_conditions: Several,
+  seed: Int,
+) {
+  lines = List.filled_by(denied + approved, kind => "{kind},{kind < denied}\n")
+  examples = read_csv("kind,y\n" + lines.join("").repeat(60), "y", [])
+  expect mistakes(learn(examples, Options { max_rules: 20, max_conditions, seed })) == 0
+}
+
+type Count = Int where 40 <= it <= 100
+type Counts = List<Count> where 1 <= it.size <= 8
+
+// Each reason is a field of its own. `denials` says how many examples each one denies.
+test "any number of separate reasons to deny is learned exactly" (
+  denials: Counts,
+  approved_hundreds: Several,
+  is_numeric: Bool,
+  seed: Int,
+) {
+  var examples = List<Example>()
+  for reason in 0..=denials.size {
+    var record = Record()
+    for field in 0..denials.size {
+      flag = Int(field == reason)
+      record["{field}"] = if is_numeric { :number(F64(flag)) } else { :category("{flag}") }
+    }
+
+    examples.append(match denials.get(reason) {
+      some(count) => List.filled(count, Example { record, label: "deny" })
+      none => List.filled(approved_hundreds * 100, Example { record, label: "approve" })
+    })
+  }
+
+  expect mistakes(learn(examples, Options { seed })) == 0
 }
