@@ -14,7 +14,7 @@ import ./promises {
 }
 import ./records { Example, commonest_label, label_count, label_counts }
 import ./rules { Rule }
-import ./search { match_count, match_votes, next_rule }
+import ./search { Strategy, match_count, match_votes, next_rule }
 
 part drafts, trimming
 
@@ -23,16 +23,29 @@ pub fn learn(examples: [Example], options: Options) -> RuleList {
   claim if fails BadExample { index, field, flaw } { has_flaw_at(examples, index, field, flaw) }
   claim if succeeds { keeps_promises(result.rows, examples, options) }
 
-  usual_label = commonest_label(examples, left_by([], examples)) else fail NoExamples {}
+  if examples.is_empty() { fail NoExamples {} }
   check_fixed_rules(options)
   columns = allowed_fields(examples, options.forbidden).map(field => Column.new(field, examples))
-  rows = cover(examples, columns, options)
-  fallback = commonest_label(examples, left_by(rows, examples)) else usual_label
-  finish(rows, fallback, examples, options)
+
+  // A bold rule may sweep up examples that no later rule can then put right, and careful ones may
+  // run out of room. Only the finished lists show which was better.
+  bold = finish(cover(examples, columns, options, :bold), examples, options)
+  careful = finish(cover(examples, columns, options, :careful), examples, options)
+  if burden(careful) < burden(bold) { careful } else { bold }
+}
+
+// Another condition to read is worth it if it saves more than one mistake.
+fn burden(list: RuleList) -> Int {
+  list.rows.sum(row => row.mistakes + row.rule.conditions.size)
 }
 
 // Returns the fixed rules, and then each rule that's learned from what those above it leave.
-fn cover(examples: [Example], columns: [Column], options: Options) -> List<Row> {
+fn cover(
+  examples: [Example],
+  columns: [Column],
+  options: Options,
+  strategy: Strategy,
+) -> List<Row> {
   proved require every rule in options.fixed { avoids(rule.conditions, options.forbidden) }
   proved require every column in columns { not options.forbidden.has(column.field) }
   proved require every column in columns { column.agrees_with(examples) }
@@ -45,7 +58,8 @@ fn cover(examples: [Example], columns: [Column], options: Options) -> List<Row> 
     invariant rows.size == options.fixed.size + learned
     invariant is_sound_draft(rows, examples, options)
 
-    rule = next_rule(examples, columns, left_by(rows, examples), options, edit rng) else break
+    rule =
+      next_rule(examples, columns, left_by(rows, examples), options, strategy, edit rng) else break
     row = Row { rule, origin: :learned }
     proof adding_a_row(rows, row, examples)
     rows.push(row)
@@ -55,14 +69,16 @@ fn cover(examples: [Example], columns: [Column], options: Options) -> List<Row> 
 }
 
 // Drops the needless rules, and adds the fallback and the counts.
-fn finish(rows: [Row], fallback: Str, examples: [Example], options: Options) -> RuleList {
+fn finish(rows: [Row], examples: [Example], options: Options) -> RuleList {
   proved require is_sound_draft(rows, examples, options)
   proved require rows.size <= options.fixed.size + options.max_rules
-  proved require is_best_fallback(fallback, rows, examples)
   claim succeeds == every rule in options.fixed { can_test_all(rule.conditions, examples) }
   claim if fails BadExample { index, field, flaw } { has_flaw_at(examples, index, field, flaw) }
   claim if succeeds { keeps_promises(result.rows, examples, options) }
 
+  fallback = commonest_label(examples, left_by(rows, examples))
+    else commonest_label(examples, left_by([], examples))
+    else panic("`learn` refuses to start without examples")
   needed = trim(rows, fallback, examples, options)
   list = close(copy needed, fallback).recount(examples)
 

@@ -6,7 +6,7 @@ test "every rule at the end that repeats the fallback is left out, but not one a
 
   wordings = ["if x < 1 then a", "if x < 2 then b", "if x < 3 then a", "if x < 4 then a"]
   rows = wordings.map(wording => Row { rule: Rule.parse(wording), origin: :learned })
-  expect finish(rows, "a", examples, Options { min_coverage: 1 }).rows.map(row => row.rule.wording)
+  expect finish(rows, examples, Options { min_coverage: 1 }).rows.map(row => row.rule.wording)
     == ["if x < 1 then a", "if x < 2 then b", "otherwise a"]
 }
 

@@ -12,8 +12,12 @@ import ./rules { Rule }
 const splits_per_rule = 3
 
 // `saved` is how many fewer mistakes the list makes with this rule than without it. `net_bits` is
-// how much more it explains than it takes to state.
-data Candidate { rule: Rule, coverage: Int, saved: Int, net_bits: F64 }
+// how much more it explains than it takes to state. `sureness` is how many times rarer the other
+// labels are among its examples than among all that remain.
+data Candidate { rule: Rule, coverage: Int, saved: Int, net_bits: F64, sureness: F64 }
+
+// Whether the next rule should be the one that saves the most mistakes, or the surest.
+pub type Strategy = bold | careful
 
 // Grows and prunes rules for each label, and returns the best that's worth having.
 pub fn next_rule(
@@ -21,6 +25,7 @@ pub fn next_rule(
   columns: [Column],
   remaining: [Int],
   options: Options,
+  strategy: Strategy,
   edit rng: Rng,
 ) -> Rule? {
   claim if result is some(rule) { is_admissible(rule, examples, columns, remaining, options) }
@@ -42,7 +47,10 @@ pub fn next_rule(
   }
 
   // A rule ties with its opposite. The narrower one wins, leaving the usual label to the fallback.
-  candidates.max_by(candidate => (candidate.saved, candidate.net_bits, -candidate.coverage))?.rule
+  candidates.max_by(candidate => {
+    sureness = if strategy is :careful { candidate.sureness } else { 0.0 }
+    (sureness, candidate.saved, candidate.net_bits, -candidate.coverage)
+  })?.rule
 }
 
 // Grows and prunes one rule for the label, and returns it if it's worth having.
@@ -177,7 +185,11 @@ fn assess(
   // A rule for the commonest label may save nothing yet, but clear the way for a later one.
   saved = covered.positives + largest(outside) - largest(all)
   if saved == 0 and all.get(rule.label) != largest(all) { return none }
-  Candidate { rule, coverage: matched.size, saved, net_bits }
+
+  // Adding one example of each sort keeps a tiny rule from looking perfect.
+  share_wrong = (F64(covered.negatives) + 1.0) / (F64(matched.size) + 2.0)
+  sureness = F64(tally_for(rule.label, all).negatives) / F64(remaining.size) / share_wrong
+  Candidate { rule, coverage: matched.size, saved, net_bits, sureness }
 }
 
 fn tally_for(label: Str, counts: Map<Text, Int>) -> Tally {

@@ -65,7 +65,14 @@ test "the chosen share of the positives and of the negatives is held out, to the
 test "each label gets three tries, each with a fresh split" {
   examples = examples_of([("a", "p", 30), ("b", "q", 20)])
   var rng = random.new(0), expected = random.new(0)
-  _ = next_rule(examples, [Column.new("x", examples)], positions(examples), Options {}, edit rng)
+  _ = next_rule(
+    examples,
+    [Column.new("x", examples)],
+    positions(examples),
+    Options {},
+    each(Strategy.all),
+    edit rng,
+  )
   for label in ["p", "p", "p", "q", "q", "q"] {
     _ = split(examples, positions(examples), label, 33, edit expected)
   }

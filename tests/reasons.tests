@@ -1,12 +1,12 @@
 // Clean histories that have more reasons for a decision than one rule has room for.
 import rulelist { Example, Options, Record, learn, read_csv }
-import ./samples { mistakes, wordings }
+import ./samples { mistakes }
 
-test "five kinds that are always denied get five rules" {
+test "five kinds that are always denied are all denied, in five conditions" {
   lines = List.filled_by(12, kind => "{kind},{if kind < 5 { "deny" } else { "approve" }}\n")
   list = learn(read_csv("kind,y\n" + lines.join("").repeat(50), "y", []))
-  expect wordings(list).sorted()
-    == List.filled_by(5, kind => "if kind is {kind} then deny") + ["otherwise approve"]
+  expect mistakes(list) == 0
+  expect list.rows.sum(row => row.rule.conditions.size) == 5
 }
 
 test "rare reasons are found too, though a sweeping rule would be right 99 times in 100" {
