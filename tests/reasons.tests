@@ -54,3 +54,13 @@ test "any number of separate reasons to deny is learned exactly" (
 
   expect mistakes(learn(examples, Options { seed })) == 0
 }
+
+// Each of a hundred vendors has the same number of examples, and the first few are always denied.
+fn vendors(denied: Int, examples_each: Size) -> List<Example> {
+  lines = List.filled_by(100, vendor => "{vendor},{vendor < denied}\n")
+  read_csv("vendor,y\n" + lines.join("").repeat(examples_each), "y", [])
+}
+
+test "ten small vendors that are always denied are all found" {
+  expect mistakes(learn(vendors(10, 5))) == 0
+}
