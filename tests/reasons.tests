@@ -28,7 +28,7 @@ test "any way of sorting up to twenty kinds into two groups is learned exactly" 
   expect mistakes(learn(examples, Options { max_rules: 20, max_conditions, seed })) == 0
 }
 
-type Count = Int where 40 <= it <= 100
+type Count = Int where 5 <= it <= 100
 type Counts = List<Count> where 1 <= it.size <= 8
 
 // Each reason is a field of its own. `denials` says how many examples each one denies.
@@ -63,4 +63,12 @@ fn vendors(denied: Int, examples_each: Size) -> List<Example> {
 
 test "ten small vendors that are always denied are all found" {
   expect mistakes(learn(vendors(10, 5))) == 0
+}
+
+test "so is any number of them that there's room for, however they're split" (
+  denied: Several,
+  extra: Several,
+  seed: Int,
+) {
+  expect mistakes(learn(vendors(denied, 4 + extra), Options { seed })) == 0
 }
