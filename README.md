@@ -75,7 +75,7 @@ An `Example` has a `record` and a `label`. A `Record` maps each field's name to 
 Numbers are tested with `<`, `<=`, `=`, `!=`, `>=` and `>`, and categories with `is` and `is not`. Any field can be tested with `is missing` or `is not missing`, and a missing value passes no test but the first. A name that has a space or one of `"<>=!`, or is a keyword, goes in quotes, as in JSON.
 
 ## How it learns
-For each label, it holds out some of the remaining records and grows a rule on the others, adding the condition with the most information gain each time. It prunes the conditions that the held-out records don't bear out, and then settles the thresholds on all the remaining records, unless that would save fewer mistakes. After three tries for each label, it keeps the best rule, and removes the records that it covers. It stops at `max_rules`, or when no try gives a rule that explains more bits than it takes to state. The fallback gives the commonest label of what's left, and rules that turn out to change no decision are dropped.
+For each label, it holds out some of the remaining records and grows a rule on the others, adding the condition with the most information gain each time, of those that keep a fair share of the held-out records. It prunes the conditions that the held-out records don't bear out, and then settles the thresholds on all the remaining records, unless that would save fewer mistakes. After three tries for each label, it keeps the best rule, and removes the records that it covers. It stops at `max_rules`, or when no try gives a rule that explains more bits than it takes to state. The fallback gives the commonest label of what's left, and rules that turn out to change no decision are dropped.
 
 It learns two lists that way. In one, the best rule is the one that saves the most mistakes. In the other it's the surest, which leaves the smallest share of other labels, compared with their share before. You get the list whose mistakes and conditions add up to less, or the first if they tie.
 

@@ -27,6 +27,8 @@ fn Bin.minus(self, part: Bin) -> Bin {
   Bin { coverage: @coverage - part.coverage, growing: @growing.minus(part.growing) }
 }
 
+fn Bin.held_out(self) -> Int { @coverage - @growing.total() }
+
 // `bins` has one for each of the column's values.
 data Histogram { bins: List<Bin>, missing: Bin, all: Bin }
 
@@ -87,7 +89,7 @@ pub fn Column.best_test(self, cases: [Case], min_coverage: Int) -> ScoredTest? {
 
   histogram = @histogram(cases)
   present = histogram.all.minus(histogram.missing)
-  var contest = Contest { measure: :gain, all: histogram.all.growing, min_coverage }
+  var contest = Contest { measure: :gain, all: histogram.all, min_coverage }
 
   // A tie goes to the earlier entry, so `is yes` is preferred to `is not no`.
   for level, name in @categories {
@@ -110,7 +112,7 @@ pub fn Column.clearest_threshold(self, cases: [Case], side: Side, min_coverage: 
   claim if result is some(clearest) { @offers(clearest) }
 
   histogram = @histogram(cases)
-  var contest = Contest { measure: :evidence, all: histogram.all.growing, min_coverage }
+  var contest = Contest { measure: :evidence, all: histogram.all, min_coverage }
   contest.enter_thresholds(@numbers, histogram.bins, side)
   contest.best?.test
 }
@@ -131,17 +133,25 @@ fn Column.histogram(self, cases: [Case]) -> Histogram {
 type Measure = gain | evidence
 
 // Keeps the best of the tests that are entered.
-data Contest { measure: Measure, all: Tally, min_coverage: Int, best: ScoredTest? = none }
+data Contest { measure: Measure, all: Bin, min_coverage: Int, best: ScoredTest? = none }
+
+// A test has to keep the minimum, and at least two thirds of the usual share of those have to be
+// held out. Otherwise, of many small groups, the winner would be the one with nothing left to bear
+// it out.
+fn Contest.is_enough(self, kept: Bin) -> Bool {
+  kept.coverage >= @min_coverage
+    and i128(kept.held_out()) * @all.coverage * 3 >= i128(@all.held_out()) * kept.coverage * 2
+}
 
 fn Contest.score(self, kept: Tally) -> F64 {
   match @measure {
-    :gain => gain(kept, @all)
-    :evidence => evidence(kept, @all.minus(kept))
+    :gain => gain(kept, @all.growing)
+    :evidence => evidence(kept, @all.growing.minus(kept))
   }
 }
 
 fn Contest.enter(edit self, kept: Bin, make_test: fn() -> Test) {
-  if kept.coverage < @min_coverage { return }
+  if not @is_enough(kept) { return }
   bits = @score(kept.growing)
   if bits > (@best?.bits else 0.0) { @best = ScoredTest { test: make_test(), bits } }
 }
@@ -154,9 +164,13 @@ fn Contest.enter_thresholds(edit self, numbers: [Threshold], bins: [Bin], side: 
   var kept = Bin {}, last_kept: Threshold? = none, best: Gap? = none, best_bits = 0.0
   for step in 0..numbers.size {
     level = if side is :lower { step } else { numbers.size - 1 - step }
-    if last_kept is some(inside) and kept.coverage >= @min_coverage {
+    if last_kept is some(inside) and @is_enough(kept) {
       // A number that no growing case has is left in the gap, which allows a rounder threshold.
-      if bins[level].growing.total() == 0 { continue }
+      if bins[level].growing.total() == 0 {
+        kept = kept.plus(bins[level])
+        continue
+      }
+
       bits = @score(kept.growing)
       if bits > best_bits {
         best = Gap { inside, outside: numbers[level], kept }
@@ -173,5 +187,6 @@ fn Contest.enter_thresholds(edit self, numbers: [Threshold], bins: [Bin], side: 
   }
 }
 
-// A threshold between `inside` and `outside` keeps at least these cases.
+// Any threshold between `inside` and `outside` keeps enough. `kept` also counts the held-out cases
+// in the gap, which it may not keep.
 data Gap { inside: Threshold, outside: Threshold, kept: Bin }

@@ -46,6 +46,13 @@ fn plain_gain(tried: Test, values: [Value], cases: [Case]) -> F64 {
   positives * (positives / F64(kept.size) / share_before).log2()
 }
 
+fn keeps_enough(tried: Test, values: [Value], cases: [Case], minimum: Int) -> Bool {
+  kept = cases.filter(case => tried.accepts(values[case.index]))
+  kept.size >= minimum
+    and kept.count(case => case.is_held_out) * cases.size * 3
+      >= cases.count(case => case.is_held_out) * kept.size * 2
+}
+
 fn every_test() -> List<Test> {
   var tests: List<Test> = [:is_missing, :is_not_missing]
   for n in 0..=5 {
@@ -75,12 +82,12 @@ test "no test that covers enough gains more" (
 
   best = column_of(values).best_test(cases, minimum)
   if best is some(found) {
-    expect values.count(value => found.test.accepts(value)) >= minimum
+    expect keeps_enough(found.test, values, cases, minimum)
     expect (plain_gain(found.test, values, cases) - found.bits).abs() < 1e-9
   }
 
   for rival in every_test() {
-    if values.count(value => rival.accepts(value)) < minimum { continue }
+    if not keeps_enough(rival, values, cases, minimum) { continue }
     expect plain_gain(rival, values, cases) < (best?.bits else 0.0) + 1e-9
   }
 }

@@ -28,16 +28,8 @@ test "any way of sorting up to twenty kinds into two groups is learned exactly" 
   expect mistakes(learn(examples, Options { max_rules: 20, max_conditions, seed })) == 0
 }
 
-type Count = Int where 5 <= it <= 100
-type Counts = List<Count> where 1 <= it.size <= 8
-
 // Each reason is a field of its own. `denials` says how many examples each one denies.
-test "any number of separate reasons to deny is learned exactly" (
-  denials: Counts,
-  approved_hundreds: Several,
-  is_numeric: Bool,
-  seed: Int,
-) {
+fn flagged(denials: [Count], approved: Size, is_numeric: Bool) -> List<Example> {
   var examples = List<Example>()
   for reason in 0..=denials.size {
     var record = Record()
@@ -48,11 +40,28 @@ test "any number of separate reasons to deny is learned exactly" (
 
     examples.append(match denials.get(reason) {
       some(count) => List.filled(count, Example { record, label: "deny" })
-      none => List.filled(approved_hundreds * 100, Example { record, label: "approve" })
+      none => List.filled(approved, Example { record, label: "approve" })
     })
   }
 
+  examples
+}
+
+type Count = Int where 5 <= it <= 100
+type Counts = List<Count> where 1 <= it.size <= 8
+
+test "any number of separate reasons to deny is learned exactly" (
+  denials: Counts,
+  approved_hundreds: Several,
+  is_numeric: Bool,
+  seed: Int,
+) {
+  examples = flagged(denials, approved_hundreds * 100, is_numeric)
   expect mistakes(learn(examples, Options { seed })) == 0
+}
+
+test "small reasons are found where one held-out example wouldn't bear them out" {
+  expect mistakes(learn(flagged([5; 8], 100, each(true, false)))) == 0
 }
 
 // Each of a hundred vendors has the same number of examples, and the first few are always denied.
