@@ -76,3 +76,7 @@ test "any text is either refused or kept as it is" (rest: Text) {
   rule = Rule.parse(wording) catch _ { return }
   expect rule.wording == wording
 }
+
+test "a name can't reverse the rest of its line, or send a terminal a command" {
+  expect Rule.new([], "a\u{202e}b\u{9b}2J").wording == `otherwise "a\u202eb\u009b2J"`
+}

@@ -27,3 +27,7 @@ test "a bad CSV's message names the line and the column" {
   expect "{BadCsv.not_a_number(3, "age")}" == `on line 3, "age" should be a number or blank`
   expect "{BadCsv.no_label(3)}" == "on line 3, the label is blank"
 }
+
+test "a name in a message is escaped" {
+  expect "{BadCsv.no_such_column("a\"\n")}" == `there's no column named "a\"\n"`
+}
