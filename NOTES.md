@@ -29,3 +29,4 @@
 - A learned rule that changes no decision on my records is left out, unless a later rule or the fallback would then no longer have its records' commonest label. So the last learned rule never has the fallback's label.
 - A rule that's left out still used up one of `max_rules`.
 - A tie for the fallback goes to the label that sorts first. If the fixed rules leave no records, it's the commonest label of all.
+- In a learned rule or a refusal, a name's control characters and marks of text direction are printed as JSON escapes. A fixed rule is printed as it was written, even over several lines.

@@ -1,4 +1,5 @@
 // Why a record, or a request to learn, is refused.
+import ./quoting { quoted }
 
 pub table Flaw   | description: Str {
   absent         | "isn't in the record (if it has no value, give it as :missing)"
@@ -10,7 +11,7 @@ pub table Flaw   | description: Str {
 pub data BadField { field: Text, flaw: Flaw }
 
 pub BadField is Shown {
-  fn text(self) -> Text { "the field \"{@field}\" {@flaw.description}" }
+  fn text(self) -> Text { "the field {quoted(@field)} {@flaw.description}" }
 }
 
 // The index is the example's position in the list that was given, from 0.
@@ -32,7 +33,9 @@ pub NoExamples is Shown {
 pub data UnknownForbiddenField { field: Text }
 
 pub UnknownForbiddenField is Shown {
-  fn text(self) -> Text { "the field \"{@field}\" is forbidden, but no example has it" }
+  fn text(self) -> Text {
+    "the field {quoted(@field)} is forbidden, but no example has it"
+  }
 }
 
 // Such a rule can't both keep its wording and leave the field out.
@@ -40,6 +43,6 @@ pub data ForbiddenInFixedRule { field: Text, wording: Text }
 
 pub ForbiddenInFixedRule is Shown {
   fn text(self) -> Text {
-    "the fixed rule `{@wording}` tests the forbidden field \"{@field}\""
+    "the fixed rule `{@wording}` tests the forbidden field {quoted(@field)}"
   }
 }

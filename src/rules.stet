@@ -7,6 +7,7 @@ import json
 import scan { ParseError, Scanner }
 import ./conditions { Comparison, Condition, Test, Threshold, all_hold }
 import ./meaning { are_true_of, can_test }
+import ./quoting { quoted }
 import ./records { Record }
 
 const keywords: List<Text> = ["if", "and", "then", "otherwise", "is", "not", "missing"]
@@ -65,7 +66,7 @@ fn condition_text(condition: Condition) -> Text {
 
 fn name_text(name: Str) -> Text {
   is_word = not name.is_empty() and name.char_list().all(is_word_char)
-  if is_word and not keywords.has(name) { name } else { json.quote(name) }
+  if is_word and not keywords.has(name) { name } else { quoted(name) }
 }
 
 fn is_word_char(c: Char) -> Bool {

@@ -1,5 +1,6 @@
 // Reads examples from CSV.
 import csv
+import ./quoting { quoted }
 import ./records { Example, Record, Value }
 
 pub type BadCsv =
@@ -10,8 +11,8 @@ pub type BadCsv =
 pub BadCsv is Shown {
   fn text(self) -> Text {
     match self {
-      :no_such_column(column) => "there's no column named \"{column}\""
-      :not_a_number(line, column) => "on line {line}, \"{column}\" should be a number or blank"
+      :no_such_column(column) => "there's no column named {quoted(column)}"
+      :not_a_number(line, column) => "on line {line}, {quoted(column)} should be a number or blank"
       :no_label(line) => "on line {line}, the label is blank"
     }
   }
