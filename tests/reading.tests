@@ -63,3 +63,11 @@ test "a refusal's line counts the line breaks in quoted cells" {
 test "a repeated column is refused, so that neither hides the other" {
   expect read_csv(each("x,x,y", "x,y,y") + "\n1,2,3", "y", []) fails csv.ParseError { line: 1, .. }
 }
+
+test "a cell takes no longer to read when there are many columns" {
+  names = List.filled_by(50_000, at => "x{at}")
+  text = "{names.join(",")},y\n" + ("1,".repeat(names.size) + "a\n").repeat(20)
+  examples = read_csv(text, "y", names.map(name => name[..]))
+  expect examples.sum(example => example.record.count((_, value) => value == :number(1.0)))
+    == 1_000_000
+}
