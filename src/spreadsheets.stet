@@ -23,8 +23,11 @@ pub BadCsv is Shown {
 pub fn read_csv(text: Str, label: Str, numeric: [Str], separator: csv.Separator) -> List<Example> {
   var reader = csv.named_reader(text, separator), examples = List<Example>()
   label_at = reader.names.find(label) else fail BadCsv.no_such_column(label)
+  all_names = Set.of(reader.names)
+  var numeric_names = Set<Text>()
   for column in numeric {
-    if not reader.names.has(column) { fail BadCsv.no_such_column(column) }
+    if not all_names.has(column) { fail BadCsv.no_such_column(column) }
+    numeric_names.add(column)
   }
 
   while reader.next() {
@@ -32,7 +35,7 @@ pub fn read_csv(text: Str, label: Str, numeric: [Str], separator: csv.Separator)
     var record = Record()
     for at, column in reader.names {
       if at == label_at or column.is_empty() { continue }
-      record[column] = read_value(reader.row[at], numeric.has(column))
+      record[column] = read_value(reader.row[at], numeric_names.has(column))
         else fail BadCsv.not_a_number(reader.line, column)
     }
 
