@@ -82,8 +82,8 @@ It learns two lists that way. In one, the best rule is the one that saves the mo
 The search is greedy, so a shorter or better list may exist, and a pattern that shows in no single field may be missed. A handful of records may be too few to support any rule. With 20 fields and three labels, 5,000 records take about 0.3 seconds, and 50,000 about 3. More labels and rules take longer.
 
 ## What's proved
-`learn` refuses the bad input that's listed under Calls, and no other. Whenever it returns a list:
-- Each row's `covered` and `mistakes` are exactly what running the list on the examples gives, and each example is counted once.
+`learn` refuses the bad input that's listed under Calls, and no other. If it says that there are no examples, that a forbidden name isn't a field or that a fixed rule tests one, that's so. Whenever it returns a list:
+- `decide` accepts every example's record. Each row's `covered` and `mistakes` are exactly what running the list on the examples gives, and each example is counted once.
 - The fixed rules come first, in their order, with their wording, conditions and labels unchanged. `Rule.parse` keeps the words that you gave it.
 - No rule has a condition on a forbidden field.
 - Each learned rule decides at least `min_coverage` examples, and at least one. It has at most `max_conditions` conditions, and there are at most `max_rules` of them.
@@ -101,5 +101,5 @@ The definitions are in src/meaning.stet, src/lists.stet, src/promises.stet and s
 - **The search.** The proofs would allow a list with no learned rules. Tests cover how good the rules are, growing and pruning, round thresholds, ties between fields, the defaults, and the effect of `seed` and `held_out_percent`. They also cover that a forbidden field's values have no effect on the list.
 - **That `learn` finishes without a panic.** Some of its indexes and sums are checked at run time, and aren't proved. It's tested on generated records, extreme numbers and awkward names, and on 50,000 records.
 - **Words.** The proofs are about a rule's conditions. That its wording says the same is tested, partly by a separate reader of the printed rules. So are the printed table, CSV and JSON.
-- **Which reason a refusal gives,** and its message. It's only proved that the field which a `BadExample` or a `BadField` names is absent, not finite, or of the kind that it complains of.
+- **Which value a refusal blames,** and each refusal's message. It's only proved that the field which a `BadExample` or a `BadField` names is absent, not finite, or of the kind that it complains of.
 - **A list that's read from JSON** is checked at run time to end with a rule that matches every record. Its counts and origins are taken on trust.

@@ -50,6 +50,19 @@ pub fn learn(examples: [Example], options: Options = Options {}) -> RuleList
     meaning.has_flaw_at(examples, index, field, flaw)
   }
 
+  claim if fails NoExamples {} { examples.is_empty() }
+  claim if fails UnknownForbiddenField { field } {
+    options.forbidden.has(field) and not promises.is_field(field, examples)
+  }
+
+  claim if fails ForbiddenInFixedRule { field, wording } {
+    promises.is_forbidden_in_rule(field, wording, options)
+  }
+
+  claim if succeeds {
+    every example in examples { lists.can_run(result.rows, example.record) }
+  }
+
   claim if succeeds { promises.keeps_promises(result.rows, examples, options) }
   claim if succeeds { harms.counts_each_once(result.rows, examples) }
   claim if succeeds {

@@ -9,6 +9,10 @@ import ./records { Example, Value }
 pub fn allowed_fields(examples: [Example], forbidden: [Text]) -> List<Text> {
   claim succeeds == has_good_fields(examples, forbidden)
   claim if fails BadExample { index, field, flaw } { has_flaw_at(examples, index, field, flaw) }
+  claim if fails UnknownForbiddenField { field } {
+    forbidden.has(field) and not is_field(field, examples)
+  }
+
   claim if succeeds {
     every field in result { not forbidden.has(field) and is_usable(field, examples) }
   }

@@ -3,14 +3,16 @@ import random
 import ./columns { Column }
 import ./fields { allowed_fields }
 import ./lists {
-  Row, RuleList, close, coverage_of, gives_commonest_label, later_rows_change_nothing, votes_at,
+  Row, RuleList, can_run, close, coverage_of, gives_commonest_label, later_rows_change_nothing,
+  votes_at,
 }
 import ./meaning { has_flaw_at }
 import ./options { Options }
-import ./problems { BadExample, ForbiddenInFixedRule, NoExamples }
+import ./problems { BadExample, ForbiddenInFixedRule, NoExamples, UnknownForbiddenField }
 import ./promises {
-  avoids, can_test_all, decided_or_left, has_no_forbidden_field, is_best_fallback, is_good_input,
-  is_left, keeps_promises, left_count, starts_with_fixed_rules, votes_left,
+  avoids, can_test_all, decided_or_left, has_no_forbidden_field, is_best_fallback, is_field,
+  is_forbidden_in_rule, is_good_input, is_left, keeps_promises, left_count, starts_with_fixed_rules,
+  votes_left,
 }
 import ./records { Example, commonest_label, label_count, label_counts }
 import ./rules { Rule }
@@ -21,6 +23,19 @@ part drafts, trimming
 pub fn learn(examples: [Example], options: Options) -> RuleList {
   claim succeeds == is_good_input(examples, options)
   claim if fails BadExample { index, field, flaw } { has_flaw_at(examples, index, field, flaw) }
+  claim if fails NoExamples {} { examples.is_empty() }
+  claim if fails UnknownForbiddenField { field } {
+    options.forbidden.has(field) and not is_field(field, examples)
+  }
+
+  claim if fails ForbiddenInFixedRule { field, wording } {
+    is_forbidden_in_rule(field, wording, options)
+  }
+
+  claim if succeeds {
+    every example in examples { can_run(result.rows, example.record) }
+  }
+
   claim if succeeds { keeps_promises(result.rows, examples, options) }
 
   if examples.is_empty() { fail NoExamples {} }
@@ -74,6 +89,10 @@ fn finish(rows: [Row], examples: [Example], options: Options) -> RuleList {
   proved require rows.size <= options.fixed.size + options.max_rules
   claim succeeds == every rule in options.fixed { can_test_all(rule.conditions, examples) }
   claim if fails BadExample { index, field, flaw } { has_flaw_at(examples, index, field, flaw) }
+  claim if succeeds {
+    every example in examples { can_run(result.rows, example.record) }
+  }
+
   claim if succeeds { keeps_promises(result.rows, examples, options) }
 
   fallback = commonest_label(examples, left_by(rows, examples))
@@ -110,6 +129,9 @@ fn left_by(rows: [Row], examples: [Example]) -> List<Int> {
 
 fn check_fixed_rules(options: Options) fails ForbiddenInFixedRule {
   claim succeeds == every rule in options.fixed { avoids(rule.conditions, options.forbidden) }
+  claim if fails ForbiddenInFixedRule { field, wording } {
+    is_forbidden_in_rule(field, wording, options)
+  }
 
   for rule in options.fixed {
     for condition in rule.conditions {

@@ -24,6 +24,13 @@ pub spec fn has_good_fields(examples: [Example], forbidden: [Text]) -> Bool {
   }
 }
 
+// Whether the field is forbidden, and a fixed rule with this wording tests it.
+pub spec fn is_forbidden_in_rule(field: Text, wording: Text, options: Options) -> Bool {
+  options.forbidden.has(field) and any rule in options.fixed {
+    rule.wording == wording and any condition in rule.conditions { condition.field == field }
+  }
+}
+
 pub spec fn is_field(name: Str, examples: [Example]) -> Bool {
   any example in examples { example.record.has(name) }
 }
