@@ -28,6 +28,13 @@ test "with room for one rule, it's the one that saves the most mistakes" {
   expect wordings(list) == ["if score < 400 then deny", "otherwise approve"]
 }
 
+test "that's so even if a smaller rule would be surer" {
+  mostly_p = "a,p\na,p\na,p\na,q\n".repeat(100)
+  examples =
+    read_csv("x,y\n" + mostly_p + "b,q\n".repeat(2000) + "c,q\nc,q\nc,p\n".repeat(100), "y", [])
+  expect wordings(learn(examples, Options { max_rules: 1 })) == ["if x is a then p", "otherwise q"]
+}
+
 test "what a fixed rule decides isn't learned again, even if it's wrong" {
   fixed = [Rule.parse("if score < 400 then ask"), Rule.parse("if home is rented then ask")].list()
   list = learn(loans(1000, 0.0, 1), Options { fixed })
