@@ -50,7 +50,7 @@ The dinner gets `review`, by: if amount > 80 and kind is meal and receipt is yes
 | `list.decide(record)` | Returns the `label`, and the `row` that gave it. |
 | `list.recount(examples)` | Returns the same rules, with their counts on those examples. |
 | `Rule.parse(wording)`, `Rule.new(conditions, label)` | Make a rule to fix. A learned row's `rule` will do too. |
-| `read_csv(text, label, numeric, separator)` | Reads examples. Columns that aren't `numeric` hold categories, and a blank cell is missing. |
+| `read_csv(text, label, numeric, separator)` | Reads examples. Columns that aren't `numeric` hold categories, and a blank cell is missing. A point is always a decimal point, so `1.500` is 1.5 with any separator. |
 | `json.encode(list)`, `json.decode<RuleList>(text)` | Save a list and read it back. |
 
 An `Example` has a `record` and a `label`. A `Record` maps each field's name to `:number(x)`, `:category(name)` or `:missing`.
@@ -72,14 +72,14 @@ An `Example` has a `record` and a `label`. A `Record` maps each field's name to 
     if score is missing then "ask a manager"
     otherwise approve
 
-Numbers are tested with `<`, `<=`, `=`, `!=`, `>=` and `>`, and categories with `is` and `is not`. Any field can be tested with `is missing` or `is not missing`, and a missing value passes no test but the first. A name that has a space or one of `"<>=!`, or is a keyword, goes in quotes, as in JSON.
+Numbers are tested with `<`, `<=`, `=`, `!=`, `>=` and `>`, and categories with `is` and `is not`. Any field can be tested with `is missing` or `is not missing`, and a missing value passes no test but the first. A name that has a space or one of `"<>=!`, or is a keyword, goes in straight double quotes, as in JSON. Any other quotation marks are part of the name.
 
 ## How it learns
 For each label, it holds out some of the remaining records and grows a rule on the others, adding the condition with the most information gain each time, of those that keep a fair share of the held-out records. It prunes the conditions that the held-out records don't bear out, and then settles the thresholds on all the remaining records, unless that would save fewer mistakes. After three tries for each label, it keeps the best rule, and removes the records that it covers. It stops at `max_rules`, or when no try gives a rule that explains more bits than it takes to state. The fallback gives the commonest label of what's left, and rules that turn out to change no decision are dropped.
 
 It learns two lists that way. In one, the best rule is the one that saves the most mistakes. In the other it's the surest, which leaves the smallest share of other labels, compared with their share before. You get the list whose mistakes and conditions add up to less, or the first if they tie.
 
-The search is greedy, so a shorter or better list may exist, and a pattern that shows in no single field may be missed. A handful of records may be too few to support any rule. With 20 fields and three labels, 5,000 records take about 0.3 seconds, and 50,000 about 3. More labels and rules take longer.
+The search is greedy, so a shorter or better list may exist, and a pattern that shows in no single field may be missed. A handful of records may be too few to support any rule. With 20 fields and three labels, 5,000 records take about 0.3 seconds for two rules and 1 for ten, and 50,000 about 3 and 20. The time also grows with the number of labels, so 4,000 records with 2,000 labels take 8 seconds. Rules with hundreds of conditions are slow to prune.
 
 ## What's proved
 `learn` refuses the bad input that's listed under Calls, and no other. If it says that there are no examples, that a forbidden name isn't a field or that a fixed rule tests one, that's so. Whenever it returns a list:
@@ -98,7 +98,7 @@ A rule matches a record just when each of its comparisons and tests is true of t
 The definitions are in src/meaning.stet, src/lists.stet, src/promises.stet and src/harms.stet.
 
 ## What's only tested or checked
-- **The search.** The proofs would allow a list with no learned rules. Tests cover how good the rules are, growing and pruning, round thresholds, ties between fields, the defaults, and the effect of `seed` and `held_out_percent`. They also cover that a forbidden field's values have no effect on the list.
+- **The search.** The proofs would allow a list with no learned rules. Tests cover how good the rules are, growing and pruning, which of the two lists is returned, that needless rules are dropped, round thresholds, ties between fields, the defaults, and the effect of `seed` and `held_out_percent`. They also cover that a forbidden field's values have no effect on the list.
 - **That `learn` finishes without a panic.** Some of its indexes and sums are checked at run time, and aren't proved. It's tested on generated records, extreme numbers and awkward names, and on 50,000 records.
 - **Words.** The proofs are about a rule's conditions. That its wording says the same is tested, partly by a separate reader of the printed rules. So are the printed table, CSV and JSON.
 - **Which value a refusal blames,** and each refusal's message. It's only proved that the field which a `BadExample` or a `BadField` names is absent, not finite, or of the kind that it complains of.
