@@ -28,7 +28,7 @@ test "with room for one rule, it's the one that saves the most mistakes" {
   expect wordings(list) == ["if score < 400 then deny", "otherwise approve"]
 }
 
-test "that's so even if a smaller rule would be surer" {
+test "that's so even if another rule would be surer" {
   mostly_p = "a,p\na,p\na,p\na,q\n".repeat(100)
   examples =
     read_csv("x,y\n" + mostly_p + "b,q\n".repeat(2000) + "c,q\nc,q\nc,p\n".repeat(100), "y", [])
