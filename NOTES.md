@@ -1,12 +1,7 @@
 # Notes
 
 ## Open questions about the spec
-- **What if a fixed rule tests a forbidden field?** It can't both keep its wording and leave the field out, so learning is refused, and the failure names the rule and the field.
-- **Do the limits apply to fixed rules?** We say no. The limits on length, count and coverage are for learned rules. The closing `otherwise` line isn't a learned rule either.
-- **Who chooses the held-out records?** The package does, afresh for each rule, from a seed. The reported counts are over all the records, whether or not they were held out.
-- **Should `1.500` be refused in a CSV with semicolons?** It's read as 1.5, though such files often mean 1500. The alternative is to refuse it unless the caller names the decimal mark.
-- **Should a fixed rule be refused if no record has its category?** It's kept, since it may be meant for future records. But `is 'meal'` or `is Meal` then matches nothing, and `is not Meal` every category, and only the counts show it.
-- **Should a saved list's counts and origins be checked?** They're taken on trust, even if a count is negative, and no decision depends on them. Impossible ones could be refused, but only `recount` can tell whether a count is true.
+- **When would "either form of group" do?** We say when both pick out the same records, of those that are left when the rule is learned and that pass its other conditions, and each name in the other form would earn its place. A single name needn't, so `is not c` is preferred to `is one of (a, b)` even if only one record has `c`. The two forms differ on a category that none of those records has.
 
 ## Rules that must always hold
 1. The coverage and mistakes beside each rule are exactly what I get by running the finished list on my records.
@@ -17,13 +12,22 @@
 6. Every record gets one decision, from the first rule that it matches.
 7. `learn`, `decide` and `recount` refuse my input only for a reason that README.md gives.
 8. The learned rules never leave me with more mistakes on my records than I'd have without them.
+9. Every name in a learned group earns its place, on the records that no earlier rule of the finished list takes and that pass the rule's other conditions. In `is one of`, at least two of them have that category and the rule's label. In `is not one of`, at least two have that category and another label.
+10. No learned group has more names than I allowed.
+11. A rule with a group, printed or saved and then read back, decides every record as it did.
 
 ## Other rules that a user would notice
 - Field names, categories and labels are compared exactly, so case and spaces matter. In a CSV, only numbers are trimmed.
 - A CSV row with a blank label is refused, and a column with no name is left out.
 - A forbidden field has no effect on the list, and its values aren't checked. Other fields that give away the same thing are still used.
-- A fixed rule stays even if it's wrong, repeated or covers nothing.
-- A learned rule tests one category at a time, and never uses `=` or `!=`. Its conditions are in the order of their fields' names.
+- A fixed rule stays even if it's wrong, repeated or covers nothing. It may name a category that no record has, in a group too.
+- A group that's handwritten or made from its parts keeps its names' order and repeats, and stays a group even with one name.
+- A learned rule never uses `=` or `!=`. Its conditions are in the order of their fields' names.
+- A learned group has two or more names, sorted by their bytes, with no repeats. A single name is written with `is` or `is not`.
+- Where either form of group would do, a learned rule has the one with fewer names, and `is one of` on a tie.
+- When groups are allowed, a learned rule names a field's categories in one condition at most. When they aren't, it may have several `is not` for one field.
+- A group that only looks good by chance shouldn't be learned.
+- The package chooses the held-out records, afresh for each rule. The reported counts are over all the records, held out or not.
 - The order of a record's entries has no effect. Of two fields that gain the same, a rule tests the one whose name sorts first.
 - A learned threshold is the roundest number between the two values that it separates.
 - A learned rule decides at least one record, even if the minimum is 0, and leaves at least one for the fallback.
