@@ -22,6 +22,7 @@ pub type Example = records.Example
 
 pub type Comparison = conditions.Comparison
 pub type Threshold = conditions.Threshold
+pub type Group = conditions.Group
 pub type Test = conditions.Test
 pub type Condition = conditions.Condition
 pub type Rule = rules.Rule

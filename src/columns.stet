@@ -37,6 +37,7 @@ pub spec fn Column.offers(self, test: Test) -> Bool {
   match test {
     :compare(_, _) => not @numbers.is_empty()
     :is_category(_) | :is_not_category(_) => not @categories.is_empty()
+    :is_one_of(_) | :is_not_one_of(_) => not @categories.is_empty()
     :is_missing | :is_not_missing => true
   }
 }

@@ -13,10 +13,15 @@ pub table Comparison | symbol: Str {
   above              | ">"
 }
 
+// The names of some categories, in any order. A name may be repeated.
+pub type Group = List<Text> where not it.is_empty()
+
 pub type Test =
   | compare(Comparison, Threshold)
   | is_category(Text)
   | is_not_category(Text)
+  | is_one_of(Group)
+  | is_not_one_of(Group)
   | is_missing
   | is_not_missing
 
@@ -39,9 +44,15 @@ pub fn Test.accepts(self, value: Value) -> Bool {
     :compare(comparison, threshold) => value is :number(n) and comparison.holds(n, threshold)
     :is_category(wanted) => value is :category(name) and name == wanted
     :is_not_category(unwanted) => value is :category(name) and name != unwanted
+    :is_one_of(wanted) => value is :category(name) and wanted.has(name)
+    :is_not_one_of(unwanted) => value is :category(name) and not unwanted.has(name)
     :is_missing => value is :missing
     :is_not_missing => value is not :missing
   }
+}
+
+pub fn names_categories(test: Test) -> Bool {
+  test is :is_category(_) | :is_not_category(_) | :is_one_of(_) | :is_not_one_of(_)
 }
 
 pub fn Condition.holds(self, record: Record) -> Bool {
@@ -58,7 +69,7 @@ pub fn Condition.flaw_in(self, record: Record) -> Flaw? {
   value = record.get(@field) else return :absent
   match value {
     :number(n) if not n.is_finite() => :not_finite
-    :number(_) if @test is :is_category(_) | :is_not_category(_) => :not_a_category
+    :number(_) if names_categories(@test) => :not_a_category
     :category(_) if @test is :compare(_, _) => :not_a_number
     else => none
   }

@@ -18,11 +18,19 @@ test "categories are compared exactly" {
   expect not Test.is_not_category("north").accepts(:category("north"))
 }
 
+test "a group holds for its own categories, and its opposite for any other" {
+  (name, is_listed) = each(("north", true), ("east", true), ("North", false), ("", false))
+  expect Test.is_one_of(["north", "east"]).accepts(:category(name)) == is_listed
+  expect Test.is_not_one_of(["north", "east"]).accepts(:category(name)) != is_listed
+}
+
 test "a missing value passes only the test for it" {
   expect Test.is_missing.accepts(:missing)
   expect not Test.is_not_missing.accepts(:missing)
   expect not Test.is_category("").accepts(:missing)
   expect not Test.is_not_category("north").accepts(:missing)
+  expect not Test.is_one_of(["missing", ""]).accepts(:missing)
+  expect not Test.is_not_one_of(["north"]).accepts(:missing)
   expect not Test.compare(each(Comparison.all), 0.0).accepts(:missing)
 }
 

@@ -15,6 +15,7 @@ spec fn suits(value: Value, test: Test) -> Bool {
   is_finite(value) and match test {
     :compare(_, _) => value is not :category(_)
     :is_category(_) | :is_not_category(_) => value is not :number(_)
+    :is_one_of(_) | :is_not_one_of(_) => value is not :number(_)
     :is_missing | :is_not_missing => true
   }
 }
@@ -50,6 +51,8 @@ spec fn passes(value: Value, test: Test) -> Bool {
     (_, :is_not_missing) => true
     (:category(name), :is_category(other)) => name == other
     (:category(name), :is_not_category(other)) => name != other
+    (:category(name), :is_one_of(group)) => any other in group { name == other }
+    (:category(name), :is_not_one_of(group)) => every other in group { name != other }
     (:number(n), :compare(comparison, threshold)) => is_within(n, comparison, threshold)
     else => false
   }

@@ -72,11 +72,86 @@ test "a mistake is refused, with where it is" {
 }
 
 test "any text is either refused or kept as it is" (rest: Text) {
-  wording = each("", "otherwise ", "if a ", "otherwise \"") + rest
+  wording = each("", "otherwise ", "if a ", "otherwise \"", "if a is one of (") + rest
   rule = Rule.parse(wording) catch _ { return }
   expect rule.wording == wording
 }
 
 test "a name can't reverse the rest of its line, or send a terminal a command" {
   expect Rule.new([], "a\u{202e}b\u{9b}2J").wording == `otherwise "a\u202eb\u009b2J"`
+}
+
+test "a group keeps its names as they're written, and needs no spaces" {
+  expect test_of("is one of (meal)") == :is_one_of(["meal"])
+  expect test_of("is one of (meal, meal)") == :is_one_of(["meal", "meal"])
+  expect test_of(`is one of (meal, "missing")`) == :is_one_of(["meal", "missing"])
+  expect test_of(`is not one of ( b,"a, (c)" , missingno )`)
+    == :is_not_one_of(["b", "a, (c)", "missingno"])
+  expect Rule.parse("if x is one of(a,b)and y is not one of(c)then z").conditions
+    == Rule.parse("if x is one of (a, b) and y is not one of (c) then z").conditions
+}
+
+fn refusal_of(group: Str) -> Text {
+  start = "if kind is one of "
+  _ = Rule.parse("{start}{group} then a") catch e { return "{e.offset - start.size}: {e.message}" }
+  "accepted"
+}
+
+test refusal_of {
+  "()"              => "1: expected a category"
+  "(meal,)"         => "6: expected a category"
+  "(,meal)"         => "1: expected a category"
+  "(meal,,taxi)"    => "6: expected a category"
+  "(meal taxi)"     => "6: expected `,` or `)`"
+  "(meal, taxi"     => "12: expected `,` or `)`"
+  "(v17(old))"      => "4: expected `,` or `)`"
+  "(meal))"         => "6: expected `and` or `then`"
+  "meal, taxi"      => "0: expected `(`"
+  "(meal, missing)" => "7: a group can't hold `missing` (quote it, if it's a category)"
+  "(missing,meal)"  => "1: a group can't hold `missing` (quote it, if it's a category)"
+}
+
+test "outside a group, `one`, `of`, commas and parentheses are plain names" {
+  conditions = [
+    Condition { field: "size", test: :is_category("one") },
+    Condition { field: "of", test: :is_not_category("a,b") },
+  ].list()
+  expect Rule.parse("if size is one and of is not a,b then (x)") == Rule.new(conditions, "(x)")
+}
+
+test "inside a group, a name with a comma or a parenthesis is quoted too" {
+  group: Group = ["CA", "New York", "a,b", "(", ")", "missing", "one", "CA"]
+  expect Rule.new([Condition { field: "f(x)", test: :is_not_one_of(group) }], "a,b").wording
+    == `if f(x) is not one of (CA, "New York", "a,b", "(", ")", "missing", one, CA) then a,b`
+}
+
+const pieces: List<Text> = [
+  "",
+  "a",
+  "one",
+  "of",
+  "not",
+  "then",
+  "missing",
+  ",",
+  "(",
+  ")",
+  "\"",
+  "\\",
+  " ",
+  "\u{a0}",
+  "=",
+]
+
+test "every name that's made of two awkward pieces reads back, in a group and out of one" {
+  for name in pieces.flat_map(first => pieces.map(second => first + second)) {
+    tests: List<Test> = [
+      :is_category(name),
+      :is_not_category(name),
+      :is_one_of([name]),
+      :is_not_one_of([name, "a", name]),
+    ]
+    rule = Rule.new(tests.map(tried => Condition { field: name, test: tried }), name)
+    expect Rule.parse(rule.wording) == rule
+  }
 }

@@ -2,7 +2,8 @@
 import rulelist { BadCsv, BadExample, Condition, ForbiddenInFixedRule, Rule, UnknownForbiddenField }
 
 fn check_printing(name: Text) {
-  rule = Rule.new([Condition { field: name, test: :is_category(name) }], name)
+  tests: List<rulelist.Test> = [:is_category(name), :is_one_of([name, name])]
+  rule = Rule.new(tests.map(tried => Condition { field: name, test: tried }), name)
   expect Rule.parse(rule.wording) == rule
 
   for printed in [
