@@ -1,9 +1,13 @@
 // One field of all the examples, indexed so that one pass over some cases finds its best test.
-import ./conditions { Test, Threshold }
-import ./information { Case, Tally, evidence, gain }
+import ./conditions { Test, Threshold, names_categories }
+import ./earning { min_backers }
+import ./groups { Choice, Form, Room }
+import ./information { Case, Tally, bits_to_choose, evidence, gain }
 import ./promises { has_category, has_number, is_usable }
 import ./records { Example }
 import ./thresholds { Side, separating_test }
+
+part grouping
 
 // The field's different values are in `numbers` or in `categories`, in rising order. `levels` has
 // the position there of each example's value, and the position after the last if it's missing.
@@ -85,7 +89,7 @@ pub fn column_for(field: Str, columns: [Column]) -> read Column {
 pub fn Column.value_count(self) -> Int { @numbers.size + @categories.size }
 
 // Returns the test with the most gain on the growing cases, of those that keep enough cases.
-pub fn Column.best_test(self, cases: [Case], min_coverage: Int) -> ScoredTest? {
+pub fn Column.best_test(self, cases: [Case], min_coverage: Int, room: Room) -> ScoredTest? {
   claim if result is some(best) { @offers(best.test) }
 
   histogram = @histogram(cases)
@@ -99,8 +103,10 @@ pub fn Column.best_test(self, cases: [Case], min_coverage: Int) -> ScoredTest? {
 
   contest.enter(histogram.missing, () => :is_missing)
   contest.enter(present, () => :is_not_missing)
-  for level, name in @categories {
-    contest.enter(present.minus(histogram.bins[level]), () => :is_not_category(name))
+  if room.to_exclude > 0 {
+    for level, name in @categories {
+      contest.enter(present.minus(histogram.bins[level]), () => :is_not_category(name))
+    }
   }
 
   for side in Side.all { contest.enter_thresholds(@numbers, histogram.bins, side) }

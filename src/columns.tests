@@ -16,7 +16,7 @@ fn best_for(values: [Value], positives: Int, min_coverage: Int = 1) -> Test? {
     is_held_out: false,
   })
 
-  column_of(values).best_test(cases, min_coverage)?.test
+  column_of(values).best_test(cases, min_coverage, Room {})?.test
 }
 
 test "each kind of test is found where it fits" {
@@ -80,7 +80,7 @@ test "no test that covers enough gains more" (
     is_held_out: drawn[index].is_held_out,
   })
 
-  best = column_of(values).best_test(cases, minimum)
+  best = column_of(values).best_test(cases, minimum, Room {})
   if best is some(found) {
     expect keeps_enough(found.test, values, cases, minimum)
     expect (plain_gain(found.test, values, cases) - found.bits).abs() < 1e-9

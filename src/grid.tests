@@ -24,3 +24,19 @@ pub fn Grid.new(growing: fn(Int, Int) -> Bool, held_out: fn(Int, Int) -> Bool) -
 }
 
 pub fn conditions_of(text: Str) -> List<Condition> { Rule.parse("if {text} then yes").conditions }
+
+// Each example is written as three letters: its x, its y and its label.
+pub fn spelled(history: Str) -> List<Example> {
+  history.words().map(word => Example {
+    record: Map.of_pairs([("x", :category(word[..1])), ("y", :category(word[1..2]))]),
+    label: word[2..],
+  })
+}
+
+pub fn cases_for(label: Str, examples: [Example]) -> List<Case> {
+  List.filled_by(examples.size, index => Case {
+    index,
+    is_positive: examples[index].label == label,
+    is_held_out: false,
+  })
+}

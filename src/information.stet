@@ -53,4 +53,11 @@ fn Tally.bits(self) -> F64 {
     + F64(@negatives) * surprise(@negatives, @total())
 }
 
+// The bits that it takes to say how many of some values are chosen, and which.
+pub fn bits_to_choose(chosen: Int, total: Int) -> F64 {
+  var bits = 2.0 * F64(chosen).log2()
+  for done in 0..chosen { bits += surprise(done + 1, total - done) }
+  bits
+}
+
 fn surprise(count: Int, total: Int) -> F64 { (F64(total) / F64(count)).log2() }

@@ -17,3 +17,8 @@ test "evidence is the entropy that a split removes" {
 test "there's no evidence for a test that excludes nothing, or the better cases" {
   expect evidence(tally(1, 3), each(tally(0, 0), tally(2, 6), tally(3, 1))) == 0.0
 }
+
+test "choosing one of eight takes three bits, and choosing more also takes saying how many" {
+  expect bits_to_choose(1, 8) == 3.0
+  expect (bits_to_choose(4, 8) - (4.0 + F64(70).log2())).abs() < 1e-9
+}

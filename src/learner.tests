@@ -1,3 +1,5 @@
+import ./grid { spelled }
+
 test "every rule at the end that repeats the fallback is left out, but not one above another label" {
   examples = List.filled_by(5, x => Example {
     record: Map.of_pairs([("x", :number(F64(x)))]),
@@ -10,13 +12,8 @@ test "every rule at the end that repeats the fallback is left out, but not one a
     == ["if x < 1 then a", "if x < 2 then b", "otherwise a"]
 }
 
-// Each example is written as three letters: its x, its y and its label.
 fn trimmed(history: Str, wordings: [Str], fallback: Str) -> List<Text> {
-  examples = history.words().map(word => Example {
-    record: Map.of_pairs([("x", :category(word[..1])), ("y", :category(word[1..2]))]),
-    label: word[2..],
-  })
-
+  examples = spelled(history)
   rows = wordings.map(wording => Row { rule: Rule.parse(wording), origin: :learned })
   trim(rows, fallback, examples, Options { min_coverage: 1 }).map(row => row.rule.wording)
 }

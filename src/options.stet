@@ -12,6 +12,8 @@ pub data Options {
   max_rules: Size = 10,
   // The most conditions in a learned rule.
   max_conditions: Size = 3,
+  // The most names in a learned group of categories. At 0 or 1, no group is learned.
+  max_group_size: Size = 15,
   // The fewest examples that a learned rule may decide.
   min_coverage: Size = 5,
   // The share of the examples that each rule is pruned against, and not grown on.

@@ -1,8 +1,11 @@
 // Finds the next rule for the examples that the rules so far have left.
 import random { Rng }
 import ./columns { Column, column_for }
-import ./growth { grow, settle_thresholds, tests_only }
-import ./information { Case, Tally, evidence }
+import ./conditions { Condition }
+import ./earning { has_earned_groups }
+import ./groups { choice_of }
+import ./growth { grow, settle_groups, settle_thresholds, tests_only }
+import ./information { Case, Tally, bits_to_choose, evidence }
 import ./options { HeldOutPercent, Options }
 import ./pruning { prune }
 import ./records { Example, label_count, label_counts }
@@ -40,8 +43,11 @@ pub fn next_rule(
     if is_too_rare(counts[label], candidates) { break }
     for _ in 0..splits_per_rule {
       cases = split(examples, remaining, label, options.held_out_percent, edit rng)
-      if try_split(cases, label, examples, columns, remaining, options) is some(candidate) {
-        candidates.push(candidate)
+      for draft in propose(cases, examples, columns, options) {
+        if try_conditions(draft, cases, label, examples, columns, remaining, options)
+            is some(found) {
+          candidates.push(found)
+        }
       }
     }
   }
@@ -53,8 +59,29 @@ pub fn next_rule(
   })?.rule
 }
 
-// Grows and prunes one rule for the label, and returns it if it's worth having.
-fn try_split(
+// Grows and prunes one rule's conditions. Settling its groups tends to make it wider but less sure,
+// so both versions are returned, for the strategy to choose between.
+fn propose(
+  cases: [Case],
+  examples: [Example],
+  columns: [Column],
+  options: Options,
+) -> List<List<Condition>> {
+  claim every draft in result {
+    draft.size <= options.max_conditions and tests_only(draft, columns)
+  }
+
+  Options { max_conditions, min_coverage, max_group_size, .. } = options
+  grown = grow(examples, columns, cases, max_conditions, min_coverage, max_group_size)
+  pruned = prune(grown, examples, cases)
+  if max_group_size <= 1 { return [pruned] }
+  settled = settle_groups(pruned, examples, columns, cases, min_coverage, max_group_size)
+  if settled == pruned { [pruned] } else { [settled, pruned] }
+}
+
+// Makes the conditions into a rule for the label, and returns it if it's worth having.
+fn try_conditions(
+  pruned: [Condition],
   cases: [Case],
   label: Str,
   examples: [Example],
@@ -62,12 +89,11 @@ fn try_split(
   remaining: [Int],
   options: Options,
 ) -> Candidate? {
+  proved require pruned.size <= options.max_conditions and tests_only(pruned, columns)
   claim if result is some(found) {
     is_admissible(found.rule, examples, columns, remaining, options)
   }
 
-  grown = grow(examples, columns, cases, options.max_conditions, options.min_coverage)
-  pruned = prune(grown, examples, cases)
   settled = settle_thresholds(pruned, examples, columns, cases, options.min_coverage)
 
   // The clearest threshold may take in a band where other labels are commoner, so the settled
@@ -185,6 +211,7 @@ fn assess(
   // A rule for the commonest label may save nothing yet, but clear the way for a later one.
   saved = covered.positives + largest(outside) - largest(all)
   if saved == 0 and all.get(rule.label) != largest(all) { return none }
+  if not has_earned_groups(rule, examples, remaining) { return none }
 
   // Adding one example of each sort keeps a tiny rule from looking perfect.
   share_wrong = (F64(covered.negatives) + 1.0) / (F64(matched.size) + 2.0)
@@ -204,12 +231,13 @@ fn largest(counts: Map<Text, Int>) -> Int {
   counts.values().max() else 0
 }
 
-// The bits that it takes to pick the label, and each condition's field, value and direction.
+// The bits that it takes to pick the label, and each condition's field, values and direction.
 fn bits_to_state(rule: Rule, columns: [Column], label_count: Int) -> F64 {
   var bits = F64(label_count).log2()
   for condition in rule.conditions {
     column = column_for(condition.field, columns)
-    bits += F64(columns.size).log2() + F64(column.value_count()).log2() + 1.0
+    named = choice_of(condition.test)?.names.size else 1
+    bits += F64(columns.size).log2() + bits_to_choose(named, column.value_count()) + 1.0
   }
 
   bits

@@ -74,7 +74,9 @@ test "a rule that would cover too few is widened, and not given up" {
 
 test "a rule can exclude several categories of one field" {
   others = List.filled_by(30, x => "{x},p\n".repeat(5)).join("")
-  expect wordings(learn(read_csv("x,y\n" + others + "a,q\nb,q\n".repeat(100), "y", [])))
+  examples = read_csv("x,y\n" + others + "a,q\nb,q\n".repeat(100), "y", [])
+  expect wordings(learn(examples)) == ["if x is not one of (a, b) then p", "otherwise q"]
+  expect wordings(learn(examples, Options { max_group_size: each(0, 1) }))
     == ["if x is not a and x is not b then p", "otherwise q"]
 }
 

@@ -8,6 +8,7 @@ test "the defaults are the documented ones" {
     forbidden: [],
     max_rules: 10,
     max_conditions: 3,
+    max_group_size: 15,
     min_coverage: 5,
     held_out_percent: 33,
     seed: 0,

@@ -10,6 +10,8 @@ type Field = id | age | score | amount | home
 table Handwritten | field: Field | wording: Str {
   young           | :age         | "if age < 30.0   then review"
   owner           | :home        | "if home is owned then approve"
+  housed          | :home        | "if home is one of (rented, boat) then call"
+  unusual         | :home        | "if home is not one of (rented, owned) then call"
   scored          | :score       | "if score is not missing and score >= 800 then deny"
   unused          | :amount      | "if amount > 1e9 then call"
 }
@@ -28,12 +30,18 @@ fn describes(words: [Str], value: Value) -> Bool {
     ["is", "not", "missing"] => value != :missing
     ["is", name] => value == :category(name)
     ["is", "not", name] => value != :missing and value != :category(name)
+    ["is", "one", "of", ..] => is_listed(value, words[3..])
+    ["is", "not", "one", "of", ..] => value != :missing and not is_listed(value, words[4..])
     ["<", limit] => value is :number(n) and n < number(limit)
     ["<=", limit] => value is :number(n) and n <= number(limit)
     [">", limit] => value is :number(n) and n > number(limit)
     [">=", limit] => value is :number(n) and n >= number(limit)
     else => panic("no rule here is worded like that")
   }
+}
+
+fn is_listed(value: Value, words: [Str]) -> Bool {
+  words.any(word => value == :category(word.trim_chars(ascii_set("(,)"))))
 }
 
 fn number(text: Str) -> F64 { text.to_float() else panic("a limit is a number") }

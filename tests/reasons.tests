@@ -2,9 +2,10 @@
 import rulelist { Example, Options, Record, learn, read_csv }
 import ./samples { mistakes }
 
-test "five kinds that are always denied are all denied, in five conditions" {
+test "without groups, five kinds that are always denied are all denied, in five conditions" {
   lines = List.filled_by(12, kind => "{kind},{if kind < 5 { "deny" } else { "approve" }}\n")
-  list = learn(read_csv("kind,y\n" + lines.join("").repeat(50), "y", []))
+  examples = read_csv("kind,y\n" + lines.join("").repeat(50), "y", [])
+  list = learn(examples, Options { max_group_size: 1 })
   expect mistakes(list) == 0
   expect list.rows.sum(row => row.rule.conditions.size) == 5
 }

@@ -1,0 +1,44 @@
+// Checks that each name in a proposed rule's groups earns its place.
+import ./conditions { Condition }
+import ./records { Example, Record }
+import ./rules { Rule }
+
+// The fewest examples that have to speak for a name.
+pub const min_backers = 2
+
+// `remaining` has the positions of the examples that reach the rule.
+pub fn has_earned_groups(rule: Rule, examples: [Example], remaining: [Int]) -> Bool {
+  for at, condition in rule.conditions {
+    (:is_one_of(names) | :is_not_one_of(names)) = condition.test else continue
+    counts = backer_counts(rule, at, examples, remaining)
+    if names.any(name => (counts.get(name) else 0) < min_backers) { return false }
+  }
+
+  true
+}
+
+// Counts, for each category, the examples that speak for naming it in the group at this position.
+fn backer_counts(rule: Rule, at: Size, examples: [Example], remaining: [Int]) -> Map<Text, Int> {
+  require at < rule.conditions.size
+
+  group = rule.conditions[at]
+  var counts = Map<Text, Int>()
+  for index in remaining {
+    example = examples[index]
+    if (example.label == rule.label) == (group.test is :is_one_of(_))
+        and others_hold(rule.conditions, at, example.record)
+        and example.record.get(group.field) is some(:category(name)) {
+      counts.increment(name)
+    }
+  }
+
+  counts
+}
+
+fn others_hold(conditions: [Condition], skipped: Int, record: Record) -> Bool {
+  for at, condition in conditions {
+    if at != skipped and not condition.holds(record) { return false }
+  }
+
+  true
+}
