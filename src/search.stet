@@ -10,6 +10,7 @@ import ./options { HeldOutPercent, Options }
 import ./pruning { prune }
 import ./records { Example, label_count, label_counts }
 import ./rules { Rule }
+import ./shortening { shorten_groups }
 
 // With one split, an unlucky choice of held-out examples could spoil a rule or end the list early.
 const splits_per_rule = 3
@@ -100,7 +101,9 @@ fn try_conditions(
   // rule gives way if it saves fewer mistakes.
   var versions = [settled].list(), best: Candidate? = none
   versions.push_unique(pruned)
-  for conditions in versions {
+  for version in versions {
+    conditions = shorten_groups(version, examples, columns, cases) else continue
+
     // The order in which the conditions were grown is an accident of the split.
     rule = Rule.new(conditions.sorted_by(condition => condition.field[..]), label)
     candidate = assess(rule, examples, columns, remaining, options.min_coverage) else continue
