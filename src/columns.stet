@@ -88,7 +88,8 @@ pub fn column_for(field: Str, columns: [Column]) -> read Column {
 
 pub fn Column.value_count(self) -> Int { @numbers.size + @categories.size }
 
-// Returns the test with the most gain on the growing cases, of those that keep enough cases.
+// Returns the test with the most gain on the growing cases, of those that keep enough cases. Of
+// many groups some would gain by chance, so only the clearest of each form is tried.
 pub fn Column.best_test(self, cases: [Case], min_coverage: Int, room: Room) -> ScoredTest? {
   claim if result is some(best) { @offers(best.test) }
 
@@ -106,6 +107,13 @@ pub fn Column.best_test(self, cases: [Case], min_coverage: Int, room: Room) -> S
   if room.to_exclude > 0 {
     for level, name in @categories {
       contest.enter(present.minus(histogram.bins[level]), () => :is_not_category(name))
+    }
+  }
+
+  for (form, max_names) in [(Form.including, room.to_include), (Form.excluding, room.to_exclude)] {
+    if @categories.is_empty() or max_names <= 1 { continue }
+    if contest.clearest_pick(histogram, form, max_names) is some(pick) {
+      contest.enter(pick.kept, () => pick.to_test(@categories))
     }
   }
 

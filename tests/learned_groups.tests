@@ -1,0 +1,58 @@
+// The groups that are learned from clean histories.
+import rulelist { Example, Options, Rule, learn, read_csv }
+import ./samples { mistakes, summary }
+
+fn twelve_kinds() -> List<Example> {
+  lines = List.filled_by(12, at => {
+    "k{(at + 1).zero_pad(2)},{if [2, 3, 5, 7, 11].has(at + 1) { "deny" } else { "approve" }}\n"
+  })
+
+  read_csv("kind,y\n" + lines.map(line => line.repeat(50)).join(""), "y", [])
+}
+
+test "five denied kinds get one rule, whose group is one condition and has one coverage" (
+  seed: Int,
+) {
+  options = each(Options {}, Options { min_coverage: 200 }, Options { max_conditions: 1 })
+  expect summary(learn(twelve_kinds(), Options { ..options, seed })) == [
+    "if kind is one of (k02, k03, k05, k07, k11) then deny (250, 0)",
+    "otherwise approve (350, 0)",
+  ]
+}
+
+test "with three names to a group, they take two rules" (seed: Int) {
+  list = learn(twelve_kinds(), Options { max_group_size: 3, seed })
+  expect list.rows.size == 3 and mistakes(list) == 0
+}
+
+test "a learned group leaves out the kinds that a fixed group took" (seed: Int) {
+  fixed = [Rule.parse("if kind is one of (k11, k01) then deny")].list()
+  expect summary(learn(twelve_kinds(), Options { fixed, seed })) == [
+    "if kind is one of (k11, k01) then deny (100, 50)",
+    "if kind is one of (k02, k03, k05, k07) then deny (200, 0)",
+    "otherwise approve (300, 0)",
+  ]
+}
+
+test "a rule's exceptions are named, if they're the fewer" (seed: Int) {
+  var text = "vendor,amount,y\n"
+  for vendor in 1..=30 {
+    name: Text = if vendor == 17 { "v17(old)" } else { "v{vendor.zero_pad(2)}" }
+    for amount in 10..=200 by 10 {
+      label = if amount > 150 and not [4, 9, 17].has(vendor) { "review" } else { "pay" }
+      text.add("{name},{amount},{label}\n".repeat(2))
+    }
+  }
+
+  expect summary(learn(read_csv(text, "y", ["amount"]), Options { seed })) == [
+    `if amount >= 160 and vendor is not one of (v04, v09, "v17(old)") then review (270, 0)`,
+    "otherwise pay (930, 0)",
+  ]
+}
+
+test "small categories reach the minimum together" (seed: Int) {
+  lines = List.filled_by(40, vendor => "{vendor},{vendor < 6}\n")
+  examples = read_csv("vendor,y\n" + lines.join("").repeat(3), "y", [])
+  expect summary(learn(examples, Options { min_coverage: each(5, 18), seed }))
+    == ["if vendor is one of (0, 1, 2, 3, 4, 5) then true (18, 0)", "otherwise false (102, 0)"]
+}
