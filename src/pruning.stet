@@ -28,6 +28,27 @@ pub fn prune(grown: [Condition], examples: [Example], cases: [Case]) -> List<Con
   conditions
 }
 
+// Whether the held-out cases bear out leaving out those that only the rival conditions cover.
+pub fn is_surer_than(
+  conditions: [Condition],
+  rival: [Condition],
+  examples: [Example],
+  cases: [Case],
+) -> Bool {
+  var covered = Tally {}, left_out = Tally {}
+  for case in cases {
+    if not case.is_held_out { continue }
+    record = examples[case.index].record
+    if all_hold(conditions, record) {
+      covered.add(case)
+    } else if all_hold(rival, record) {
+      left_out.add(case)
+    }
+  }
+
+  evidence(covered, left_out) >= min_evidence
+}
+
 // Compares the held-out cases that the rule covers with those that each condition alone excludes.
 fn evidence_for_each(conditions: [Condition], examples: [Example], cases: [Case]) -> List<F64> {
   var covered = Tally {}, excluded = List.filled(conditions.size, Tally {})

@@ -34,3 +34,14 @@ test "of two conditions that say the same, one stays" {
 test "nothing is left of a rule that they contradict" {
   expect pruned("x >= 5 and y < 3", (x, _) => x < 5).is_empty()
 }
+
+fn is_surer(conditions: Str, rival: Str, held_out: fn(Int, Int) -> Bool) -> Bool {
+  points = Grid.new((x, _) => x >= 7, held_out)
+  is_surer_than(conditions_of(conditions), conditions_of(rival), points.examples, points.cases)
+}
+
+test "a narrower rule is surer only if the held-out cases say so" {
+  expect is_surer("x >= 7", "x >= 5", (x, _) => x >= 7)
+  expect not is_surer("x >= 7", "x >= 5", (x, y) => x >= 5 and (x, y) != (5, 0))
+  expect not is_surer(each("x >= 5", "x >= 7"), "x >= 7", (x, _) => x >= 7)
+}

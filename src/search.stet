@@ -7,7 +7,7 @@ import ./groups { choice_of }
 import ./growth { grow, settle_groups, settle_thresholds, tests_only }
 import ./information { Case, Tally, bits_to_choose, evidence }
 import ./options { HeldOutPercent, Options }
-import ./pruning { prune }
+import ./pruning { is_surer_than, prune }
 import ./records { Example, label_count, label_counts }
 import ./rules { Rule }
 import ./shortening { shorten_groups }
@@ -60,8 +60,8 @@ pub fn next_rule(
   })?.rule
 }
 
-// Grows and prunes one rule's conditions. Settling its groups tends to make it wider but less sure,
-// so both versions are returned, for the strategy to choose between.
+// Grows and prunes one rule's conditions, and settles its groups. If that makes it wider but less
+// sure, both versions are returned, for the strategy to choose between.
 fn propose(
   cases: [Case],
   examples: [Example],
@@ -77,7 +77,7 @@ fn propose(
   pruned = prune(grown, examples, cases)
   if max_group_size <= 1 { return [pruned] }
   settled = settle_groups(pruned, examples, columns, cases, min_coverage, max_group_size)
-  if settled == pruned { [pruned] } else { [settled, pruned] }
+  if is_surer_than(pruned, settled, examples, cases) { [settled, pruned] } else { [settled] }
 }
 
 // Makes the conditions into a rule for the label, and returns it if it's worth having.

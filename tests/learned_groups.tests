@@ -56,3 +56,13 @@ test "small categories reach the minimum together" (seed: Int) {
   expect summary(learn(examples, Options { min_coverage: each(5, 18), seed }))
     == ["if vendor is one of (0, 1, 2, 3, 4, 5) then true (18, 0)", "otherwise false (102, 0)"]
 }
+
+test "a group that denies doesn't take in kinds that are mostly approved" (seed: Int) {
+  lines = List.filled_by(30, kind => {
+    denials = if kind < 3 { 40 } else if kind < 9 { 12 } else { 0 }
+    "{kind},deny\n".repeat(denials) + "{kind},approve\n".repeat(40 - denials)
+  })
+
+  expect summary(learn(read_csv("kind,y\n" + lines.join(""), "y", []), Options { seed }))
+    == ["if kind is one of (0, 1, 2) then deny (120, 0)", "otherwise approve (1080, 72)"]
+}
