@@ -113,7 +113,7 @@ pub fn Column.best_test(self, cases: [Case], min_coverage: Int, room: Room) -> S
   for (form, max_names) in [(Form.including, room.to_include), (Form.excluding, room.to_exclude)] {
     if @categories.is_empty() or max_names <= 1 { continue }
     if contest.clearest_pick(histogram, form, max_names) is some(pick) {
-      contest.enter(pick.kept, () => pick.to_test(@categories))
+      contest.keep_if_best(pick.kept, () => pick.to_test(@categories))
     }
   }
 
@@ -166,7 +166,10 @@ fn Contest.score(self, kept: Tally) -> F64 {
 }
 
 fn Contest.enter(edit self, kept: Bin, make_test: fn() -> Test) {
-  if not @is_enough(kept) { return }
+  if @is_enough(kept) { @keep_if_best(kept, make_test) }
+}
+
+fn Contest.keep_if_best(edit self, kept: Bin, make_test: fn() -> Test) {
   bits = @score(kept.growing)
   if bits > (@best?.bits else 0.0) { @best = ScoredTest { test: make_test(), bits } }
 }

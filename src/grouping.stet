@@ -52,7 +52,7 @@ fn Contest.clearest_pick(self, histogram: Histogram, form: Form, max_names: Size
     for at, level in ranked.first_items(max_names) {
       named = named.plus(histogram.bins[level])
       kept = if form is :including { named } else { present.minus(named) }
-      if not @is_enough(kept) { continue }
+      if not @is_enough_for(at + 1, kept) { continue }
       explained = evidence(kept.growing, @all.growing.minus(kept.growing))
       net_bits = explained - bits_to_choose(at + 1, levels.size)
       if net_bits > (best?.net_bits else 0.0) {
@@ -64,14 +64,21 @@ fn Contest.clearest_pick(self, histogram: Histogram, form: Form, max_names: Size
   best
 }
 
-// Returns the categories whose share of backers is over the bar, by how many they have to spare.
-// Those that couldn't earn a place, whatever their held-out labels are, are left out.
+// The strongest of many small categories are those with the fewest cases held out, so a group of
+// them seldom has the usual share. A couple of held-out cases can still bear it out.
+fn Contest.is_enough_for(self, name_count: Int, kept: Bin) -> Bool {
+  @is_enough(kept) or (name_count > 1 and kept.coverage >= @min_coverage and kept.held_out() >= 2)
+}
+
+// Returns the categories whose share of backers reaches the bar, by how many they have to spare.
+// Those that couldn't earn a place, whatever their held-out labels are, are left out. Those whose
+// cases are all held out come last, in case the minimum can't be reached without them.
 fn rank(levels: [Int], bins: [Bin], form: Form, bar: F64) -> List<Int> {
   var ranked = List<(F64, Int)>()
   for level in levels {
     backers = form.backers(bins[level].growing)
     spare = F64(backers) - bar * F64(bins[level].growing.total())
-    if spare > 0.0 and backers + bins[level].held_out() >= min_backers {
+    if spare >= 0.0 and backers + bins[level].held_out() >= min_backers {
       ranked.push((spare, level))
     }
   }

@@ -66,3 +66,17 @@ test "a group that denies doesn't take in kinds that are mostly approved" (seed:
   expect summary(learn(read_csv("kind,y\n" + lines.join(""), "y", []), Options { seed }))
     == ["if kind is one of (0, 1, 2) then deny (120, 0)", "otherwise approve (1080, 72)"]
 }
+
+test "small categories that overflow one group get another" {
+  lines = List.filled_by(100, vendor => "{vendor},{vendor < 30}\n")
+  examples = read_csv("vendor,y\n" + lines.join("").repeat(each(3, 5)), "y", [])
+  list = learn(examples, Options { seed: each(0..10) })
+  expect list.rows.size == 3 and mistakes(list) == 0
+}
+
+test "the minimum is reached even if it needs a category whose records are all held out" {
+  lines = List.filled_by(40, vendor => "{vendor},{vendor < 10}\n")
+  examples = read_csv("vendor,y\n" + lines.join("").repeat(2), "y", [])
+  expect summary(learn(examples, Options { min_coverage: 20, seed: each(0..10) }))[0]
+    == "if vendor is one of (0, 1, 2, 3, 4, 5, 6, 7, 8, 9) then true (20, 0)"
+}
