@@ -1,7 +1,7 @@
 # Notes
 
 ## Open questions about the spec
-- **When would "either form of group" do?** We say when both pick out the same records, of those that are left when the rule is learned and that pass its other conditions, and each name in the other form would earn its place. A single name needn't, so `is not c` is preferred to `is one of (a, b)` even if only one record has `c`. The two forms differ on a category that none of those records has.
+- **When would "either form of group" do?** We say when both pick out the same records, of those that no earlier rule of the finished list takes and that pass its other conditions, and each name in the other form would earn its place. A single name needn't, so `is not c` is preferred to `is one of (a, b)` even if only one record has `c`. The two forms differ on a category that none of those records has.
 
 ## Rules that must always hold
 1. The coverage and mistakes beside each rule are exactly what I get by running the finished list on my records.

@@ -1,4 +1,4 @@
-// Checks that each name in a proposed rule's groups earns its place.
+// Checks that a proposed rule's groups are of an allowed size, and that each name earns its place.
 import ./conditions { Condition }
 import ./records { Example, Record }
 import ./rules { Rule }
@@ -7,9 +7,15 @@ import ./rules { Rule }
 pub const min_backers = 2
 
 // `remaining` has the positions of the examples that reach the rule.
-pub fn has_earned_groups(rule: Rule, examples: [Example], remaining: [Int]) -> Bool {
+pub fn has_sound_groups(
+  rule: Rule,
+  examples: [Example],
+  remaining: [Int],
+  max_group_size: Size,
+) -> Bool {
   for at, condition in rule.conditions {
     (:is_one_of(names) | :is_not_one_of(names)) = condition.test else continue
+    if not (2 <= names.size <= max_group_size) { return false }
     counts = backer_counts(rule, at, examples, remaining)
     if names.any(name => (counts.get(name) else 0) < min_backers) { return false }
   }

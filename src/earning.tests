@@ -3,7 +3,7 @@ import ./grid { spelled }
 fn is_earned(conditions: Str, history: Str, taken: Size = 0) -> Bool {
   examples = spelled(history)
   remaining = List.filled_by(examples.size - taken, at => taken + at)
-  has_earned_groups(Rule.parse("if {conditions} then +"), examples, remaining)
+  has_sound_groups(Rule.parse("if {conditions} then +"), examples, remaining, 2)
 }
 
 test "a name in `is one of` needs two examples with the rule's label" {

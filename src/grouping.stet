@@ -11,18 +11,6 @@ pub fn Column.clearest_group(self, cases: [Case], min_coverage: Int, max_names: 
   picks.max_by(pick => pick.net_bits).map(pick => pick.to_test(@categories))
 }
 
-// Returns the tally of each category that some of the cases have, held out or not.
-pub fn Column.tallies(self, cases: [Case]) -> Map<Text, Tally> {
-  var tallies = Map<Text, Tally>()
-  for case in cases {
-    if @categories.get(@levels[case.index]) is some(name) {
-      tallies.get_or_insert(name, Tally {}).add(case)
-    }
-  }
-
-  tallies
-}
-
 // `levels` has the positions of the categories to name. `net_bits` is how much more they explain
 // than it takes to name them.
 data Pick { form: Form, levels: List<Int>, kept: Bin, net_bits: F64 }

@@ -1,6 +1,7 @@
 // Learns a rule list, by adding one rule at a time below the fixed ones.
 import random
 import ./columns { Column }
+import ./earning { has_sound_groups }
 import ./fields { allowed_fields }
 import ./lists {
   Row, RuleList, can_run, close, coverage_of, gives_commonest_label, later_rows_change_nothing,
@@ -16,7 +17,8 @@ import ./promises {
 }
 import ./records { Example, commonest_label, label_count, label_counts }
 import ./rules { Rule }
-import ./search { Strategy, match_count, match_votes, next_rule }
+import ./search { Strategy, cases_at, match_count, match_votes, next_rule }
+import ./shortening { differ_only_in_names, shorten_groups }
 
 part drafts, trimming
 

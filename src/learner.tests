@@ -34,3 +34,9 @@ test "it also stays if they would outvote the fallback" {
   expect trimmed("pqb {others}", wordings, "a") == ["if y is p then a", "if x is r then b"]
   expect trimmed("pqb pqb {others}", wordings, "a").size == 3
 }
+
+test "a group takes its shorter form if a dropped rule's examples let those names earn their places" {
+  wordings = ["if y is q then -", "if x is one of (a, b, c) then +"]
+  history = "ap+ ap+ bp+ bp+ cp+ cp+ dp- dp- ep- eq-"
+  expect trimmed(history, wordings, "-") == ["if x is not one of (d, e) then +"]
+}

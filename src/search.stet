@@ -2,7 +2,7 @@
 import random { Rng }
 import ./columns { Column, column_for }
 import ./conditions { Condition }
-import ./earning { has_earned_groups }
+import ./earning { has_sound_groups }
 import ./groups { choice_of }
 import ./growth { grow, settle_groups, settle_thresholds, tests_only }
 import ./information { Case, Tally, bits_to_choose, evidence }
@@ -102,13 +102,15 @@ fn try_conditions(
   var versions = [settled].list(), best: Candidate? = none
   versions.push_unique(pruned)
   for version in versions {
-    conditions = shorten_groups(version, examples, columns, cases) else continue
+    conditions = shorten_groups(version, examples, cases) else continue
 
     // The order in which the conditions were grown is an accident of the split.
     rule = Rule.new(conditions.sorted_by(condition => condition.field[..]), label)
     candidate = assess(rule, examples, columns, remaining, options.min_coverage) else continue
     if best is some(rival) and rival.saved >= candidate.saved { continue }
-    best = candidate
+    if has_sound_groups(candidate.rule, examples, remaining, options.max_group_size) {
+      best = candidate
+    }
   }
 
   best
@@ -153,6 +155,14 @@ fn is_too_rare(example_count: Int, rivals: [Candidate]) -> Bool {
   example_count < 2 or rivals.any(rival => rival.saved > example_count)
 }
 
+pub fn cases_at(indexes: [Int], label: Str, examples: [Example]) -> List<Case> {
+  indexes.map(index => Case {
+    index,
+    is_positive: examples[index].label == label,
+    is_held_out: false,
+  })
+}
+
 // Holds out the same share of the positives as of the negatives, so a rare label is on both sides.
 fn split(
   examples: [Example],
@@ -161,12 +171,7 @@ fn split(
   percent: HeldOutPercent,
   edit rng: Rng,
 ) -> List<Case> {
-  var cases = remaining.map(index => Case {
-    index,
-    is_positive: examples[index].label == label,
-    is_held_out: false,
-  })
-
+  var cases = cases_at(remaining, label, examples)
   for is_positive in [true, false] {
     group = List.filled_by(cases.size, at => at).filter(at => cases[at].is_positive == is_positive)
     for at in rng.sample(group, (group.size * percent + 50) / 100) { cases[at].is_held_out = true }
@@ -214,7 +219,6 @@ fn assess(
   // A rule for the commonest label may save nothing yet, but clear the way for a later one.
   saved = covered.positives + largest(outside) - largest(all)
   if saved == 0 and all.get(rule.label) != largest(all) { return none }
-  if not has_earned_groups(rule, examples, remaining) { return none }
 
   // Adding one example of each sort keeps a tiny rule from looking perfect.
   share_wrong = (F64(covered.negatives) + 1.0) / (F64(matched.size) + 2.0)

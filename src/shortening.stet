@@ -1,24 +1,15 @@
 // Words each of a rule's groups in as few names as will do.
-import ./columns { Column, column_for }
-import ./conditions { Condition }
+import ./conditions { Condition, names_categories }
 import ./earning { min_backers }
 import ./groups { Choice, choice_of }
-import ./growth { covered_by, tests_only }
+import ./growth { covered_by }
 import ./information { Case, Tally }
 import ./records { Example }
 
 // Drops the names that don't earn their places, and puts each group in its shorter form. Returns
 // none if a group has no name left.
-pub fn shorten_groups(
-  draft: [Condition],
-  examples: [Example],
-  columns: [Column],
-  cases: [Case],
-) -> List<Condition>? {
-  claim if result is some(shortened) {
-    shortened.size == draft.size
-      and if tests_only(draft, columns) { tests_only(shortened, columns) }
-  }
+pub fn shorten_groups(draft: [Condition], examples: [Example], cases: [Case]) -> List<Condition>? {
+  claim if result is some(shortened) { differ_only_in_names(shortened, draft) }
 
   // A change to one group changes the cases that the others are judged on, so it starts again. That
   // ends, since each change loses a name or a `not`, and none adds a name.
@@ -26,7 +17,7 @@ pub fn shorten_groups(
   while at < conditions.size {
     if choice_of(conditions[at].test) is some(group) and group.names.size > 1 {
       covered = covered_by(conditions[..at] + conditions[at + 1..], examples, cases)
-      shorter = shorten(group, column_for(conditions[at].field, columns).tallies(covered))
+      shorter = shorten(group, category_tallies(conditions[at].field, examples, covered))
       if shorter.names.is_empty() { return none }
       if shorter != group {
         conditions[at].test = shorter.to_test()
@@ -39,6 +30,26 @@ pub fn shorten_groups(
   }
 
   conditions
+}
+
+pub spec fn differ_only_in_names(a: [Condition], b: [Condition]) -> Bool {
+  a.size == b.size and every at in 0..a.size {
+    a[at].field == b[at].field
+      and (identical(a[at].test, b[at].test)
+        or (names_categories(a[at].test) and names_categories(b[at].test)))
+  }
+}
+
+// Returns the tally of each category that some of the cases have, held out or not.
+fn category_tallies(field: Str, examples: [Example], cases: [Case]) -> Map<Text, Tally> {
+  var tallies = Map<Text, Tally>()
+  for case in cases {
+    if examples[case.index].record.get(field) is some(:category(name)) {
+      tallies.get_or_insert(name, Tally {}).add(case)
+    }
+  }
+
+  tallies
 }
 
 fn shorten(group: Choice, tallies: Map<Text, Tally>) -> Choice {

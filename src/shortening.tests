@@ -2,8 +2,7 @@ import ./grid { cases_for, conditions_of, spelled }
 
 fn shortened(draft: Str, history: Str) -> List<Condition>? {
   examples = spelled(history)
-  columns = ["x", "y"].map(field => Column.new(field, examples))
-  shorten_groups(conditions_of(draft), examples, columns, cases_for("+", examples))
+  shorten_groups(conditions_of(draft), examples, cases_for("+", examples))
 }
 
 test "a name that doesn't earn its place is dropped" {

@@ -1,8 +1,28 @@
 // Leaves out the learned rules that turn out to change no decision.
 part of learner
 
-// It works upward, since dropping a rule can make one above it needless, but never one below.
+// The examples that a dropped rule hands down may let a later group take its shorter form. That
+// form treats other categories the opposite way, which may in turn make a rule above it needless.
 fn trim(rows: [Row], fallback: Str, examples: [Example], options: Options) -> List<Row> {
+  proved require is_sound_draft(rows, examples, options)
+  proved require is_best_fallback(fallback, rows, examples)
+  claim is_sound_draft(result, examples, options) and result.size <= rows.size
+  claim is_best_fallback(fallback, result, examples)
+  claim result.size == options.fixed.size or result[result.size - 1].rule.label != fallback
+
+  var kept = copy rows
+  loop {
+    decreases kept.size
+
+    fewer = drop_idle(kept, fallback, examples, options)
+    if fewer.size == kept.size { return fewer }
+    kept = reword(fewer, examples, options)
+    if kept == fewer { return fewer }
+  }
+}
+
+// It works upward, since dropping a rule can make one above it needless, but never one below.
+fn drop_idle(rows: [Row], fallback: Str, examples: [Example], options: Options) -> List<Row> {
   proved require is_sound_draft(rows, examples, options)
   proved require is_best_fallback(fallback, rows, examples)
   claim is_sound_draft(result, examples, options) and result.size <= rows.size
@@ -24,6 +44,30 @@ fn trim(rows: [Row], fallback: Str, examples: [Example], options: Options) -> Li
   }
 
   kept
+}
+
+// Shortens the learned rules' groups, without changing which examples each rule decides.
+fn reword(rows: [Row], examples: [Example], options: Options) -> List<Row> {
+  var reworded = copy rows
+  for at in options.fixed.size..rows.size {
+    reaching = left_by(reworded[..at], examples)
+    if shorter_twin(reworded[at].rule, examples, reaching, options.max_group_size) is some(twin) {
+      reworded[at].rule = twin
+    }
+  }
+
+  reworded
+}
+
+// Returns the rule with its groups shortened, if it then matches the same of these examples.
+fn shorter_twin(rule: Rule, examples: [Example], reaching: [Int], max_group_size: Size) -> Rule? {
+  cases = cases_at(reaching, rule.label, examples)
+  twin = Rule.new(try shorten_groups(rule.conditions, examples, cases), rule.label)
+  for index in reaching {
+    if twin.matches(examples[index].record) != rule.matches(examples[index].record) { return none }
+  }
+
+  if has_sound_groups(twin, examples, reaching, max_group_size) { twin } else { none }
 }
 
 // Whether each example that the rule decides would get the same label from the rules below it.
