@@ -15,6 +15,7 @@ spec fn is_sound_draft(rows: [Row], examples: [Example], options: Options) -> Bo
           and row.rule.conditions.size <= options.max_conditions
           and coverage_of(rows, at, examples) >= max(options.min_coverage, 1)
           and gives_commonest_label(rows, at, examples)
+          and has_good_groups(row.rule, rows[..at], examples, options.max_group_size)
       }
     }
 }
@@ -39,6 +40,10 @@ spec fn count_as_left(indexes: [Int], rows: [Row], examples: [Example], seen: [E
   indexes.size == left_count(rows, seen)
     and (every label: Text {
       label_count(label, examples, indexes) == votes_left(rows, label, seen)
+    })
+    and (every rule: Rule, place: Int, name: Text {
+      backer_count(rule, place, name, examples, indexes)
+        == backers_below(rows, rule, place, name, seen)
     })
     and every rule: Rule {
       match_count(rule, examples, indexes) == coverage_below(rows, rule, seen)
@@ -91,5 +96,102 @@ proof fn same_rules_leave_the_same(a: [Row], b: [Row], examples: [Example]) {
   claim left_count(a, examples) == left_count(b, examples)
   claim every label: Text {
     votes_left(a, label, examples) == votes_left(b, label, examples)
+  }
+}
+
+// A name that has earned its place keeps it if more examples reach its rule.
+proof fn groups_stay_good(
+  rule: Rule,
+  before: [Row],
+  after: [Row],
+  examples: [Example],
+  options: Options,
+) {
+  require has_good_groups(rule, before, examples, options.max_group_size)
+  require every example in examples {
+    if is_left(before, example.record) { is_left(after, example.record) }
+  }
+
+  claim has_good_groups(rule, after, examples, options.max_group_size)
+
+  prove every place: Int, name: Text {
+    backers_below(after, rule, place, name, examples)
+      >= backers_below(before, rule, place, name, examples)
+  }
+}
+
+// Whether each example is decided at the same position in both.
+spec fn decide_alike(a: [Row], b: [Row], examples: [Example]) -> Bool {
+  a.size == b.size and every at in 0..=a.size {
+    every example in examples {
+      is_left(a[..at], example.record) == is_left(b[..at], example.record)
+    }
+  }
+}
+
+// Swapping a rule for one that matches the same of the examples that reach it changes no count.
+proof fn swapping_a_rule(rows: [Row], swapped: [Row], changed: Int, examples: [Example]) {
+  require 0 <= changed < rows.size, swapped.size == rows.size
+  require every at in 0..rows.size { at == changed or identical(rows[at].rule, swapped[at].rule) }
+  require match_alike(rows[changed].rule, swapped[changed].rule, rows[..changed], examples)
+  claim decide_alike(rows, swapped, examples)
+  claim leave_alike(swapped, rows, examples)
+  claim every at in 0..rows.size {
+    coverage_of(swapped, at, examples) == coverage_of(rows, at, examples) and every label: Text {
+      votes_at(swapped, at, label, examples) == votes_at(rows, at, label, examples)
+    }
+  }
+}
+
+spec fn match_alike(a: Rule, b: Rule, above: [Row], examples: [Example]) -> Bool {
+  every example in examples {
+    if is_left(above, example.record) { a.matches(example.record) == b.matches(example.record) }
+  }
+}
+
+spec fn leave_alike(a: [Row], b: [Row], examples: [Example]) -> Bool {
+  left_count(a, examples) == left_count(b, examples) and every label: Text {
+    votes_left(a, label, examples) == votes_left(b, label, examples)
+  }
+}
+
+spec fn is_good_twin(
+  twin: Rule,
+  rule: Rule,
+  above: [Row],
+  examples: [Example],
+  max_group_size: Int,
+) -> Bool {
+  twin.label == rule.label
+    and differ_only_in_names(twin.conditions, rule.conditions)
+    and match_alike(rule, twin, above, examples)
+    and has_good_groups(twin, above, examples, max_group_size)
+}
+
+proof fn rewording_a_row(
+  rows: [Row],
+  reworded: [Row],
+  changed: Int,
+  examples: [Example],
+  options: Options,
+) {
+  require is_sound_draft(rows, examples, options)
+  require options.fixed.size <= changed < rows.size, reworded.size == rows.size
+  require every at in 0..rows.size { at == changed or identical(rows[at], reworded[at]) }
+  require reworded[changed].origin is :learned
+  require is_good_twin(
+    reworded[changed].rule,
+    rows[changed].rule,
+    rows[..changed],
+    examples,
+    options.max_group_size,
+  )
+  claim is_sound_draft(reworded, examples, options) and leave_alike(reworded, rows, examples)
+
+  swapping_a_rule(rows, reworded, changed, examples)
+  prove every at in options.fixed.size..rows.size {
+    has_good_groups(reworded[at].rule, reworded[..at], examples, options.max_group_size)
+  } by {
+    groups_stay_good(reworded[at].rule, rows[..at], reworded[..at], examples, options)
   }
 }

@@ -1,7 +1,7 @@
 // Learns a rule list, by adding one rule at a time below the fixed ones.
 import random
 import ./columns { Column }
-import ./earning { has_sound_groups }
+import ./earning { are_groups_backed, backer_count, has_sound_groups }
 import ./fields { allowed_fields }
 import ./lists {
   Row, RuleList, can_run, close, coverage_of, gives_commonest_label, later_rows_change_nothing,
@@ -11,9 +11,9 @@ import ./meaning { has_flaw_at }
 import ./options { Options }
 import ./problems { BadExample, ForbiddenInFixedRule, NoExamples, UnknownForbiddenField }
 import ./promises {
-  avoids, can_test_all, decided_or_left, has_no_forbidden_field, is_best_fallback, is_field,
-  is_forbidden_in_rule, is_good_input, is_left, keeps_promises, left_count, starts_with_fixed_rules,
-  votes_left,
+  avoids, backers_below, can_test_all, decided_or_left, has_good_groups, has_no_forbidden_field,
+  is_best_fallback, is_field, is_forbidden_in_rule, is_good_input, is_left, keeps_promises,
+  learns_good_groups, left_count, starts_with_fixed_rules, votes_left,
 }
 import ./records { Example, commonest_label, label_count, label_counts }
 import ./rules { Rule }
@@ -109,6 +109,12 @@ fn finish(rows: [Row], examples: [Example], options: Options) -> RuleList {
         == gives_commonest_label(needed, at, examples)
   } by {
     later_rows_change_nothing(list.rows, needed, at, examples)
+  }
+
+  prove every at in options.fixed.size..needed.size {
+    has_good_groups(list.rows[at].rule, list.rows[..at], examples, options.max_group_size)
+  } by {
+    groups_stay_good(needed[at].rule, needed[..at], list.rows[..at], examples, options)
   }
 
   proof same_rules_leave_the_same(list.rows[..needed.size], needed, examples)

@@ -4,6 +4,7 @@ import ./lists { Row, coverage_of, gives_commonest_label, has_exact_counts, mist
 import ./meaning { can_test, is_finite }
 import ./options { Options }
 import ./records { Example, Record, wins }
+import ./rules { Rule }
 
 pub spec fn is_good_input(examples: [Example], options: Options) -> Bool {
   not examples.is_empty()
@@ -60,6 +61,7 @@ pub spec fn keeps_promises(rows: [Row], examples: [Example], options: Options) -
     and has_true_origins(rows, options)
     and has_no_forbidden_field(rows, options)
     and stays_within_limits(rows, options)
+    and learns_good_groups(rows, examples, options)
     and has_best_labels(rows, examples)
     and has_best_fallback(rows, examples)
 }
@@ -92,6 +94,46 @@ spec fn stays_within_limits(rows: [Row], options: Options) -> Bool {
         and row.rule.conditions.size <= options.max_conditions
     }
   }
+}
+
+pub spec fn learns_good_groups(rows: [Row], examples: [Example], options: Options) -> Bool {
+  every at, row in rows {
+    row.origin is not :learned
+      or has_good_groups(row.rule, rows[..at], examples, options.max_group_size)
+  }
+}
+
+// Whether each of the rule's groups has an allowed size, and each name earns its place.
+pub spec fn has_good_groups(rule: Rule, above: [Row], examples: [Example], max_size: Int) -> Bool {
+  every place, condition in rule.conditions {
+    if condition.test is :is_one_of(names) | :is_not_one_of(names) {
+      2 <= names.size <= max_size
+        and every name in names { backers_below(above, rule, place, name, examples) >= 2 }
+    }
+  }
+}
+
+pub spec fn backers_below(
+  rows: [Row],
+  rule: Rule,
+  place: Int,
+  name: Text,
+  examples: [Example],
+) -> Int {
+  examples.count(example => backs(example, rule, place, name) and is_left(rows, example.record))
+}
+
+// Whether the example speaks for having the name in the group at this place in the rule.
+pub spec fn backs(example: Example, rule: Rule, place: Int, name: Text) -> Bool {
+  group = rule.conditions.get(place) else return false
+  example.record.get(group.field) is some(:category(category))
+    and category == name
+    and (every at, other in rule.conditions { at == place or other.holds(example.record) })
+    and if group.test is :is_one_of(_) {
+      example.label == rule.label
+    } else {
+      example.label != rule.label
+    }
 }
 
 spec fn has_best_labels(rows: [Row], examples: [Example]) -> Bool {

@@ -2,7 +2,7 @@
 import random { Rng }
 import ./columns { Column, column_for }
 import ./conditions { Condition }
-import ./earning { has_sound_groups }
+import ./earning { are_groups_backed, has_sound_groups }
 import ./groups { choice_of }
 import ./growth { grow, settle_groups, settle_thresholds, tests_only }
 import ./information { Case, Tally, bits_to_choose, evidence }
@@ -128,6 +128,7 @@ pub spec fn is_admissible(
     and match_count(rule, examples, remaining) >= options.min_coverage
     and 0 < match_count(rule, examples, remaining) < remaining.size
     and has_commonest_label(rule, examples, remaining)
+    and are_groups_backed(rule, examples, remaining, options.max_group_size)
 }
 
 spec fn has_commonest_label(rule: Rule, examples: [Example], indexes: [Int]) -> Bool {

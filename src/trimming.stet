@@ -39,6 +39,18 @@ fn drop_idle(rows: [Row], fallback: Str, examples: [Example], options: Options) 
     proof removing_a_row(kept, at, examples)
     proof decided_or_left(kept, at, examples)
     if is_idle(kept, at, fallback, examples) and labels_stand(others, at, fallback, examples) {
+      prove every place in options.fixed.size..others.size {
+        has_good_groups(others[place].rule, others[..place], examples, options.max_group_size)
+      } by {
+        groups_stay_good(
+          others[place].rule,
+          kept[..if place < at { place } else { place + 1 }],
+          others[..place],
+          examples,
+          options,
+        )
+      }
+
       kept = others
     }
   }
@@ -48,26 +60,38 @@ fn drop_idle(rows: [Row], fallback: Str, examples: [Example], options: Options) 
 
 // Shortens the learned rules' groups, without changing which examples each rule decides.
 fn reword(rows: [Row], examples: [Example], options: Options) -> List<Row> {
+  proved require is_sound_draft(rows, examples, options)
+  claim is_sound_draft(result, examples, options) and result.size == rows.size
+  claim leave_alike(result, rows, examples)
+
   var reworded = copy rows
   for at in options.fixed.size..rows.size {
-    reaching = left_by(reworded[..at], examples)
-    if shorter_twin(reworded[at].rule, examples, reaching, options.max_group_size) is some(twin) {
-      reworded[at].rule = twin
-    }
+    invariant is_sound_draft(reworded, examples, options) and reworded.size == rows.size
+    invariant leave_alike(reworded, rows, examples)
+
+    twin = shorter_twin(reworded[at].rule, reworded[..at], examples, options.max_group_size)
+      else continue
+    spec before = reworded
+    reworded[at].rule = twin
+    proof rewording_a_row(before, reworded, at, examples, options)
   }
 
   reworded
 }
 
-// Returns the rule with its groups shortened, if it then matches the same of these examples.
-fn shorter_twin(rule: Rule, examples: [Example], reaching: [Int], max_group_size: Size) -> Rule? {
+// Returns the rule with its groups shortened, if it then decides the same examples.
+fn shorter_twin(rule: Rule, above: [Row], examples: [Example], max_group_size: Size) -> Rule? {
+  claim if result is some(twin) { is_good_twin(twin, rule, above, examples, max_group_size) }
+
+  reaching = left_by(above, examples)
   cases = cases_at(reaching, rule.label, examples)
   twin = Rule.new(try shorten_groups(rule.conditions, examples, cases), rule.label)
-  for index in reaching {
-    if twin.matches(examples[index].record) != rule.matches(examples[index].record) { return none }
-  }
+  is_alike = examples.all(example => {
+    twin.matches(example.record) == rule.matches(example.record)
+      or above.any(row => row.rule.matches(example.record))
+  })
 
-  if has_sound_groups(twin, examples, reaching, max_group_size) { twin } else { none }
+  if is_alike and has_sound_groups(twin, examples, reaching, max_group_size) { twin } else { none }
 }
 
 // Whether each example that the rule decides would get the same label from the rules below it.
