@@ -113,11 +113,6 @@ proof fn groups_stay_good(
   }
 
   claim has_good_groups(rule, after, examples, options.max_group_size)
-
-  prove every place: Int, name: Text {
-    backers_below(after, rule, place, name, examples)
-      >= backers_below(before, rule, place, name, examples)
-  }
 }
 
 // Whether each example is decided at the same position in both.

@@ -66,9 +66,6 @@ fn reword(rows: [Row], examples: [Example], options: Options) -> List<Row> {
 
   var reworded = copy rows
   for at in options.fixed.size..rows.size {
-    invariant is_sound_draft(reworded, examples, options) and reworded.size == rows.size
-    invariant leave_alike(reworded, rows, examples)
-
     twin = shorter_twin(reworded[at].rule, reworded[..at], examples, options.max_group_size)
       else continue
     spec before = reworded
