@@ -26,7 +26,6 @@
 - A learned group has two or more names, sorted by their bytes, with no repeats. A single name is written with `is` or `is not`.
 - Where either form of group would do, a learned rule has the one with fewer names, and `is one of` on a tie.
 - When groups are allowed, a learned rule names a field's categories in one condition at most. When they aren't, it may have several `is not` for one field.
-- A group that only looks good by chance shouldn't be learned.
 - The package chooses the held-out records, afresh for each rule. The reported counts are over all the records, held out or not.
 - The order of a record's entries has no effect. Of two fields that gain the same, a rule tests the one whose name sorts first.
 - A learned threshold is the roundest number between the two values that it separates.

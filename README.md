@@ -50,6 +50,7 @@ The dinner gets `review`, by: if amount > 80 and kind is meal and receipt is yes
 | `list.decide(record)` | Returns the `label`, and the `row` that gave it. |
 | `list.recount(examples)` | Returns the same rules, with their counts on those examples. |
 | `Rule.parse(wording)`, `Rule.new(conditions, label)` | Make a rule to fix. A learned row's `rule` will do too. |
+| `Group.of(names)` | Makes the group for a condition's `:is_one_of(group)` or `:is_not_one_of(group)`, or returns none if there are no names. A group is read like any list. |
 | `read_csv(text, label, numeric, separator)` | Reads examples. Columns that aren't `numeric` hold categories, and a blank cell is missing. A point is always a decimal point, so `1.500` is 1.5 with any separator. |
 | `json.encode(list)`, `json.decode<RuleList>(text)` | Save a list and read it back. |
 
@@ -60,8 +61,9 @@ An `Example` has a `record` and a `label`. A `Record` maps each field's name to 
 | `fixed` | `[]` | Rules to keep on top. The limits don't apply to them. |
 | `forbidden` | `[]` | Fields that no rule may test. |
 | `max_rules` | 10 | The most rules to learn, not counting the fallback. |
-| `max_conditions` | 3 | The most conditions in a learned rule. |
-| `min_coverage` | 5 | The fewest records that a learned rule may decide. |
+| `max_conditions` | 3 | The most conditions in a learned rule. A group counts as one. |
+| `max_group_size` | 15 | The most names in a learned group. At 0 or 1, no group is learned. |
+| `min_coverage` | 5 | The fewest records that a learned rule may decide. The categories in a group count together. |
 | `held_out_percent` | 33 | The share of the records that each rule is pruned against, from 1 to 99. |
 | `seed` | 0 | Chooses the held-out records. The same input always gives the same list. |
 
@@ -69,17 +71,23 @@ An `Example` has a `record` and a `label`. A `Record` maps each field's name to 
 
 ## Writing a rule
     if amount >= 5000 and region is not "New York" then review
+    if state is one of (CA, "New York", TX) and amount > 1000 then review
+    if kind is not one of (hotel, meal, "car, hired") then deny
     if score is missing then "ask a manager"
     otherwise approve
 
-Numbers are tested with `<`, `<=`, `=`, `!=`, `>=` and `>`, and categories with `is` and `is not`. Any field can be tested with `is missing` or `is not missing`, and a missing value passes no test but the first. A name that has a space or one of `"<>=!`, or is a keyword, goes in straight double quotes, as in JSON. Any other quotation marks are part of the name.
+Numbers are tested with `<`, `<=`, `=`, `!=`, `>=` and `>`, and categories with `is`, `is not`, `is one of` and `is not one of`. Any field can be tested with `is missing` or `is not missing`, and a missing value passes no test but the first. A name that has a space or one of `"<>=!`, or is a keyword, goes in straight double quotes, as in JSON. Any other quotation marks are part of the name.
+
+A group has one or more names between commas, in any order, and spaces around its commas and parentheses are optional. Inside a group, a name with a comma or a parenthesis needs quotes too, as in `"v17(old)"`, and `missing` without quotes is refused. `is not one of` holds for any category that isn't listed, even one that was never seen in learning.
 
 ## How it learns
 For each label, it holds out some of the remaining records and grows a rule on the others, adding the condition with the most information gain each time, of those that keep a fair share of the held-out records. It prunes the conditions that the held-out records don't bear out, and then settles the thresholds on all the remaining records, unless that would save fewer mistakes. After three tries for each label, it keeps the best rule, and removes the records that it covers. It stops at `max_rules`, or when no try gives a rule that explains more bits than it takes to state. The fallback gives the commonest label of what's left, and rules that turn out to change no decision are dropped.
 
+A group is tried only if it explains more bits than it takes to choose its names from all the field's categories, which keeps out most groups that look good by chance. After pruning, the names are chosen afresh on all the remaining records. Each has to earn its place, on the records that reach the rule and pass its other conditions. In `is one of`, at least two of them have that category and the rule's label, and in `is not one of`, at least two have that category and another label.
+
 It learns two lists that way. In one, the best rule is the one that saves the most mistakes. In the other it's the surest, which leaves the smallest share of other labels, compared with their share before. You get the list whose mistakes and conditions add up to less, or the first if they tie.
 
-The search is greedy, so a shorter or better list may exist, and a pattern that shows in no single field may be missed. A handful of records may be too few to support any rule. With 20 fields and three labels, 5,000 records take about 0.3 seconds for two rules and 1 for ten, and 50,000 about 3 and 20. The time also grows with the number of labels, so 4,000 records with 2,000 labels take 8 seconds. Rules with hundreds of conditions are slow to prune.
+The search is greedy, so a shorter or better list may exist, and a pattern that shows in no single field may be missed. A handful of records may be too few to support any rule. With 20 fields and three labels, 5,000 records take about 0.3 seconds for two rules and 1 for ten, and 50,000 about 3 and 20. The time also grows with the number of labels, so 4,000 records with 2,000 labels take 8 seconds. Rules with hundreds of conditions are slow to prune, and groups with thousands of names are slow to run. Groups save time when they save rules, but looking for them among thousands of categories can add half as much again.
 
 ## What's proved
 `learn` refuses the bad input that's listed under Calls, and no other. If it says that there are no examples, that a forbidden name isn't a field or that a fixed rule tests one, that's so. Whenever it returns a list:
@@ -87,7 +95,8 @@ The search is greedy, so a shorter or better list may exist, and a pattern that 
 - The fixed rules come first, in their order, with their wording, conditions and labels unchanged. `Rule.parse` keeps the words that you gave it.
 - No rule has a condition on a forbidden field.
 - Each learned rule decides at least `min_coverage` examples, and at least one. It has at most `max_conditions` conditions, and there are at most `max_rules` of them.
-- No label is commoner than a learned rule's own among the examples that it decides. This and the coverage are checked for every proposed rule, and one that falls short is dropped.
+- Each learned group has from two to `max_group_size` names, and each name earns its place in the finished list, as under How it learns.
+- No label is commoner than a learned rule's own among the examples that it decides. This, the coverage and the groups are checked for every proposed rule, and one that falls short is dropped.
 - The fallback gives the commonest label of the examples that reach it, or of all of them if the fixed rules leave none. A tie goes to the label that sorts first. The last learned rule has another label.
 - The learned rules and the fallback together make no more mistakes on the examples than any single label would in their place.
 
@@ -99,7 +108,8 @@ The definitions are in src/meaning.stet, src/lists.stet, src/promises.stet and s
 
 ## What's only tested or checked
 - **The search.** The proofs would allow a list with no learned rules. Tests cover how good the rules are, growing and pruning, which of the two lists is returned, that needless rules are dropped, round thresholds, ties between fields, the defaults, and the effect of `seed` and `held_out_percent`. They also cover that a forbidden field's values have no effect on the list.
+- **Which groups are learned.** Tests cover that true groups are found and lucky ones aren't, that a group is sorted, has no repeats and takes its shorter form, that a rule names a field's categories once, and that a `max_group_size` of 0 or 1 gives the same lists as before there were groups.
 - **That `learn` finishes without a panic.** Some of its indexes and sums are checked at run time, and aren't proved. It's tested on generated records, extreme numbers and awkward names, and on 50,000 records.
-- **Words.** The proofs are about a rule's conditions. That its wording says the same is tested, partly by a separate reader of the printed rules. So are the printed table, CSV and JSON.
+- **Words.** The proofs are about a rule's conditions. That its wording says the same is tested, partly by a separate reader of the printed rules. So are the printed table, CSV and JSON, and that a rule with a group reads back the same once it's printed or saved.
 - **Which value a refusal blames,** and each refusal's message. It's only proved that the field which a `BadExample` or a `BadField` names is absent, not finite, or of the kind that it complains of.
 - **A list that's read from JSON** is checked at run time to end with a rule that matches every record. Its counts and origins are taken on trust.
