@@ -101,6 +101,7 @@ pub fn settle_groups(
   min_coverage: Size,
   max_group_size: Size,
 ) -> List<Condition> {
+  require pruned.all(condition => columns.any(column => column.field == condition.field))
   claim result.size == pruned.size
   claim if tests_only(pruned, columns) { tests_only(result, columns) }
 
