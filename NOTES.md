@@ -1,7 +1,8 @@
 # Notes
 
 ## Open questions about the spec
-- **When would "either form of group" do?** We say when both pick out the same records, of those that no earlier rule of the finished list takes and that pass its other conditions, and each name in the other form would earn its place. A single name needn't, so `is not c` is preferred to `is one of (a, b)` even if only one record has `c`. The two forms differ on a category that none of those records has.
+- **What if the nearest multiple would break another rule?** A rounded rule may decide too few records, leave none for the fallback, or have another label commoner among its records. We leave that rule out, and don't try the farther multiple or learn another in its place. That can cost more than a few mistakes.
+- **What if a multiple has more digits than a number can hold?** That takes 16 or more, as with a step of 1/3. We count the closest number as that multiple, so it may print with its last digits off. A multiple that's too large to hold at all is passed over for the one on the other side.
 
 ## Rules that must always hold
 1. The coverage and mistakes beside each rule are exactly what I get by running the finished list on my records.
@@ -15,6 +16,8 @@
 9. Every name in a learned group earns its place, on the records that no earlier rule of the finished list takes and that pass the rule's other conditions. In `is one of`, at least two of them have that category and the rule's label. In `is not one of`, at least two have that category and another label.
 10. No learned group has more names than I allowed.
 11. A rule with a group, printed or saved and then read back, decides every record as it did.
+12. Every learned threshold on a field with a step is a whole multiple of that step.
+13. With no steps, I get exactly the lists that I got before there were steps.
 
 ## Other rules that a user would notice
 - Field names, categories and labels are compared exactly, so case and spaces matter. In a CSV, only numbers are trimmed.
@@ -24,11 +27,15 @@
 - A group that's handwritten or made from its parts keeps its names' order and repeats, and stays a group even with one name.
 - A learned rule never uses `=` or `!=`. Its conditions are in the order of their fields' names.
 - A learned group has two or more names, sorted by their bytes, with no repeats. A single name is written with `is` or `is not`.
-- Where either form of group would do, a learned rule has the one with fewer names, and `is one of` on a tie.
+- Where either form of group would do, a learned rule has the one with fewer names, and `is one of` on a tie. Either would do when both pick out the same records, of those that no earlier rule of the finished list takes and that pass its other conditions, and each name in the other form would earn its place. A single name needn't.
 - When groups are allowed, a learned rule names a field's categories in one condition at most. When they aren't, it may have several `is not` for one field.
 - The package chooses the held-out records, afresh for each rule. The reported counts are over all the records, held out or not.
 - The order of a record's entries has no effect. Of two fields that gain the same, a rule tests the one whose name sorts first.
-- A learned threshold is the roundest number between the two values that it separates.
+- On a field with no step, a learned threshold is the roundest number between the two values that it separated when it was learned.
+- Steps round the list that I'd get without them, from the top down. "The same records" are those that the unrounded rule would decide below the rounded rules above it.
+- Of several multiples that decide the same records, a threshold takes the nearest, or the larger on a tie. If a rule's thresholds can all be rounded so that it decides the same records, they are. If not, those that can are rounded first, in the rule's order.
+- A name that no longer earns its place after rounding leaves its group. If none is left, `is not one of` is taken out of its rule, and a rule with `is one of` is left out.
+- A step for a field whose values are all missing is accepted.
 - A learned rule decides at least one record, even if the minimum is 0, and leaves at least one for the fallback.
 - A rule has to save a mistake when it's learned, unless its label is the commonest among the records that remain then.
 - No other label is commoner among the records that a learned rule decides.
