@@ -1,0 +1,108 @@
+// Moves a learned rule's thresholds to whole multiples of their fields' steps.
+import ./conditions { Comparison, Condition, Test, Threshold }
+import ./growth { covered_by }
+import ./information { Case }
+import ./records { Example }
+import ./steps { Step, multiples_around }
+import ./thresholds { side_of }
+
+// `inside` is the last number that a comparison has to pass, and `outside` the first that it
+// mustn't.
+data Gap { inside: Threshold, outside: Threshold? = none }
+
+// Each threshold goes to a multiple with which the rule covers the same cases, or else to the
+// nearest. Returns none if the rule covers no case.
+pub fn round_thresholds(
+  learned: [Condition],
+  steps: Map<Text, Step>,
+  examples: [Example],
+  cases: [Case],
+) -> List<Condition>? {
+  covered = covered_by(learned, examples, cases)
+  if covered.is_empty() { return none }
+
+  // A case that two conditions exclude can be let through by only one. If any multiples will do for
+  // all the thresholds at once, the tightest will, and starting there leaves room for each.
+  tight = learned.map(condition => tighten(condition, steps, examples, covered) else condition)
+  is_tight_alike = covered_by(tight, examples, cases).size == covered.size
+
+  // `alike` always covers the same cases, so it gets only the multiples that change nothing.
+  var alike = if is_tight_alike { tight } else { copy learned }, rounded = copy learned
+  for at, condition in learned {
+    step = steps.get(condition.field) else continue
+    :compare(comparison, threshold) = condition.test else continue
+    gap = gap_of(alike[at], examples, covered_by(alike[..at] + alike[at + 1..], examples, cases))
+    if test_in(gap, comparison, threshold, step) is some(test) {
+      alike[at].test = test
+      rounded[at].test = test
+    } else {
+      rounded[at].test = :compare(comparison, multiples_around(threshold, step)[0])
+    }
+  }
+
+  rounded
+}
+
+// Returns the condition at the multiple that passes the covered cases and as little else as it can.
+fn tighten(
+  condition: Condition,
+  steps: Map<Text, Step>,
+  examples: [Example],
+  covered: [Case],
+) -> Condition? {
+  step = try steps.get(condition.field)
+  strict: Comparison = if (try side_of(condition.test)) is :lower { :below } else { :above }
+  gap = gap_of(condition, examples, covered)
+  Condition { ..condition, test: try test_in(gap, strict, gap.inside, step) }
+}
+
+// The condition has to be a comparison that some of the cases pass.
+fn gap_of(condition: Condition, examples: [Example], cases: [Case]) -> Gap {
+  var passed = List<Threshold>(), failed = List<Threshold>()
+  for case in cases {
+    :number(n) = examples[case.index].record[condition.field] else continue
+    if condition.test.accepts(:number(n)) { passed.push(n) } else { failed.push(n) }
+  }
+
+  side = side_of(condition.test) else panic("no learned rule has = or !=")
+  (inside, outside) = match side {
+    :lower => (passed.max(), failed.min())
+    :upper => (passed.min(), failed.max())
+  }
+
+  Gap { inside: inside else panic("the rule covers a case"), outside }
+}
+
+// Returns the comparison at the multiple in the gap that's nearest to the threshold, if there's
+// one. It gains or loses its equals sign only if it has to.
+fn test_in(gap: Gap, comparison: Comparison, threshold: Threshold, step: Step) -> Test? {
+  // Rounding the other conditions may have narrowed the gap, and left the threshold beyond it.
+  learned = Test.compare(comparison, threshold)
+  start = if gap.outside is some(edge) and learned.accepts(:number(edge)) {
+    edge
+  } else {
+    threshold
+  }
+
+  for multiple in multiples_around(start, step) {
+    for tried in [comparison, toggle_equals(comparison)] {
+      test = Test.compare(tried, multiple)
+      if gap.is_divided_by(test) { return test }
+    }
+  }
+
+  none
+}
+
+fn Gap.is_divided_by(self, test: Test) -> Bool {
+  test.accepts(:number(@inside)) and not (@outside is some(n) and test.accepts(:number(n)))
+}
+
+table toggle_equals(comparison: Comparison) -> Comparison {
+  :below    => :at_most
+  :at_most  => :below
+  :at_least => :above
+  :above    => :at_least
+  :equal    => :equal
+  :unequal  => :unequal
+}
