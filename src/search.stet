@@ -196,21 +196,11 @@ fn assess(
       and has_commonest_label(old rule, examples, remaining)
   }
 
-  matched = remaining.filter(index => rule.matches(examples[index].record))
-  if matched.size < min_coverage { return none }
-  if matched.is_empty() or matched.size == remaining.size { return none }
-
+  inside = try votes_if_allowed(rule, examples, remaining, min_coverage)
   all = label_counts(examples, remaining)
-  inside = label_counts(examples, matched)
   var outside = copy all
   for label, count in inside { outside[label] -= count }
-
-  prove every label: Text {
-    label_count(label, examples, matched) == match_votes(rule, label, examples, remaining)
-  }
-
   covered = tally_for(rule.label, inside)
-  if covered.positives < largest(inside) { return none }
 
   // The best of many rules looks good by chance alone, so it has to explain more than it costs.
   explained = evidence(covered, tally_for(rule.label, outside))
@@ -222,9 +212,35 @@ fn assess(
   if saved == 0 and all.get(rule.label) != largest(all) { return none }
 
   // Adding one example of each sort keeps a tiny rule from looking perfect.
-  share_wrong = (F64(covered.negatives) + 1.0) / (F64(matched.size) + 2.0)
+  share_wrong = (F64(covered.negatives) + 1.0) / (F64(covered.total()) + 2.0)
   sureness = F64(tally_for(rule.label, all).negatives) / F64(remaining.size) / share_wrong
-  Candidate { rule, coverage: matched.size, saved, net_bits, sureness }
+  Candidate { rule, coverage: covered.total(), saved, net_bits, sureness }
+}
+
+// Counts the labels of the remaining examples that the rule matches. Returns none if it matches too
+// few or all of them, or if another label is commoner than its own.
+pub fn votes_if_allowed(
+  rule: Rule,
+  examples: [Example],
+  remaining: [Int],
+  min_coverage: Size,
+) -> Map<Text, Int>? {
+  claim if result is not none {
+    match_count(rule, examples, remaining) >= min_coverage
+      and 0 < match_count(rule, examples, remaining) < remaining.size
+      and has_commonest_label(rule, examples, remaining)
+  }
+
+  matched = remaining.filter(index => rule.matches(examples[index].record))
+  if matched.size < min_coverage { return none }
+  if matched.is_empty() or matched.size == remaining.size { return none }
+
+  prove every label: Text {
+    label_count(label, examples, matched) == match_votes(rule, label, examples, remaining)
+  }
+
+  votes = label_counts(examples, matched)
+  if (votes.get(rule.label) else 0) < largest(votes) { none } else { votes }
 }
 
 fn tally_for(label: Str, counts: Map<Text, Int>) -> Tally {
