@@ -15,6 +15,7 @@ import ./src/promises
 import ./src/records
 import ./src/rules
 import ./src/spreadsheets
+import ./src/steps
 
 pub type Value = records.Value
 pub type Record = records.Record
@@ -29,6 +30,7 @@ pub type Rule = rules.Rule
 
 pub type Options = choices.Options
 pub type HeldOutPercent = choices.HeldOutPercent
+pub type Step = steps.Step
 pub type RuleList = lists.RuleList
 pub type Row = lists.Row
 pub type Origin = lists.Origin

@@ -16,11 +16,12 @@ import ./promises {
   learns_good_groups, left_count, starts_with_fixed_rules, votes_left,
 }
 import ./records { Example, commonest_label, label_count, label_counts }
+import ./rounding { round_thresholds }
 import ./rules { Rule }
-import ./search { Strategy, cases_at, match_count, match_votes, next_rule }
+import ./search { Strategy, cases_at, match_count, match_votes, next_rule, votes_if_allowed }
 import ./shortening { differ_only_in_names, shorten_groups }
 
-part drafts, trimming
+part drafts, stepping, trimming
 
 pub fn learn(examples: [Example], options: Options) -> RuleList {
   claim succeeds == is_good_input(examples, options)
@@ -48,7 +49,12 @@ pub fn learn(examples: [Example], options: Options) -> RuleList {
   // run out of room. Only the finished lists show which was better.
   bold = finish(cover(examples, columns, options, :bold), examples, options)
   careful = finish(cover(examples, columns, options, :careful), examples, options)
-  if burden(careful) < burden(bold) { careful } else { bold }
+  best = if burden(careful) < burden(bold) { careful } else { bold }
+
+  // Rounding comes last. If the search saw the mistakes that it leaves, it would keep proposing the
+  // threshold that mends them, and miss the smaller rules.
+  if not needs_rounding(best.rows, options) { return best }
+  finish(round_rules(best.rows, examples, options), examples, options)
 }
 
 // Another condition to read is worth it if it saves more than one mistake.

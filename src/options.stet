@@ -1,5 +1,6 @@
 // What the caller asks of the list.
 import ./rules { Rule }
+import ./steps { Step }
 
 pub type HeldOutPercent = Int where 0 < it < 100
 
@@ -8,6 +9,8 @@ pub data Options {
   fixed: List<Rule> = [],
   // No rule may test these fields.
   forbidden: List<Text> = [],
+  // Each learned threshold on one of these fields is a whole multiple of its step.
+  steps: Map<Text, Step> = Map(),
   // The most rules to learn, not counting the fallback.
   max_rules: Size = 10,
   // The most conditions in a learned rule.

@@ -6,6 +6,7 @@ test "the defaults are the documented ones" {
   expect Options {} == Options {
     fixed: [],
     forbidden: [],
+    steps: Map(),
     max_rules: 10,
     max_conditions: 3,
     max_group_size: 15,

@@ -1,0 +1,124 @@
+// Learned thresholds come in the steps that the caller gives.
+import json
+import rulelist { Example, Options, Record, Rule, RuleList, Step, Value, learn }
+import ./samples { summary, wordings }
+
+fn stepping(field: Str, step: Step) -> Options { Options { steps: Map.of_pairs([(field, step)]) } }
+
+fn holding(field: Str, number: F64) -> Record { Map.of_pairs([(field, :number(number))]) }
+
+// There's one record for each amount from 1 to 1,000.
+fn amounts(label_for: fn(Int) -> Text) -> List<Example> {
+  List.filled_by(1000, at => Example {
+    record: holding("amount", F64(at + 1)),
+    label: label_for(at + 1),
+  })
+}
+
+fn reviewing_over(limit: Int) -> List<Example> {
+  amounts(amount => if amount > limit { "review" } else { "pay" })
+}
+
+test "a threshold goes to the nearest multiple" {
+  examples = reviewing_over(730)
+  expect summary(learn(examples))
+    == ["if amount > 730 then review (270, 0)", "otherwise pay (730, 0)"]
+  expect summary(learn(examples, stepping("amount", 100.0)))
+    == ["if amount > 700 then review (300, 30)", "otherwise pay (700, 0)"]
+  expect summary(learn(examples, stepping("amount", 250.0)))
+    == ["if amount > 750 then review (250, 0)", "otherwise pay (750, 20)"]
+}
+
+test "a tie goes to the larger multiple" {
+  expect summary(learn(reviewing_over(750), stepping("amount", 100.0)))
+    == ["if amount > 800 then review (200, 0)", "otherwise pay (800, 50)"]
+}
+
+fn invoices() -> List<Example> {
+  List.filled_by(1200, at => {
+    (vendor, amount) = (at / 40 + 1, (at % 20 + 1) * 10)
+    name: Text = if vendor == 17 { "v17(old)" } else { "v{vendor.zero_pad(2)}" }
+    Example {
+      record: Map.of_pairs([("vendor", :category(name)), ("amount", :number(F64(amount)))]),
+      label: if amount > 150 and vendor is not 4 | 9 | 17 { "review" } else { "pay" },
+    }
+  })
+}
+
+test "the equals sign goes if a multiple then decides the same records" {
+  expect wordings(learn(invoices()))[0].contains("amount >= 160")
+  expect summary(learn(invoices(), stepping("amount", 50.0))) == [
+    `if amount > 150 and vendor is not one of (v04, v09, "v17(old)") then review (270, 0)`,
+    "otherwise pay (930, 0)",
+  ]
+}
+
+test "multiples are decimal, and stay so once they're saved" {
+  examples = List.filled_by(500, at => Example {
+    record: holding("ratio", F64.from_decimal(at / 20 * 4, -2)),
+    label: if at / 20 * 4 <= 32 { "deny" } else { "approve" },
+  })
+
+  expect wordings(learn(examples))[0].contains("ratio <= 0.34")
+  list = learn(examples, stepping("ratio", 0.1))
+  expect summary(list) == ["if ratio <= 0.3 then deny (160, 0)", "otherwise approve (340, 20)"]
+  saved = json.decode<RuleList>(json.encode(list))
+  expect saved.decide(holding("ratio", 0.3)).label == "deny"
+  expect saved.decide(holding("ratio", 0.30000000000000004)).label == "approve"
+}
+
+test "negative multiples count, and so does zero" {
+  examples = List.filled_by(1000, at => Example {
+    record: holding("balance", F64(at - 500)),
+    label: if at - 500 < -230 { "flag" } else { "fine" },
+  })
+
+  expect summary(learn(examples, stepping("balance", 100.0)))
+    == ["if balance < -200 then flag (300, 30)", "otherwise fine (700, 0)"]
+  expect summary(learn(examples, stepping("balance", 500.0)))
+    == ["if balance < 0 then flag (500, 230)", "otherwise fine (500, 0)"]
+}
+
+test "a field with no step keeps its threshold" {
+  examples = List.filled_by(2000, at => {
+    (amount, days) = (at / 20 * 10 + 5, at % 20 + 1)
+    Example {
+      record: Map.of_pairs([("amount", :number(F64(amount))), ("days", :number(F64(days)))]),
+      label: if amount > 730 and days > 13 { "review" } else { "pay" },
+    }
+  })
+
+  expect summary(learn(examples, stepping("amount", 100.0)))
+    == ["if amount > 700 and days >= 14 then review (210, 21)", "otherwise pay (1790, 0)"]
+}
+
+test "a fixed rule isn't rounded, and the records that it takes aren't in the way" {
+  fixed = Rule.parse("if amount <= 730 and amount > 690.5 then call")
+  options = Options { ..stepping("amount", 100.0), fixed: [fixed] }
+  expect summary(learn(reviewing_over(730), options))
+    == ["{fixed} (40, 40)", "if amount > 700 then review (270, 0)", "otherwise pay (690, 0)"]
+}
+
+test "a rule is left out if rounding takes it under the minimum" {
+  options = stepping("amount", 250.0)
+  expect wordings(learn(reviewing_over(730), Options { ..options, min_coverage: 250 })).size == 2
+  expect summary(learn(reviewing_over(730), Options { ..options, min_coverage: 251 }))
+    == ["otherwise pay (1000, 270)"]
+}
+
+test "a rule is left out if it then decides nothing or everything, or is outvoted" {
+  (limit, step) = each((960, 100.0), (730, 2000.0), (960, 800.0))
+  expect summary(learn(reviewing_over(limit), stepping("amount", Step(step))))
+    == ["otherwise pay (1000, {1000 - limit})"]
+}
+
+test "what rounding gets wrong doesn't hide a smaller rule" {
+  var examples = reviewing_over(each(750, 960))
+  for at, edit example in examples {
+    example.record["vendor"] = :category(if at % 50 == 0 { "new" } else { "known" })
+    if at % 50 == 0 and example.label == "pay" { example.label = "call" }
+  }
+
+  list = learn(examples, stepping("amount", 100.0))
+  for example in examples[..700] { expect list.decide(example.record).label == example.label }
+}
