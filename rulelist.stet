@@ -42,12 +42,14 @@ pub type BadExample = problems.BadExample
 pub type NoExamples = problems.NoExamples
 pub type UnknownForbiddenField = problems.UnknownForbiddenField
 pub type ForbiddenInFixedRule = problems.ForbiddenInFixedRule
+pub type UnknownStepField = problems.UnknownStepField
+pub type StepForCategories = problems.StepForCategories
 pub type BadCsv = spreadsheets.BadCsv
 
 // Returns the fixed rules, then the learned ones, and last a fallback that matches every record.
 // Each row has the counts that running the list on these examples gives.
 pub fn learn(examples: [Example], options: Options = Options {}) -> RuleList
-    fails BadExample | ForbiddenInFixedRule | NoExamples | UnknownForbiddenField {
+    fails BadExample | ForbiddenInFixedRule | NoExamples | StepForCategories | UnknownForbiddenField | UnknownStepField {
   claim succeeds == promises.is_good_input(examples, options)
   claim if fails BadExample { index, field, flaw } {
     meaning.has_flaw_at(examples, index, field, flaw)
@@ -60,6 +62,14 @@ pub fn learn(examples: [Example], options: Options = Options {}) -> RuleList
 
   claim if fails ForbiddenInFixedRule { field, wording } {
     promises.is_forbidden_in_rule(field, wording, options)
+  }
+
+  claim if fails UnknownStepField { field } {
+    options.steps.has(field) and not promises.is_field(field, examples)
+  }
+
+  claim if fails StepForCategories { field } {
+    promises.is_step_for_categories(field, examples, options)
   }
 
   claim if succeeds {

@@ -1,7 +1,11 @@
 // Finds the fields that rules may be learned from, and checks their values.
 import ./meaning { has_flaw_at }
-import ./problems { BadExample, Flaw, UnknownForbiddenField }
-import ./promises { has_category, has_good_fields, has_number, is_field, is_usable }
+import ./options { Options }
+import ./problems { BadExample, Flaw, StepForCategories, UnknownForbiddenField, UnknownStepField }
+import ./promises {
+  has_category, has_good_fields, has_good_steps, has_number, is_field, is_step_for_categories,
+  is_usable,
+}
 import ./records { Example, Value }
 
 // The names are sorted, so that ties don't depend on the order of a record's entries. The values of
@@ -25,6 +29,23 @@ pub fn allowed_fields(examples: [Example], forbidden: [Text]) -> List<Text> {
   fields = names.keys().sorted().filter(field => not forbidden.has(field))
   for field in fields { check_field(examples, field) }
   fields
+}
+
+pub fn check_steps(examples: [Example], options: Options) {
+  claim succeeds == has_good_steps(examples, options)
+  claim if fails UnknownStepField { field } {
+    options.steps.has(field) and not is_field(field, examples)
+  }
+
+  claim if fails StepForCategories { field } { is_step_for_categories(field, examples, options) }
+
+  for field, _ in options.steps {
+    if not examples.any(example => example.record.has(field)) { fail UnknownStepField { field } }
+    if options.forbidden.has(field) { continue }
+    if examples.any(example => example.record.get(field) is some(:category(_))) {
+      fail StepForCategories { field }
+    }
+  }
 }
 
 fn field_names(examples: [Example]) -> Set<Text> {

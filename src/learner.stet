@@ -2,18 +2,21 @@
 import random
 import ./columns { Column }
 import ./earning { are_groups_backed, backer_count, has_sound_groups }
-import ./fields { allowed_fields }
+import ./fields { allowed_fields, check_steps }
 import ./lists {
   Row, RuleList, can_run, close, coverage_of, gives_commonest_label, later_rows_change_nothing,
   votes_at,
 }
 import ./meaning { has_flaw_at }
 import ./options { Options }
-import ./problems { BadExample, ForbiddenInFixedRule, NoExamples, UnknownForbiddenField }
+import ./problems {
+  BadExample, ForbiddenInFixedRule, NoExamples, StepForCategories, UnknownForbiddenField,
+  UnknownStepField,
+}
 import ./promises {
   avoids, backers_below, can_test_all, decided_or_left, has_good_groups, has_no_forbidden_field,
-  is_best_fallback, is_field, is_forbidden_in_rule, is_good_input, is_left, keeps_promises,
-  learns_good_groups, left_count, starts_with_fixed_rules, votes_left,
+  is_best_fallback, is_field, is_forbidden_in_rule, is_good_input, is_left, is_step_for_categories,
+  keeps_promises, learns_good_groups, left_count, starts_with_fixed_rules, votes_left,
 }
 import ./records { Example, commonest_label, label_count, label_counts }
 import ./rounding { round_thresholds }
@@ -35,6 +38,12 @@ pub fn learn(examples: [Example], options: Options) -> RuleList {
     is_forbidden_in_rule(field, wording, options)
   }
 
+  claim if fails UnknownStepField { field } {
+    options.steps.has(field) and not is_field(field, examples)
+  }
+
+  claim if fails StepForCategories { field } { is_step_for_categories(field, examples, options) }
+
   claim if succeeds {
     every example in examples { can_run(result.rows, example.record) }
   }
@@ -44,6 +53,7 @@ pub fn learn(examples: [Example], options: Options) -> RuleList {
   if examples.is_empty() { fail NoExamples {} }
   check_fixed_rules(options)
   columns = allowed_fields(examples, options.forbidden).map(field => Column.new(field, examples))
+  check_steps(examples, options)
 
   // A bold rule may sweep up examples that no later rule can then put right, and careful ones may
   // run out of room. Only the finished lists show which was better.

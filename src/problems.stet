@@ -46,3 +46,20 @@ pub ForbiddenInFixedRule is Shown {
     "the fixed rule `{@wording}` tests the forbidden field {quoted(@field)}"
   }
 }
+
+// If a misspelled name were ignored, the field that was meant wouldn't be rounded.
+pub data UnknownStepField { field: Text }
+
+pub UnknownStepField is Shown {
+  fn text(self) -> Text {
+    "the field {quoted(@field)} has a step, but no example has it"
+  }
+}
+
+pub data StepForCategories { field: Text }
+
+pub StepForCategories is Shown {
+  fn text(self) -> Text {
+    "the field {quoted(@field)} has a step, but it holds categories"
+  }
+}

@@ -9,6 +9,7 @@ import ./rules { Rule }
 pub spec fn is_good_input(examples: [Example], options: Options) -> Bool {
   not examples.is_empty()
     and has_good_fields(examples, options.forbidden)
+    and has_good_steps(examples, options)
     and every rule in options.fixed {
       avoids(rule.conditions, options.forbidden) and can_test_all(rule.conditions, examples)
     }
@@ -23,6 +24,17 @@ pub spec fn has_good_fields(examples: [Example], forbidden: [Text]) -> Bool {
       is_usable(field, examples) or not is_field(field, examples)
     }
   }
+}
+
+pub spec fn has_good_steps(examples: [Example], options: Options) -> Bool {
+  every field, _ in options.steps {
+    is_field(field, examples) and not is_step_for_categories(field, examples, options)
+  }
+}
+
+// What a forbidden field holds doesn't count.
+pub spec fn is_step_for_categories(field: Text, examples: [Example], options: Options) -> Bool {
+  options.steps.has(field) and not options.forbidden.has(field) and has_category(field, examples)
 }
 
 // Whether the field is forbidden, and a fixed rule with this wording tests it.

@@ -22,6 +22,13 @@ test "a bad request's message names the field and the rule" {
     == "the fixed rule `if age > 3 then no` tests the forbidden field \"age\""
 }
 
+test "a bad step's message names the field" {
+  expect "{rulelist.UnknownStepField { field: "amont" }}"
+    == `the field "amont" has a step, but no example has it`
+  expect "{rulelist.StepForCategories { field: "vendor" }}"
+    == `the field "vendor" has a step, but it holds categories`
+}
+
 test "a bad CSV's message names the line and the column" {
   expect "{BadCsv.no_such_column("Age")}" == `there's no column named "Age"`
   expect "{BadCsv.not_a_number(3, "age")}" == `on line 3, "age" should be a number or blank`

@@ -10,6 +10,8 @@ fn check_printing(name: Text) {
     "{rule}",
     "{BadExample { index: 0, field: name, flaw: :absent }}",
     "{UnknownForbiddenField { field: name }}",
+    "{rulelist.UnknownStepField { field: name }}",
+    "{rulelist.StepForCategories { field: name }}",
     "{ForbiddenInFixedRule { field: name, wording: rule.wording }}",
     "{BadCsv.no_such_column(name)}",
     "{BadCsv.not_a_number(1, name)}",

@@ -122,3 +122,30 @@ test "what rounding gets wrong doesn't hide a smaller rule" {
   list = learn(examples, stepping("amount", 100.0))
   for example in examples[..700] { expect list.decide(example.record).label == example.label }
 }
+
+test "a step is refused for a name that's no field, or for a field of categories" {
+  expect learn(invoices(), stepping("amont", 50.0)) fails rulelist.UnknownStepField {
+    field: "amont",
+  }
+
+  expect learn(invoices(), stepping("vendor", 50.0)) fails rulelist.StepForCategories {
+    field: "vendor",
+  }
+}
+
+test "there's no step of 0, -50, infinity or NaN to learn with" {
+  expect Step.of(each(0.0, -50.0, F64.infinity(), F64.nan())) is none
+}
+
+test "a step for a forbidden field has no effect, whatever that field holds" {
+  var examples = invoices()
+  examples[0].record["vendor"] = each(Value.category("v01"), :number(F64.nan()))
+  expect learn(examples, Options { ..stepping("vendor", 50.0), forbidden: ["vendor"] })
+    == learn(examples, Options { forbidden: ["vendor"] })
+}
+
+test "a field whose values are all missing may have a step" {
+  var examples = reviewing_over(730)
+  for edit example in examples { example.record["days"] = :missing }
+  expect learn(examples, stepping("days", 7.0)) == learn(examples)
+}
