@@ -33,7 +33,7 @@
 - The order of a record's entries has no effect. Of two fields that gain the same, a rule tests the one whose name sorts first.
 - On a field with no step, a learned threshold is the roundest number between the two values that it separated when it was learned.
 - Steps round the list that I'd get without them, from the top down. "The same records" are those that the unrounded rule would decide below the rounded rules above it.
-- Of several multiples that decide the same records, a threshold takes the nearest, or the larger on a tie. If a rule's thresholds can all be rounded so that it decides the same records, they are. If not, those that can are rounded first, in the rule's order.
+- Of several multiples that decide the same records, a threshold takes the nearest, or the larger on a tie. But one that still passes every record that only an `is not one of` keeps out comes first. If a rule's thresholds can all be rounded so that it decides the same records, they are. If not, those that can are rounded first, in the rule's order.
 - A name that no longer earns its place after rounding leaves its group. If none is left, `is not one of` is taken out of its rule, and a rule with `is one of` is left out.
 - A step for a field whose values are all missing is accepted.
 - A learned rule decides at least one record, even if the minimum is 0, and leaves at least one for the fallback.

@@ -22,7 +22,7 @@ import ./records { Example, commonest_label, label_count, label_counts }
 import ./rounding { round_thresholds }
 import ./rules { Rule }
 import ./search { Strategy, cases_at, match_count, match_votes, next_rule, votes_if_allowed }
-import ./shortening { differ_only_in_names, shorten_groups }
+import ./shortening { differ_only_in_names, drop_idle_exclusions, shorten_groups }
 
 part drafts, stepping, trimming
 

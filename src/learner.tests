@@ -40,3 +40,54 @@ test "a group takes its shorter form if a dropped rule's examples let those name
   history = "ap+ ap+ bp+ bp+ cp+ cp+ dp- dp- ep- eq-"
   expect trimmed(history, wordings, "-") == ["if x is not one of (d, e) then +"]
 }
+
+// Each entry is an amount, a vendor, a label, and how many examples have the three.
+fn rounded_to_tens(wordings: [Str], history: [(Int, Str, Str, Int)]) -> List<Text> {
+  examples = history.flat_map(((amount, vendor, label, count)) => List.filled(count, Example {
+    record: Map.of_pairs([("amount", :number(F64(amount))), ("vendor", :category(vendor))]),
+    label,
+  }))
+
+  rows = wordings.map(wording => Row { rule: Rule.parse(wording), origin: :learned })
+  options = Options { steps: Map.of_pairs([("amount", 10.0)]), min_coverage: 1 }
+  round_rules(close(rows, "-").rows, examples, options).map(row => row.rule.wording)
+}
+
+// The vendors p, q and r are the usual ones. No multiple of ten divides 26 from 28.
+fn with_usual(rest: [(Int, Str, Str, Int)]) -> List<(Int, Str, Str, Int)> {
+  [
+    (26, "p", "-", 9),
+    (28, "p", "+", 2),
+    (50, "p", "+", 2),
+    (50, "q", "+", 2),
+    (50, "r", "+", 2),
+  ].list() + rest
+}
+
+test "a name leaves its group if rounding takes away the examples that earned its place" {
+  wording = "if amount > 27 and vendor is not one of (a, b) then +"
+  expect rounded_to_tens([wording], with_usual([(50, "a", "-", 2), (28, "b", "-", 2)]))
+    == ["if amount > 30 and vendor is not a then +"]
+  expect rounded_to_tens([wording], with_usual([(28, "a", "-", 2), (28, "b", "-", 2)]))
+    == ["if amount > 30 then +"]
+}
+
+test "a rule is left out if no name is left in its `is one of`" {
+  wording = "if amount > 27 and vendor is one of (a, b) then +"
+  history = [(26, "a", "-", 9), (28, "a", "+", 2), (28, "b", "+", 2), (50, "a", "+", 1)]
+  expect rounded_to_tens([wording], history).is_empty()
+}
+
+test "a name also leaves if a rule above is rounded over its examples" {
+  wordings = ["if amount < 26 then -", "if vendor is one of (a, b) then +"]
+  history = [(25, "p", "-", 9), (28, "a", "+", 2), (50, "b", "+", 2), (50, "p", "-", 2)]
+  expect rounded_to_tens(wordings, history) == ["if amount < 30 then -", "if vendor is b then +"]
+}
+
+test "a farther multiple that decides the same examples wins if it keeps an excluded name" {
+  wording = "if amount > 27 and vendor is not one of (a, b) then +"
+  usual = ["p", "q", "r"].map(vendor => (50, vendor, "+", 2))
+  history = usual + [(10, "p", "-", 9), (50, "a", "-", 2), (28, "b", "-", 1), (50, "b", "-", 1)]
+  expect rounded_to_tens([wording], history)
+    == ["if amount > 20 and vendor is not one of (a, b) then +"]
+}

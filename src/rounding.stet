@@ -31,8 +31,16 @@ pub fn round_thresholds(
   for at, condition in learned {
     step = steps.get(condition.field) else continue
     :compare(comparison, threshold) = condition.test else continue
-    gap = gap_of(alike[at], examples, covered_by(alike[..at] + alike[at + 1..], examples, cases))
-    if test_in(gap, comparison, threshold, step) is some(test) {
+    others = alike[..at] + alike[at + 1..]
+    gap = gap_of(alike[at], examples, covered_by(others, examples, cases))
+
+    // The names in `is not one of` earn their places on cases that the rule doesn't cover, so a
+    // multiple that still passes those comes first.
+    ungrouped = others.filter(other => other.test is not :is_not_one_of(_))
+    inside = gap_of(condition, examples, covered_by(ungrouped, examples, cases)).inside
+    found = test_in(Gap { ..gap, inside }, comparison, threshold, step)
+      else test_in(gap, comparison, threshold, step)
+    if found is some(test) {
       alike[at].test = test
       rounded[at].test = test
     } else {

@@ -32,6 +32,24 @@ pub fn shorten_groups(draft: [Condition], examples: [Example], cases: [Case]) ->
   conditions
 }
 
+// Takes out each `is not one of` in which no name earns its place, since the rule can do without
+// it.
+pub fn drop_idle_exclusions(
+  draft: [Condition],
+  examples: [Example],
+  cases: [Case],
+) -> List<Condition> {
+  var conditions = copy draft
+  for at in reverse 0..draft.size {
+    :is_not_one_of(names) = draft[at].test else continue
+    others = conditions[..at] + conditions[at + 1..]
+    tallies = category_tallies(draft[at].field, examples, covered_by(others, examples, cases))
+    if earners(Choice { form: :excluding, names }, tallies).is_empty() { conditions = others }
+  }
+
+  conditions
+}
+
 pub spec fn differ_only_in_names(a: [Condition], b: [Condition]) -> Bool {
   a.size == b.size and every at in 0..a.size {
     a[at].field == b[at].field
