@@ -116,6 +116,13 @@ test "every learned group keeps its promises, for any options" (
   })
 }
 
+test "they do once a step has changed which records reach them" (seed: Int, step: Few) {
+  var rng = random.new(seed)
+  _ = check_list(tangle(rng.between(20, 300), edit rng), Options {
+    steps: Map.of_pairs([("n", F64(step) + 1.5)]),
+  })
+}
+
 test "they do with the usual options, under which most of these lists have a group" {
   var rng = random.new(0)
   lists = List.filled_by(40, _ => check_list(tangle(300, edit rng), Options {}))

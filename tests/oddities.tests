@@ -42,6 +42,12 @@ test "any numbers and names give a list that works the same once it's saved" (
   }
 }
 
+test "so does any step" (groups: Groups, step: rulelist.Step, min_coverage: Few) {
+  examples = examples_of(groups)
+  list = learn(examples, Options { steps: Map.of_pairs([("", step)]), min_coverage })
+  expect json.decode<RuleList>(json.encode(list)).recount(examples) == list
+}
+
 test "any two numbers are told apart, however close or extreme" {
   sizes = [
     5e-324,

@@ -46,6 +46,16 @@ fn is_listed(value: Value, words: [Str]) -> Bool {
 
 fn number(text: Str) -> F64 { text.to_float() else panic("a limit is a number") }
 
+// The steps here are whole numbers.
+fn check_steps(wording: Str, options: Options) {
+  words = wording.words().list()
+  for at, word in words {
+    if options.steps.get(word) is some(step) and words[at + 1] != "is" {
+      expect words[at + 2].to_int() is some(limit) and F64(limit).floor_mod(step) == 0.0
+    }
+  }
+}
+
 fn check_promises(examples: [rulelist.Example], options: Options) {
   list = learn(examples, options)
   printed = wordings(list)
@@ -69,6 +79,7 @@ fn check_promises(examples: [rulelist.Example], options: Options) {
     expect covered[at] >= max(options.min_coverage, 1)
     expect printed[at].count(" and ") < options.max_conditions
     expect not printed[at].words().any(word => options.forbidden.has(word))
+    check_steps(printed[at], options)
   }
 
   // The learned rules never make the list worse than it would be without them.
@@ -97,6 +108,24 @@ test "the promises hold for any options" (
   })
 }
 
+type Coarseness = Int where 1 <= it <= 500
+
+test "they hold with any steps" (
+  seed: Int,
+  handwritten: Handwritten?,
+  coarseness: Coarseness,
+  max_conditions: Few,
+  min_coverage: Minimum,
+) {
+  step = rulelist.Step(F64(coarseness))
+  check_promises(loans(250, 0.05, seed), Options {
+    fixed: if handwritten is some(one) { [Rule.parse(one.wording)] } else { [] },
+    steps: Map.of_pairs([("score", step), ("amount", step * 70.0), ("age", 7.0)]),
+    max_conditions,
+    min_coverage,
+  })
+}
+
 // The policy's rules overlap, and each matches 60 to 100 of these examples.
 test "the promises hold where the limits bite" {
   check_promises(loans(600, 0.05, 1), Options {
@@ -104,6 +133,19 @@ test "the promises hold where the limits bite" {
     max_conditions: each(1, 3),
     min_coverage: each(50, 60, 70, 80, 100, 601),
   })
+}
+
+// All the numbers are whole, and the amounts are in hundreds.
+test "steps as fine as the numbers themselves change no decision" (seed: Int) {
+  examples = loans(250, 0.1, seed)
+  plain = learn(examples)
+  stepped = learn(examples, Options {
+    steps: Map.of_pairs([("score", 1.0), ("amount", 100.0), ("age", 1.0)]),
+  })
+
+  for example in examples {
+    expect stepped.decide(example.record) == plain.decide(example.record)
+  }
 }
 
 test "a forbidden field has no more effect than if it weren't there" {
