@@ -77,6 +77,7 @@ pub fn learn(examples: [Example], options: Options = Options {}) -> RuleList
   }
 
   claim if succeeds { promises.keeps_promises(result.rows, examples, options) }
+  claim if succeeds { promises.learns_in_steps(result.rows, options) }
   claim if succeeds { harms.counts_each_once(result.rows, examples) }
   claim if succeeds {
     every label: Text {

@@ -14,14 +14,17 @@ import ./problems {
   UnknownStepField,
 }
 import ./promises {
-  avoids, backers_below, can_test_all, decided_or_left, has_good_groups, has_no_forbidden_field,
-  is_best_fallback, is_field, is_forbidden_in_rule, is_good_input, is_left, is_step_for_categories,
-  keeps_promises, learns_good_groups, left_count, starts_with_fixed_rules, votes_left,
+  are_in_steps, avoids, backers_below, learns_in_steps, can_test_all, decided_or_left,
+  has_good_groups, has_no_forbidden_field, is_best_fallback, is_field, is_forbidden_in_rule,
+  is_good_input, is_left, is_step_for_categories, keeps_promises, learns_good_groups, left_count,
+  starts_with_fixed_rules, votes_left,
 }
 import ./records { Example, commonest_label, label_count, label_counts }
 import ./rounding { round_thresholds }
 import ./rules { Rule }
-import ./search { Strategy, cases_at, match_count, match_votes, next_rule, votes_if_allowed }
+import ./search {
+  Strategy, cases_at, match_count, match_votes, has_commonest_label, next_rule, votes_if_allowed,
+}
 import ./shortening { differ_only_in_names, drop_idle_exclusions, shorten_groups }
 
 part drafts, stepping, trimming
@@ -49,6 +52,7 @@ pub fn learn(examples: [Example], options: Options) -> RuleList {
   }
 
   claim if succeeds { keeps_promises(result.rows, examples, options) }
+  claim if succeeds { learns_in_steps(result.rows, options) }
 
   if examples.is_empty() { fail NoExamples {} }
   check_fixed_rules(options)
@@ -112,6 +116,7 @@ fn finish(rows: [Row], examples: [Example], options: Options) -> RuleList {
   }
 
   claim if succeeds { keeps_promises(result.rows, examples, options) }
+  claim if succeeds and learns_in_steps(rows, options) { learns_in_steps(result.rows, options) }
 
   fallback = commonest_label(examples, left_by(rows, examples))
     else commonest_label(examples, left_by([], examples))

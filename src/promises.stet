@@ -5,6 +5,7 @@ import ./meaning { can_test, is_finite }
 import ./options { Options }
 import ./records { Example, Record, wins }
 import ./rules { Rule }
+import ./steps { Step, is_multiple }
 
 pub spec fn is_good_input(examples: [Example], options: Options) -> Bool {
   not examples.is_empty()
@@ -104,6 +105,20 @@ spec fn stays_within_limits(rows: [Row], options: Options) -> Bool {
     if row.origin is :learned {
       row.covered >= max(options.min_coverage, 1)
         and row.rule.conditions.size <= options.max_conditions
+    }
+  }
+}
+
+pub spec fn learns_in_steps(rows: [Row], options: Options) -> Bool {
+  every row in rows {
+    row.origin is not :learned or are_in_steps(row.rule.conditions, options.steps)
+  }
+}
+
+pub spec fn are_in_steps(conditions: [Condition], steps: Map<Text, Step>) -> Bool {
+  every condition in conditions {
+    if condition.test is :compare(_, threshold) and steps.get(condition.field) is some(step) {
+      is_multiple(threshold, step)
     }
   }
 }

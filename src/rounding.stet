@@ -2,8 +2,9 @@
 import ./conditions { Comparison, Condition, Test, Threshold }
 import ./growth { covered_by }
 import ./information { Case }
+import ./promises { are_in_steps }
 import ./records { Example }
-import ./steps { Step, multiples_around }
+import ./steps { Step, is_multiple, multiples_around }
 import ./thresholds { side_of }
 
 // `inside` is the last number that a comparison has to pass, and `outside` the first that it
@@ -18,6 +19,10 @@ pub fn round_thresholds(
   examples: [Example],
   cases: [Case],
 ) -> List<Condition>? {
+  claim if result is some(rounded) {
+    differ_only_in_thresholds(rounded, learned) and are_in_steps(rounded, steps)
+  }
+
   covered = covered_by(learned, examples, cases)
   if covered.is_empty() { return none }
 
@@ -49,6 +54,14 @@ pub fn round_thresholds(
   }
 
   rounded
+}
+
+spec fn differ_only_in_thresholds(a: [Condition], b: [Condition]) -> Bool {
+  a.size == b.size and every at in 0..a.size {
+    a[at].field == b[at].field
+      and (identical(a[at].test, b[at].test)
+        or (a[at].test is :compare(_, _) and b[at].test is :compare(_, _)))
+  }
 }
 
 // Returns the condition at the multiple that passes the covered cases and as little else as it can.
@@ -84,6 +97,8 @@ fn gap_of(condition: Condition, examples: [Example], cases: [Case]) -> Gap {
 // Returns the comparison at the multiple in the gap that's nearest to the threshold, if there's
 // one. It gains or loses its equals sign only if it has to.
 fn test_in(gap: Gap, comparison: Comparison, threshold: Threshold, step: Step) -> Test? {
+  claim if result is some(test) { test is :compare(_, found) and is_multiple(found, step) }
+
   // Rounding the other conditions may have narrowed the gap, and left the threshold beyond it.
   learned = Test.compare(comparison, threshold)
   start = if gap.outside is some(edge) and learned.accepts(:number(edge)) {

@@ -131,7 +131,7 @@ pub spec fn is_admissible(
     and are_groups_backed(rule, examples, remaining, options.max_group_size)
 }
 
-spec fn has_commonest_label(rule: Rule, examples: [Example], indexes: [Int]) -> Bool {
+pub spec fn has_commonest_label(rule: Rule, examples: [Example], indexes: [Int]) -> Bool {
   every other: Text {
     match_votes(rule, other, examples, indexes) <= match_votes(rule, rule.label, examples, indexes)
   }

@@ -39,6 +39,11 @@ pub fn drop_idle_exclusions(
   examples: [Example],
   cases: [Case],
 ) -> List<Condition> {
+  claim result.size <= draft.size
+  claim every kept in result {
+    any original in draft { identical(original, kept) }
+  }
+
   var conditions = copy draft
   for at in reverse 0..draft.size {
     :is_not_one_of(names) = draft[at].test else continue

@@ -5,9 +5,15 @@ import ./conditions { Threshold }
 
 pub type Step = F64 where it.is_finite() and it > 0.0
 
+pub spec fn is_multiple(number: Threshold, step: Step) -> Bool {
+  any count: Integer { identical(multiple(count, step), some(number)) }
+}
+
 // Returns the multiples on each side of the number, with the nearer first, or the larger on a tie.
 // One that's too large for a float is left out.
 pub fn multiples_around(number: Threshold, step: Step) -> List<Threshold> {
+  claim every found in result { is_multiple(found, step) }
+
   exponent = min(decimal(number).1, decimal(step).1)
   unit = scaled(step, exponent)
   division = scaled(number, exponent).div_rem_floor(unit) else panic("a step is above zero")

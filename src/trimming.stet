@@ -9,6 +9,7 @@ fn trim(rows: [Row], fallback: Str, examples: [Example], options: Options) -> Li
   claim is_sound_draft(result, examples, options) and result.size <= rows.size
   claim is_best_fallback(fallback, result, examples)
   claim result.size == options.fixed.size or result[result.size - 1].rule.label != fallback
+  claim if learns_in_steps(rows, options) { learns_in_steps(result, options) }
 
   var kept = copy rows
   loop {
@@ -28,6 +29,7 @@ fn drop_idle(rows: [Row], fallback: Str, examples: [Example], options: Options) 
   claim is_sound_draft(result, examples, options) and result.size <= rows.size
   claim is_best_fallback(fallback, result, examples)
   claim result.size == options.fixed.size or result[result.size - 1].rule.label != fallback
+  claim if learns_in_steps(rows, options) { learns_in_steps(result, options) }
 
   var kept = copy rows
   for at in reverse options.fixed.size..rows.size {
@@ -63,6 +65,7 @@ fn reword(rows: [Row], examples: [Example], options: Options) -> List<Row> {
   proved require is_sound_draft(rows, examples, options)
   claim is_sound_draft(result, examples, options) and result.size == rows.size
   claim leave_alike(result, rows, examples)
+  claim if learns_in_steps(rows, options) { learns_in_steps(result, options) }
 
   var reworded = copy rows
   for at in options.fixed.size..rows.size {
