@@ -60,6 +60,7 @@ An `Example` has a `record` and a `label`. A `Record` maps each field's name to 
 |-|-|-|
 | `fixed` | `[]` | Rules to keep on top. The limits don't apply to them. |
 | `forbidden` | `[]` | Fields that no rule may test. |
+| `steps` | none | A step for each numeric field whose learned thresholds should be its multiples, as in `Map.of_pairs([("amount", 500.0), ("ratio", 0.05)])`. |
 | `max_rules` | 10 | The most rules to learn, not counting the fallback. |
 | `max_conditions` | 3 | The most conditions in a learned rule. A group counts as one. |
 | `max_group_size` | 15 | The most names in a learned group. At 0 or 1, no group is learned. |
@@ -68,6 +69,8 @@ An `Example` has a `record` and a `label`. A `Record` maps each field's name to 
 | `seed` | 0 | Chooses the held-out records. The same input always gives the same list. |
 
 `learn` fails, and says why, if there are no examples, an example lacks a field that another has or that a fixed rule tests, a field mixes numbers and categories, or a number isn't finite. It also fails if a name in `forbidden` isn't a field of any example, or if a fixed rule tests a forbidden field or the wrong kind of value. `decide` fails if any field that the list tests is left out, of the wrong kind or not finite.
+
+A `Step` is a finite number above zero, and the options can't hold any other. For a number from outside, use `Step.of(x)`, which returns none for the rest. `learn` fails with `UnknownStepField` if a step's name isn't a field of any example, and with `StepForCategories` if that field holds categories. Both name the field. A step for a forbidden field is accepted, whatever that field holds, and has no effect.
 
 ## Writing a rule
     if amount >= 5000 and region is not "New York" then review
@@ -87,16 +90,21 @@ A group is tried only if it explains more bits than it takes to choose its names
 
 It learns two lists that way. In one, the best rule is the one that saves the most mistakes. In the other it's the surest, which leaves the smallest share of other labels, compared with their share before. You get the list whose mistakes and conditions add up to less, or the first if they tie.
 
+Steps are applied last, to that list, from the top down. If a rule can decide the same records with a multiple, it gets one, and gains or loses its equals sign as needed, so `amount >= 160` may become `amount > 150`. Otherwise the threshold goes to the nearest multiple, or the larger on a tie, and keeps its comparison. Zero and negative multiples count, and multiples are decimal, so three steps of 0.1 are 0.3. One with more than 15 digits may only be held as the closest number. Fixed rules are never rounded.
+
+Rounding can change which records a rule gets, so each is checked again. A name that no longer earns its place leaves its group. A rule is left out if it now decides fewer than `min_coverage` records, leaves none for the fallback, or has another label commoner among its records, so a step that's too coarse can cost a whole rule. The fallback and the counts are then worked out afresh. Steps add little to the time.
+
 The search is greedy, so a shorter or better list may exist, and a pattern that shows in no single field may be missed. A handful of records may be too few to support any rule. With 20 fields and three labels, 5,000 records take about 0.3 seconds for two rules and 1 for ten, and 50,000 about 3 and 20. The time also grows with the number of labels, so 4,000 records with 2,000 labels take 8 seconds. Rules with hundreds of conditions are slow to prune, and groups with thousands of names are slow to run. Groups save time when they save rules, but looking for them among thousands of categories can add half as much again.
 
 ## What's proved
-`learn` refuses the bad input that's listed under Calls, and no other. If it says that there are no examples, that a forbidden name isn't a field or that a fixed rule tests one, that's so. Whenever it returns a list:
+`learn` refuses the bad input that's listed under Calls, and no other. If it says that there are no examples, that a forbidden name isn't a field or that a fixed rule tests one, or that a step is for no field or for categories, that's so. Whenever it returns a list:
 - `decide` accepts every example's record. Each row's `covered` and `mistakes` are exactly what running the list on the examples gives, and each example is counted once.
 - The fixed rules come first, in their order, with their wording, conditions and labels unchanged. `Rule.parse` keeps the words that you gave it.
 - No rule has a condition on a forbidden field.
 - Each learned rule decides at least `min_coverage` examples, and at least one. It has at most `max_conditions` conditions, and there are at most `max_rules` of them.
 - Each learned group has from two to `max_group_size` names, and each name earns its place in the finished list, as under How it learns.
-- No label is commoner than a learned rule's own among the examples that it decides. This, the coverage and the groups are checked for every proposed rule, and one that falls short is dropped.
+- Each learned threshold on a field with a step is a whole number of steps. Multiplying the step by that number, in decimal, is only tested.
+- No label is commoner than a learned rule's own among the examples that it decides. This, the coverage and the groups are checked for every proposed rule and again after rounding, and one that falls short is dropped.
 - The fallback gives the commonest label of the examples that reach it, or of all of them if the fixed rules leave none. A tie goes to the label that sorts first. The last learned rule has another label.
 - The learned rules and the fallback together make no more mistakes on the examples than any single label would in their place.
 
@@ -104,11 +112,12 @@ A rule matches a record just when each of its comparisons and tests is true of t
 
 `decide` answers just when the record has every field that the list tests, with a value that's missing, or of the right kind and finite. It gives the label of the first rule that matches. `recount` succeeds just when that's so of every example, and then gives the same rules with exact counts. Neither can panic or loop forever.
 
-The definitions are in src/meaning.stet, src/lists.stet, src/promises.stet and src/harms.stet.
+The definitions are in src/meaning.stet, src/lists.stet, src/promises.stet, src/steps.stet and src/harms.stet.
 
 ## What's only tested or checked
 - **The search.** The proofs would allow a list with no learned rules. Tests cover how good the rules are, growing and pruning, which of the two lists is returned, that needless rules are dropped, round thresholds, ties between fields, the defaults, and the effect of `seed` and `held_out_percent`. They also cover that a forbidden field's values have no effect on the list.
 - **Which groups are learned.** Tests cover that true groups are found and lucky ones aren't, that a group is sorted, has no repeats and takes its shorter form, that a rule names a field's categories once, and that a `max_group_size` of 0 or 1 gives the same lists as before there were groups.
+- **Which multiple a threshold goes to.** Tests cover that it's one that decides the same records if there is one, and else the nearest, and which rules and names survive rounding. They also cover that a step for a forbidden field has no effect. With no steps nothing is rounded, and the tests that pin earlier lists still hold.
 - **That `learn` finishes without a panic.** Some of its indexes and sums are checked at run time, and aren't proved. It's tested on generated records, extreme numbers and awkward names, and on 50,000 records.
 - **Words.** The proofs are about a rule's conditions. That its wording says the same is tested, partly by a separate reader of the printed rules. So are the printed table, CSV and JSON, and that a rule with a group reads back the same once it's printed or saved.
 - **Which value a refusal blames,** and each refusal's message. It's only proved that the field which a `BadExample` or a `BadField` names is absent, not finite, or of the kind that it complains of.
