@@ -19,6 +19,7 @@ pub fn round_thresholds(
   examples: [Example],
   cases: [Case],
 ) -> List<Condition>? {
+  require learned.all(condition => condition.test is not :compare(:equal | :unequal, _))
   claim if result is some(rounded) {
     differ_only_in_thresholds(rounded, learned) and are_in_steps(rounded, steps)
   }
