@@ -97,16 +97,20 @@ Rounding can change which records a rule gets, so each is checked again. A name 
 The search is greedy, so a shorter or better list may exist, and a pattern that shows in no single field may be missed. A handful of records may be too few to support any rule. With 20 fields and three labels, 5,000 records take about 0.3 seconds for two rules and 1 for ten, and 50,000 about 3 and 20. The time also grows with the number of labels, so 4,000 records with 2,000 labels take 8 seconds. Rules with hundreds of conditions are slow to prune, and groups with thousands of names are slow to run. Groups save time when they save rules, but looking for them among thousands of categories can add half as much again.
 
 ## What's proved
-`learn` refuses the bad input that's listed under Calls, and no other. If it says that there are no examples, that a forbidden name isn't a field or that a fixed rule tests one, or that a step is for no field or for categories, that's so. Whenever it returns a list:
+`learn` refuses the bad input that's listed under Calls, and no other. When it refuses because there are no examples, or because of a forbidden name or a step's field, the reason that it gives is true.
+
+Whenever `learn` returns a list, with or without steps:
 - `decide` accepts every example's record. Each row's `covered` and `mistakes` are exactly what running the list on the examples gives, and each example is counted once.
 - The fixed rules come first, in their order, with their wording, conditions and labels unchanged. `Rule.parse` keeps the words that you gave it.
 - No rule has a condition on a forbidden field.
-- Each learned rule decides at least `min_coverage` examples, and at least one. It has at most `max_conditions` conditions, and there are at most `max_rules` of them.
+- Each learned rule decides at least `min_coverage` examples, and at least one. It has at most `max_conditions` conditions. There are at most `max_rules` learned rules.
 - Each learned group has from two to `max_group_size` names, and each name earns its place in the finished list, as under How it learns.
-- Each learned threshold on a field with a step is a whole number of steps. Multiplying the step by that number, in decimal, is only tested.
-- No label is commoner than a learned rule's own among the examples that it decides. This, the coverage and the groups are checked for every proposed rule and again after rounding, and one that falls short is dropped.
-- The fallback gives the commonest label of the examples that reach it, or of all of them if the fixed rules leave none. A tie goes to the label that sorts first. The last learned rule has another label.
+- Each learned threshold on a field with a step is a whole multiple of that step, by the package's own arithmetic. That arithmetic, which makes three steps of 0.1 exactly 0.3, is only tested.
+- No label is commoner than a learned rule's own among the examples that it decides.
+- The fallback gives the commonest label of the examples that reach it, or of all of them if the fixed rules leave none. A tie goes to the label that sorts first. The last learned rule never has the fallback's label.
 - The learned rules and the fallback together make no more mistakes on the examples than any single label would in their place.
+
+The promises on a learned rule's coverage, groups and label hold because each rule is checked, before and after rounding, and is dropped if it falls short. Nothing proves that a good rule is found or kept.
 
 A rule matches a record just when each of its comparisons and tests is true of that field's value, with missing values as under Writing a rule. That covers every record that `decide` accepts.
 
@@ -117,7 +121,7 @@ The definitions are in src/meaning.stet, src/lists.stet, src/promises.stet, src/
 ## What's only tested or checked
 - **The search.** The proofs would allow a list with no learned rules. Tests cover how good the rules are, growing and pruning, which of the two lists is returned, that needless rules are dropped, round thresholds, ties between fields, the defaults, and the effect of `seed` and `held_out_percent`. They also cover that a forbidden field's values have no effect on the list.
 - **Which groups are learned.** Tests cover that true groups are found and lucky ones aren't, that a group is sorted, has no repeats and takes its shorter form, that a rule names a field's categories once, and that a `max_group_size` of 0 or 1 gives the same lists as before there were groups.
-- **Which multiple a threshold goes to.** Tests cover that it's one that decides the same records if there is one, and else the nearest, and which rules and names survive rounding. They also cover that a step for a forbidden field has no effect. With no steps nothing is rounded, and the tests that pin earlier lists still hold.
+- **What rounding changes.** The proofs would allow any multiple, however far off, and the loss of any learned rule, so compare the list with the one that you get without steps. Tests cover which multiple is chosen and which rules and names survive, though REVIEWS.md has a case where each goes wrong. They also cover that a step for a forbidden field has no effect, and that with no steps you get the same lists as before there were steps.
 - **That `learn` finishes without a panic.** Some of its indexes and sums are checked at run time, and aren't proved. It's tested on generated records, extreme numbers and awkward names, and on 50,000 records.
 - **Words.** The proofs are about a rule's conditions. That its wording says the same is tested, partly by a separate reader of the printed rules. So are the printed table, CSV and JSON, and that a rule with a group reads back the same once it's printed or saved.
 - **Which value a refusal blames,** and each refusal's message. It's only proved that the field which a `BadExample` or a `BadField` names is absent, not finite, or of the kind that it complains of.
