@@ -1,5 +1,43 @@
 # Reviews
 
+## 2027-01-08, at e5a3670
+This second review looked mostly at the search, which the first one below found nothing wrong with. I found two bugs, neither with steps. The code hasn't changed, so the first review's two still stand. Options are the defaults unless given, and counts are (covered, mistakes).
+
+### Bugs
+Both use this history, for some N. The numeric fields `a`, `b` and `c` each run from 0 to 3, and `blocked` is yes or no. For each of the 64 combinations, with `c` changing fastest, there are N records that aren't blocked. The first N × (a + b + c) / 20 of them are labeled deny and the rest pay, so no combination is more than 45% denied. Then come 64 blocked records, one for each combination, all labeled deny.
+
+The best list for any N is `if blocked is yes then deny` and `otherwise pay`. It's learned when N is 20, or when `a`, `b` and `c` are forbidden.
+
+**1. A reason that's always denied is missed altogether, when other fields only make denial likelier.**
+- Input: N is 200, which makes 12,864 records.
+- Right answer: `if blocked is yes then deny` (64, 0) and `otherwise pay` (12800, 2880). That's one condition, never wrong, with far more than the minimum. README.md warns of missing a pattern that shows in no single field, or that has a handful of records, and this is neither. It also says that a better list may exist, but no owner would accept an empty one here.
+- What it did: only `otherwise pay` (12864, 2944), which pays every blocked record. It did the same for each seed from 0 to 9, and with `max_rules` at 100.
+- Drawn histories do it too. I drew 20 of 20,000 records, with `a`, `b` and `c` from 0 to 99. About 100 records in each were blocked and denied, and the rest were denied with a chance of 0.45 × (a + b + c) / 300. Eighteen gave no rule at all, and the other two paid most of the blocked records.
+
+**2. The list keeps a rule whose only effect is to add mistakes.**
+- Input: N is 100, which makes 6,464 records.
+- Right answer: `if blocked is yes then deny` (64, 0) and `otherwise pay` (6400, 1440). That's the list below with its first line struck out, so it's shorter and makes 36 fewer mistakes.
+- What it did: it put an exception above the true rule. The only decisions that this changes are those of 36 blocked records, which it pays, though all were denied. A reader would conclude that being blocked doesn't matter when `a` and `c` are low. Nine of the seeds from 0 to 9 gave such a rule, and the tenth gave no rules.
+
+      if a < 3 and c < 3 then pay (3636, 666)
+      if blocked is yes then deny (28, 0)
+      otherwise pay (2800, 810)
+
+### For the owner to decide
+README.md or NOTES.md names each of these, but they could hurt.
+- **Should a rule that's left out use up one of `max_rules`?** With N at 100 and `max_rules` at 3, each of ten seeds gave no rules at all, though the default limit gives a list of only two.
+- **Is the time for many labels acceptable?** Take 20,000 records, 500 vendors that each belong to one of 100 accounts, which are the labels, and ten numeric fields of noise. With `max_rules` at 100, the list was right, but took 154 s. It was timed once.
+- **Should a clean history of many small categories give nothing?** Take 5,000 vendors with ten records each, where half the vendors always have one label and half the other. The list is only a fallback, with 25,000 mistakes, even with `max_rules` at 500. With `max_group_size` at 5,000 it makes none.
+- **Should a fixed rule with a mistyped group be accepted?** `if kind is hotel,meal then deny` names one category that no record has, so it never applies. Its count of 0 is the only sign.
+
+### What else I tried, and found nothing wrong with
+- 4,000 drawn histories with a known policy and no noise. Over nine in ten were learned with no mistakes, and the worst had 3.2%.
+- 12,000 drawn histories, each with and without steps, against a separate reader. It looked for a multiple that decides the same records but wasn't used, a rule that changes no decision, a group in its longer form, and a field's categories named twice. The one such multiple was explained by a name that no longer earned its place.
+- Tiers, alternating bands, both tails, missing values as a reason, a minimum over the rare label's size, and held-out shares from 1 to 99.
+- The same records two to five times over. Five copies of 300 coin tosses with ids give nine rules and no mistakes, as a copy counts as another record.
+- 1,000 fixed rules, a fixed group of 2,000 names, a fixed `otherwise`, 2,000 fields, and limits of a billion. Each took under 7 s.
+- CSV with bare CRs, stray and unclosed quotes, blank lines and a repeated header.
+
 ## 2027-01-08, at c2453d6
 I found two bugs, both with steps. Options are the defaults unless given, and counts are (covered, mistakes).
 
