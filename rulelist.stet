@@ -79,6 +79,7 @@ pub fn learn(examples: [Example], options: Options = Options {}) -> RuleList
   claim if succeeds { promises.keeps_promises(result.rows, examples, options) }
   claim if succeeds { promises.learns_in_steps(result.rows, options) }
   claim if succeeds { harms.counts_each_once(result.rows, examples) }
+  claim if succeeds { harms.has_no_harmful_rule(result.rows, examples) }
   claim if succeeds {
     every label: Text {
       harms.is_no_worse_than(label, result.rows, options.fixed.size, examples)

@@ -1,7 +1,7 @@
 // What must never happen to someone who relies on a learned list, whichever rules it has.
-import ./lists { Row, RuleList, has_exact_counts }
+import ./lists { Row, RuleList, decides, gives_commonest_label, has_exact_counts }
 import ./options { Options }
-import ./promises { decided_or_left, is_left, keeps_promises, left_count, votes_left }
+import ./promises { decided_or_left, is_best_fallback, is_left, keeps_promises, left_count, votes_left }
 import ./records { Example }
 
 // No example is lost, or counted twice.
@@ -15,6 +15,33 @@ pub spec fn is_no_worse_than(label: Str, rows: [Row], at: Int, examples: [Exampl
   0 <= at <= rows.size
     and rows[at..].sum(row => row.mistakes)
       <= examples.count(example => is_left(rows[..at], example.record) and example.label != label)
+}
+
+// Striking out a learned rule never leaves fewer mistakes, unless a rule below it or the fallback
+// would then no longer give its examples' commonest label.
+pub spec fn has_no_harmful_rule(rows: [Row], examples: [Example]) -> Bool {
+  fallback = rows.last() else return false
+  every at in 0..rows.size - 1 {
+    rows[at].origin is not :learned
+      or not is_harmful(rows[..rows.size - 1], at, fallback.rule.label, examples)
+  }
+}
+
+pub spec fn is_harmful(rows: [Row], at: Int, fallback: Str, examples: [Example]) -> Bool {
+  if not (0 <= at < rows.size) { return false }
+  others = rows[..at] + rows[at + 1..]
+  mistake_count(others, fallback, examples) < mistake_count(rows, fallback, examples)
+    and is_best_fallback(fallback, others, examples)
+    and every later in at..others.size { gives_commonest_label(others, later, examples) }
+}
+
+pub spec fn mistake_count(rows: [Row], fallback: Str, examples: [Example]) -> Int {
+  examples.count(example => not gets_right(rows, fallback, example))
+}
+
+pub spec fn gets_right(rows: [Row], fallback: Str, example: Example) -> Bool {
+  if is_left(rows, example.record) { return fallback == example.label }
+  any at, row in rows { decides(rows, at, example.record) and row.rule.label == example.label }
 }
 
 pub proof fn promises_prevent_harm(list: RuleList, examples: [Example], options: Options) {

@@ -14,6 +14,24 @@ fn patchwork(seed: Int) -> List<Example> {
   })
 }
 
+// The odds of `b` rise gently with x, y and z, and a few flagged records all have one label.
+fn slope(seed: Int) -> List<Example> {
+  var rng = random.new(seed)
+  flagged_label = labels[rng.between(1, 2)]
+  List.filled_by(1500, at => {
+    (x, y, z, is_flagged) = (rng.below(4), rng.below(4), rng.below(4), at < 15)
+    Example {
+      record: Map.of_pairs([
+        ("x", :number(F64(x))),
+        ("y", :number(F64(y))),
+        ("z", :number(F64(z))),
+        ("flag", :category("{is_flagged}")),
+      ]),
+      label: if is_flagged { flagged_label } else { labels[Int(rng.below(20) < x + y + z)] },
+    }
+  })
+}
+
 fn deciding(rules: [Rule], example: Example) -> Int {
   rules.find_where(rule => rule.matches(example.record)) else panic("the last rule always matches")
 }
@@ -44,6 +62,21 @@ test "no learned rule could be left out with the same decisions and promises" (s
   for at in 0..rules.size - 1 {
     others = rules[..at] + rules[at + 1..]
     expect decisions(others, examples) != decisions(rules, examples)
+      or has_outvoted_rule(others, examples)
+  }
+}
+
+fn mistake_count(rules: [Rule], examples: [Example]) -> Int {
+  examples.count(example => rules[deciding(rules, example)].label != example.label)
+}
+
+test "nor could one be struck out for fewer mistakes, with or without a step" (seed: Int) {
+  examples = if each(true, false) { patchwork(seed) } else { slope(seed) }
+  options = each(Options {}, Options { steps: Map.of_pairs([("x", 1.5)]) })
+  rules = learn(examples, options).rows.map(row => row.rule)
+  for at in 0..rules.size - 1 {
+    others = rules[..at] + rules[at + 1..]
+    expect mistake_count(others, examples) >= mistake_count(rules, examples)
       or has_outvoted_rule(others, examples)
   }
 }
