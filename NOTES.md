@@ -17,7 +17,7 @@
 10. No learned group has more names than I allowed.
 11. A rule with a group, printed or saved and then read back, decides every record as it did.
 12. Every learned threshold on a field with a step is a whole multiple of that step.
-13. With no steps, I get exactly the lists that I got before there were steps.
+13. Striking out a learned rule never leaves fewer mistakes on my records, unless a later rule or the fallback would then no longer have its records' commonest label.
 
 ## Other rules that a user would notice
 - Field names, categories and labels are compared exactly, so case and spaces matter. In a CSV, only numbers are trimmed.

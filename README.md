@@ -84,7 +84,7 @@ Numbers are tested with `<`, `<=`, `=`, `!=`, `>=` and `>`, and categories with 
 A group has one or more names between commas, in any order, and spaces around its commas and parentheses are optional. Inside a group, a name with a comma or a parenthesis needs quotes too, as in `"v17(old)"`, and `missing` without quotes is refused. `is not one of` holds for any category that isn't listed, even one that was never seen in learning.
 
 ## How it learns
-For each label, it holds out some of the remaining records and grows a rule on the others, adding the condition with the most information gain each time, of those that keep a fair share of the held-out records. It prunes the conditions that the held-out records don't bear out, and then settles the thresholds on all the remaining records, unless that would save fewer mistakes. After three tries for each label, it keeps the best rule, and removes the records that it covers. It stops at `max_rules`, or when no try gives a rule that explains more bits than it takes to state. The fallback gives the commonest label of what's left, and rules that turn out to change no decision are dropped.
+For each label, it holds out some of the remaining records and grows a rule on the others, adding the condition with the most information gain each time, of those that keep a fair share of the held-out records. It prunes the conditions that the held-out records don't bear out, and then settles the thresholds on all the remaining records, unless that would save fewer mistakes. After three tries for each label, it keeps the best rule, and removes the records that it covers. It stops at `max_rules`, or when no try gives a rule that explains more bits than it takes to state. The fallback gives the commonest label of what's left, and rules that turn out to change no decision, or to add more mistakes than they save, are dropped.
 
 A group is tried only if it explains more bits than it takes to choose its names from all the field's categories, which keeps out most groups that look good by chance. After pruning, the names are chosen afresh on all the remaining records. Each has to earn its place, on the records that reach the rule and pass its other conditions. In `is one of`, at least two of them have that category and the rule's label, and in `is not one of`, at least two have that category and another label.
 
@@ -109,6 +109,7 @@ Whenever `learn` returns a list, with or without steps:
 - No label is commoner than a learned rule's own among the examples that it decides.
 - The fallback gives the commonest label of the examples that reach it, or of all of them if the fixed rules leave none. A tie goes to the label that sorts first. The last learned rule never has the fallback's label.
 - The learned rules and the fallback together make no more mistakes on the examples than any single label would in their place.
+- Striking out any one learned rule leaves at least as many mistakes on the examples, or else leaves a later rule or the fallback without the label that's promised above.
 
 The promises on a learned rule's coverage, groups and label hold because each rule is checked, before and after rounding, and is dropped if it falls short. Nothing proves that a good rule is found or kept.
 
@@ -119,9 +120,9 @@ A rule matches a record just when each of its comparisons and tests is true of t
 The definitions are in src/meaning.stet, src/lists.stet, src/promises.stet, src/steps.stet and src/harms.stet.
 
 ## What's only tested or checked
-- **The search.** The proofs would allow a list with no learned rules. Tests cover how good the rules are, growing and pruning, which of the two lists is returned, that needless rules are dropped, round thresholds, ties between fields, the defaults, and the effect of `seed` and `held_out_percent`. They also cover that a forbidden field's values have no effect on the list.
+- **The search.** The proofs would allow a list with no learned rules. Tests cover how good the rules are, growing and pruning, which of the two lists is returned, that rules which change no decision are dropped, round thresholds, ties between fields, the defaults, and the effect of `seed` and `held_out_percent`. They also cover that a forbidden field's values have no effect on the list.
 - **Which groups are learned.** Tests cover that true groups are found and lucky ones aren't, that a group is sorted, has no repeats and takes its shorter form, that a rule names a field's categories once, and that a `max_group_size` of 0 or 1 gives the same lists as before there were groups.
-- **What rounding changes.** The proofs would allow any multiple, however far off, and the loss of any learned rule, so compare the list with the one that you get without steps. Tests cover which multiple is chosen and which rules and names survive, though REVIEWS.md has a case where each goes wrong. They also cover that a step for a forbidden field has no effect, and that with no steps you get the same lists as before there were steps.
+- **What rounding changes.** The proofs would allow any multiple, however far off, and the loss of any learned rule, so compare the list with the one that you get without steps. Tests cover which multiple is chosen and which rules and names survive, though REVIEWS.md has a case where each goes wrong. They also cover that a step for a forbidden field has no effect.
 - **That `learn` finishes without a panic.** Some of its indexes and sums are checked at run time, and aren't proved. It's tested on generated records, extreme numbers and awkward names, and on 50,000 records.
 - **Words.** The proofs are about a rule's conditions. That its wording says the same is tested, partly by a separate reader of the printed rules. So are the printed table, CSV and JSON, and that a rule with a group reads back the same once it's printed or saved.
 - **Which value a refusal blames,** and each refusal's message. It's only proved that the field which a `BadExample` or a `BadField` names is absent, not finite, or of the kind that it complains of.

@@ -99,6 +99,34 @@ proof fn same_rules_leave_the_same(a: [Row], b: [Row], examples: [Example]) {
   }
 }
 
+proof fn same_rules_do_the_same_harm(
+  a: [Row],
+  b: [Row],
+  at: Int,
+  fallback: Str,
+  examples: [Example],
+) {
+  require lists.have_same_rules(a, b), 0 <= at < a.size
+  claim is_harmful(a, at, fallback, examples) == is_harmful(b, at, fallback, examples)
+
+  spec fewer_a = a[..at] + a[at + 1..]
+  spec fewer_b = b[..at] + b[at + 1..]
+  same_rules_err_alike(a, b, fallback, examples)
+  same_rules_err_alike(fewer_a, fewer_b, fallback, examples)
+  same_rules_leave_the_same(fewer_a, fewer_b, examples)
+  prove every later in 0..fewer_a.size {
+    gives_commonest_label(fewer_a, later, examples)
+      == gives_commonest_label(fewer_b, later, examples)
+  } by {
+    later_rows_change_nothing(fewer_a, fewer_b, later, examples)
+  }
+}
+
+proof fn same_rules_err_alike(a: [Row], b: [Row], fallback: Str, examples: [Example]) {
+  require lists.have_same_rules(a, b)
+  claim mistake_count(a, fallback, examples) == mistake_count(b, fallback, examples)
+}
+
 // A name that has earned its place keeps it if more examples reach its rule.
 proof fn groups_stay_good(
   rule: Rule,

@@ -1,7 +1,9 @@
 // What must never happen to someone who relies on a learned list, whichever rules it has.
 import ./lists { Row, RuleList, decides, gives_commonest_label, has_exact_counts }
 import ./options { Options }
-import ./promises { decided_or_left, is_best_fallback, is_left, keeps_promises, left_count, votes_left }
+import ./promises {
+  decided_or_left, is_best_fallback, is_left, keeps_promises, left_count, votes_left,
+}
 import ./records { Example }
 
 // No example is lost, or counted twice.
@@ -41,7 +43,9 @@ pub spec fn mistake_count(rows: [Row], fallback: Str, examples: [Example]) -> In
 
 pub spec fn gets_right(rows: [Row], fallback: Str, example: Example) -> Bool {
   if is_left(rows, example.record) { return fallback == example.label }
-  any at, row in rows { decides(rows, at, example.record) and row.rule.label == example.label }
+  any at, row in rows {
+    decides(rows, at, example.record) and row.rule.label == example.label
+  }
 }
 
 pub proof fn promises_prevent_harm(list: RuleList, examples: [Example], options: Options) {

@@ -3,6 +3,7 @@ import random
 import ./columns { Column }
 import ./earning { are_groups_backed, backer_count, has_sound_groups }
 import ./fields { allowed_fields, check_steps }
+import ./harms { has_no_harmful_rule, is_harmful, mistake_count }
 import ./lists {
   Row, RuleList, can_run, close, coverage_of, gives_commonest_label, later_rows_change_nothing,
   votes_at,
@@ -19,7 +20,7 @@ import ./promises {
   is_good_input, is_left, is_step_for_categories, keeps_promises, learns_good_groups, left_count,
   starts_with_fixed_rules, votes_left,
 }
-import ./records { Example, commonest_label, label_count, label_counts }
+import ./records { Example, Record, commonest_label, label_count, label_counts }
 import ./rounding { round_thresholds }
 import ./rules { Rule }
 import ./search {
@@ -52,6 +53,7 @@ pub fn learn(examples: [Example], options: Options) -> RuleList {
   }
 
   claim if succeeds { keeps_promises(result.rows, examples, options) }
+  claim if succeeds { has_no_harmful_rule(result.rows, examples) }
   claim if succeeds { learns_in_steps(result.rows, options) }
 
   if examples.is_empty() { fail NoExamples {} }
@@ -116,6 +118,7 @@ fn finish(rows: [Row], examples: [Example], options: Options) -> RuleList {
   }
 
   claim if succeeds { keeps_promises(result.rows, examples, options) }
+  claim if succeeds { has_no_harmful_rule(result.rows, examples) }
   claim if succeeds and learns_in_steps(rows, options) { learns_in_steps(result.rows, options) }
 
   fallback = commonest_label(examples, left_by(rows, examples))
@@ -136,6 +139,12 @@ fn finish(rows: [Row], examples: [Example], options: Options) -> RuleList {
     has_good_groups(list.rows[at].rule, list.rows[..at], examples, options.max_group_size)
   } by {
     groups_stay_good(needed[at].rule, needed[..at], list.rows[..at], examples, options)
+  }
+
+  prove every at in options.fixed.size..needed.size {
+    not is_harmful(list.rows[..needed.size], at, fallback, examples)
+  } by {
+    same_rules_do_the_same_harm(list.rows[..needed.size], needed, at, fallback, examples)
   }
 
   proof same_rules_leave_the_same(list.rows[..needed.size], needed, examples)

@@ -35,6 +35,13 @@ test "it also stays if they would outvote the fallback" {
   expect trimmed("pqb pqb {others}", wordings, "a").size == 3
 }
 
+test "a rule goes if the list makes fewer mistakes without it, but not for a tie" {
+  wordings = ["if x is p then a", "if y is p then b"]
+  others = "pqa pqa qpb qpb qqa"
+  expect trimmed("ppb {others}", wordings, "a") == ["if y is p then b"]
+  expect trimmed("ppa ppb {others}", wordings, "a").size == 2
+}
+
 test "a group takes its shorter form if a dropped rule's examples let those names earn their places" {
   wordings = ["if y is q then -", "if x is one of (a, b, c) then +"]
   history = "ap+ ap+ bp+ bp+ cp+ cp+ dp- dp- ep- eq-"

@@ -1,8 +1,9 @@
-// Leaves out the learned rules that turn out to change no decision.
+// Leaves out the learned rules that turn out to change no decision, or to add mistakes.
 part of learner
 
-// The examples that a dropped rule hands down may let a later group take its shorter form. That
-// form treats other categories the opposite way, which may in turn make a rule above it needless.
+// The examples that a dropped rule hands down may change what a later rule is worth, or let its
+// group take its shorter form. That form treats other categories the opposite way, which may in
+// turn make a rule above it needless.
 fn trim(rows: [Row], fallback: Str, examples: [Example], options: Options) -> List<Row> {
   proved require is_sound_draft(rows, examples, options)
   proved require is_best_fallback(fallback, rows, examples)
@@ -10,37 +11,47 @@ fn trim(rows: [Row], fallback: Str, examples: [Example], options: Options) -> Li
   claim is_best_fallback(fallback, result, examples)
   claim result.size == options.fixed.size or result[result.size - 1].rule.label != fallback
   claim if learns_in_steps(rows, options) { learns_in_steps(result, options) }
+  claim every at in options.fixed.size..result.size {
+    not is_harmful(result, at, fallback, examples)
+  }
 
   var kept = copy rows
   loop {
     decreases kept.size
 
-    fewer = drop_idle(kept, fallback, examples, options)
+    fewer = drop_needless(kept, fallback, examples, options)
     if fewer.size == kept.size { return fewer }
     kept = reword(fewer, examples, options)
-    if kept == fewer { return fewer }
   }
 }
 
-// It works upward, since dropping a rule can make one above it needless, but never one below.
-fn drop_idle(rows: [Row], fallback: Str, examples: [Example], options: Options) -> List<Row> {
+// It works upward, since dropping a rule often makes one above it needless.
+fn drop_needless(rows: [Row], fallback: Str, examples: [Example], options: Options) -> List<Row> {
   proved require is_sound_draft(rows, examples, options)
   proved require is_best_fallback(fallback, rows, examples)
   claim is_sound_draft(result, examples, options) and result.size <= rows.size
   claim is_best_fallback(fallback, result, examples)
   claim result.size == options.fixed.size or result[result.size - 1].rule.label != fallback
   claim if learns_in_steps(rows, options) { learns_in_steps(result, options) }
+  claim if result.size == rows.size {
+    every at in options.fixed.size..result.size { not is_harmful(result, at, fallback, examples) }
+  }
 
   var kept = copy rows
   for at in reverse options.fixed.size..rows.size {
     invariant is_sound_draft(kept, examples, options) and at <= kept.size <= rows.size
     invariant is_best_fallback(fallback, kept, examples)
     invariant kept.size == at or kept[kept.size - 1].rule.label != fallback
+    invariant if kept.size == rows.size {
+      every below in at..kept.size { not is_harmful(kept, below, fallback, examples) }
+    }
 
     others = kept[..at] + kept[at + 1..]
     proof removing_a_row(kept, at, examples)
     proof decided_or_left(kept, at, examples)
-    if is_idle(kept, at, fallback, examples) and labels_stand(others, at, fallback, examples) {
+    is_needless =
+      is_idle(kept, at, fallback, examples) or saved_by(kept, at, fallback, examples) < 0
+    if is_needless and labels_stand(others, at, fallback, examples) {
       prove every place in options.fixed.size..others.size {
         has_good_groups(others[place].rule, others[..place], examples, options.max_group_size)
       } by {
@@ -99,10 +110,37 @@ fn is_idle(rows: [Row], at: Size, fallback: Str, examples: [Example]) -> Bool {
   require at < rows.size
   claim if at == rows.size - 1 and rows[at].rule.label == fallback { result }
 
-  decided_by(rows, at, examples).all(index => {
-    heir = rows[at + 1..].first_where(row => row.rule.matches(examples[index].record))
-    rows[at].rule.label == (heir?.rule.label else fallback)
-  })
+  decided_by(rows, at, examples).all(
+    index => rows[at].rule.label == label_for(examples[index].record, rows[at + 1..], fallback)
+  )
+}
+
+// How many fewer mistakes the list makes with this rule than without it.
+fn saved_by(rows: [Row], at: Size, fallback: Str, examples: [Example]) -> Int {
+  require at < rows.size
+
+  spec others = rows[..at] + rows[at + 1..]
+
+  claim result
+    == mistake_count(others, fallback, examples) - mistake_count(rows, fallback, examples)
+
+  var saved = 0
+  for index, example in examples {
+    invariant saved
+      == mistake_count(others, fallback, examples[..index])
+        - mistake_count(rows, fallback, examples[..index])
+
+    if not rows[at].rule.matches(example.record) { continue }
+    if rows[..at].any(row => row.rule.matches(example.record)) { continue }
+    inherited = label_for(example.record, rows[at + 1..], fallback)
+    saved += Int(example.label == rows[at].rule.label) - Int(example.label == inherited)
+  }
+
+  saved
+}
+
+fn label_for(record: Record, rows: [Row], fallback: Str) -> Str {
+  rows.first_where(row => row.rule.matches(record))?.rule.label else fallback
 }
 
 // Whether the rules from this position on, and the fallback, each give their examples' commonest
