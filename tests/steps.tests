@@ -112,6 +112,34 @@ test "a rule is left out if it then decides nothing or everything, or is outvote
     == ["otherwise pay (1000, {1000 - limit})"]
 }
 
+// From 160 up, s2 doesn't earn its place in the policy's first group, and without s2, nor do the
+// names in its second.
+fn two_group_history() -> List<Example> {
+  var examples = List<Example>()
+  for at in 0..2560 {
+    (state, vendor, amount) = (at / 320, at / 40 % 8, (at / 2 % 20 + 1) * 10)
+    if amount > 150 and ((state < 2 and vendor < 2) or (state == 2 and vendor >= 2)) { continue }
+    examples.push(Example {
+      record: Map.of_pairs([
+        ("state", :category("s{state}")),
+        ("vendor", :category("v{vendor}")),
+        ("amount", :number(F64(amount))),
+      ]),
+      label: if amount >= 130 and state < 3 and vendor >= 2 { "review" } else { "pay" },
+    })
+  }
+
+  examples
+}
+
+test "a rule with two groups loses the names that no longer earn their places, and stays" {
+  options = Options { ..stepping("amount", 80.0), seed: each(0..10) }
+  expect summary(learn(two_group_history(), options)) == [
+    "if amount >= 160 and state is one of (s0, s1) then review (120, 0)",
+    "otherwise pay (2340, 108)",
+  ]
+}
+
 test "what rounding gets wrong doesn't hide a smaller rule" {
   var examples = reviewing_over(each(750, 960))
   for at, edit example in examples {
