@@ -98,3 +98,30 @@ test "a farther multiple that decides the same examples wins if it keeps an excl
   expect rounded_to_tens([wording], history)
     == ["if amount > 20 and vendor is not one of (a, b) then +"]
 }
+
+// Records come in pairs, so a name has two backers or none. No multiple of ten divides 26 from 28.
+test "whichever names leave its groups, a rule still decides its examples past the multiple" (
+  seed: Int,
+) {
+  var rng = random.new(seed)
+  forms = ["is one of (a, b, c)", "is not one of (d, e)", "is not one of (c, d, e)"]
+  rule = Rule.parse("if n > 27 and x {forms[each(0..3)]} and y {forms[each(0..3)]} then +")
+  examples = List
+    .filled_by(12, at => {
+      (x, y) = (rng.below(5), rng.below(5))
+      record: Record = Map.of_pairs([
+        ("n", :number(if at < 2 { 26.0 + F64(at * 2) } else { 50.0 })),
+        ("x", :category(if at < 2 { "a" } else { "abcde"[x..x + 1] })),
+        ("y", :category(if at < 2 { "a" } else { "abcde"[y..y + 1] })),
+      ])
+
+      Example { record, label: if rule.matches(record) { "+" } else { "-" } }
+    })
+    .repeat(2)
+
+  options = Options { steps: Map.of_pairs([("n", 10.0)]), min_coverage: 1 }
+  rows = round_rules(close([Row { rule, origin: :learned }], "-").rows, examples, options)
+  for example in examples.filter(example => example.record["n"] == :number(50.0)) {
+    expect label_for(example.record, rows, "-") == example.label
+  }
+}
