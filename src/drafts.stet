@@ -186,7 +186,7 @@ spec fn is_good_twin(
   max_group_size: Int,
 ) -> Bool {
   twin.label == rule.label
-    and differ_only_in_names(twin.conditions, rule.conditions)
+    and is_shortened_from(twin.conditions, rule.conditions)
     and match_alike(rule, twin, above, examples)
     and has_good_groups(twin, above, examples, max_group_size)
 }

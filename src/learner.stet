@@ -26,7 +26,7 @@ import ./rules { Rule }
 import ./search {
   Strategy, cases_at, match_count, match_votes, has_commonest_label, next_rule, votes_if_allowed,
 }
-import ./shortening { differ_only_in_names, drop_idle_exclusions, shorten_groups }
+import ./shortening { is_shortened_from, shorten_groups }
 
 part drafts, stepping, trimming
 

@@ -30,3 +30,10 @@ test "a name that goes from one group can cost a name in an earlier group its pl
   expect shortened("x is one of (a, b) and y is one of (p, q)", history)
     == conditions_of("x is a and y is p")
 }
+
+test "so can it cost the last name in `is not one of`, which then goes" {
+  history = "ap+ ap+ bp+ bp+ cq- cq- dp- ep- fp-"
+  (group, exclusion) = ("x is one of (a, b, c)", "y is not one of (q, r)")
+  draft = each("{group} and {exclusion}", "{exclusion} and {group}")
+  expect shortened(draft, history) == conditions_of("x is one of (a, b)")
+}

@@ -49,8 +49,7 @@ fn round_rule(learned: Rule, examples: [Example], reaching: [Int], options: Opti
 
   cases = cases_at(reaching, learned.label, examples)
   rounded = try round_thresholds(learned.conditions, options.steps, examples, cases)
-  needed = drop_idle_exclusions(rounded, examples, cases)
-  rule = Rule.new(try shorten_groups(needed, examples, cases), learned.label)
+  rule = Rule.new(try shorten_groups(rounded, examples, cases), learned.label)
   if votes_if_allowed(rule, examples, reaching, options.min_coverage) is none { return none }
   if has_sound_groups(rule, examples, reaching, options.max_group_size) { rule } else { none }
 }
