@@ -1,6 +1,6 @@
 // Histories where every blocked record is denied, and other fields make denial likelier but never
 // likely.
-import rulelist { Example, Record, learn }
+import rulelist { Example, Options, Record, learn }
 import ./samples { summary }
 
 fn example(combination: Int, blocked: Str, label: Str) -> Example {
@@ -27,6 +27,12 @@ fn history(count: Size) -> List<Example> {
 }
 
 test "no rule stays only to pay some of the blocked records" {
-  expect summary(learn(history(100)))
+  options = Options { seed: each(0..10), max_rules: each(10, 3, 1) }
+  expect summary(learn(history(100), options))
     == ["if blocked is yes then deny (64, 0)", "otherwise pay (6400, 1440)"]
+}
+
+test "64 blocked records are found among 12,864" {
+  expect summary(learn(history(200), Options { seed: each(0..10) }))
+    == ["if blocked is yes then deny (64, 0)", "otherwise pay (12800, 2880)"]
 }
