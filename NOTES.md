@@ -29,7 +29,8 @@
 - A learned group has two or more names, sorted by their bytes, with no repeats. A single name is written with `is` or `is not`.
 - Where either form of group would do, a learned rule has the one with fewer names, and `is one of` on a tie. Either would do when both pick out the same records, of those that no earlier rule of the finished list takes and that pass its other conditions, and each name in the other form would earn its place. A single name needn't.
 - When groups are allowed, a learned rule names a field's categories in one condition at most. When they aren't, it may have several `is not` for one field.
-- The package chooses the held-out records, afresh for each rule. The reported counts are over all the records, held out or not.
+- One condition that's never wrong, far beyond chance, gets a rule whatever the seed, if the list then makes fewer mistakes. In a full list, the rule that saves the fewest makes room for it. So with one rule allowed, a rule that saves more still wins.
+- The package chooses the held-out records, afresh for each rule that it grows. The reported counts are over all the records, held out or not.
 - The order of a record's entries has no effect. Of two fields that gain the same, a rule tests the one whose name sorts first.
 - On a field with no step, a learned threshold is the roundest number between the two values that it separated when it was learned.
 - Steps round the list that I'd get without them, from the top down. "The same records" are those that the unrounded rule would decide below the rounded rules above it.
@@ -40,6 +41,6 @@
 - A rule has to save a mistake when it's learned, unless its label is the commonest among the records that remain then.
 - No other label is commoner among the records that a learned rule decides.
 - A learned rule that changes no decision on my records is left out, unless a later rule or the fallback would then no longer have its records' commonest label. So the last learned rule never has the fallback's label.
-- A rule that's left out still used up one of `max_rules`.
+- A rule that's left out still used up one of `max_rules`, though a condition that's never wrong may take its place.
 - A tie for the fallback goes to the label that sorts first. If the fixed rules leave no records, it's the commonest label of all.
 - In a learned rule or a refusal, a name's control characters and marks of text direction are printed as JSON escapes. A fixed rule is printed as it was written, even over several lines.

@@ -90,6 +90,8 @@ A group is tried only if it explains more bits than it takes to choose its names
 
 It learns two lists that way. In one, the best rule is the one that saves the most mistakes. In the other it's the surest, which leaves the smallest share of other labels, compared with their share before. You get the list whose mistakes and conditions add up to less, or the first if they tie.
 
+Growing can miss a narrow reason when broad conditions gain more. So for each place in that list, from the top down, it then looks for one condition that's never wrong on the records that get there, and that explains 14 bits more than it takes to state. Chance does that less than one time in ten thousand, and no held-out records are needed. The condition that puts the most records right gets a rule there, if the list then makes fewer mistakes. If the list is full, the rule that saves the fewest goes. A reason that's only nearly always right has to be grown, and may still be missed.
+
 Steps are applied last, to that list, from the top down. If a rule can decide the same records with a multiple, it gets one, and gains or loses its equals sign as needed, so `amount >= 160` may become `amount > 150`. Otherwise the threshold goes to the nearest multiple, or the larger on a tie, and keeps its comparison. Zero and negative multiples count, and multiples are decimal, so three steps of 0.1 are 0.3. One with more than 15 digits may only be held as the closest number. Fixed rules are never rounded.
 
 Rounding can change which records a rule gets, so each is checked again. A name that no longer earns its place leaves its group. A rule is left out if it now decides fewer than `min_coverage` records, leaves none for the fallback, or has another label commoner among its records, so a step that's too coarse can cost a whole rule. The fallback and the counts are then worked out afresh. Steps add little to the time.
@@ -120,8 +122,8 @@ A rule matches a record just when each of its comparisons and tests is true of t
 The definitions are in src/meaning.stet, src/lists.stet, src/promises.stet, src/steps.stet and src/harms.stet.
 
 ## What's only tested or checked
-- **The search.** The proofs would allow a list with no learned rules. Tests cover how good the rules are, growing and pruning, which of the two lists is returned, that rules which change no decision are dropped, round thresholds, ties between fields, the defaults, and the effect of `seed` and `held_out_percent`. They also cover that a forbidden field's values have no effect on the list.
-- **Which groups are learned.** Tests cover that true groups are found and lucky ones aren't, that a group is sorted, has no repeats and takes its shorter form, that a rule names a field's categories once, and that a `max_group_size` of 0 or 1 gives the same lists as before there were groups.
+- **The search.** The proofs would allow a list with no learned rules. Tests cover how good the rules are, growing and pruning, which of the two lists is returned, that a condition that's never wrong is found, that rules which change no decision are dropped, round thresholds, ties between fields, the defaults, and the effect of `seed` and `held_out_percent`. They also cover that a forbidden field's values have no effect on the list.
+- **Which groups are learned.** Tests cover that true groups are found and lucky ones aren't, that a group is sorted, has no repeats and takes its shorter form, and that a rule names a field's categories once.
 - **What rounding changes.** The proofs would allow any multiple, however far off, and the loss of any learned rule, so compare the list with the one that you get without steps. Tests cover which multiple is chosen and which rules and names survive, though REVIEWS.md has a case where each goes wrong. They also cover that a step for a forbidden field has no effect.
 - **That `learn` finishes without a panic.** Some of its indexes and sums are checked at run time, and aren't proved. It's tested on generated records, extreme numbers and awkward names, and on 50,000 records.
 - **Words.** The proofs are about a rule's conditions. That its wording says the same is tested, partly by a separate reader of the printed rules. So are the printed table, CSV and JSON, and that a rule with a group reads back the same once it's printed or saved.

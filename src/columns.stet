@@ -7,7 +7,7 @@ import ./promises { has_category, has_number, is_usable }
 import ./records { Example }
 import ./thresholds { Side, separating_test }
 
-part grouping
+part grouping, purity
 
 // The field's different values are in `numbers` or in `categories`, in rising order. `levels` has
 // the position there of each example's value, and the position after the last if it's missing.

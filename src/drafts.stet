@@ -20,6 +20,20 @@ spec fn is_sound_draft(rows: [Row], examples: [Example], options: Options) -> Bo
     }
 }
 
+// What holds of a list that could be returned, if it had no thresholds to round.
+spec fn is_finished(rows: [Row], examples: [Example], options: Options) -> Bool {
+  keeps_promises(rows, examples, options)
+    and has_no_harmful_rule(rows, examples)
+    and every example in examples { can_run(rows, example.record) }
+}
+
+// What has to hold of a learned rule, whichever examples reach it.
+spec fn is_allowed(rule: Rule, examples: [Example], options: Options) -> Bool {
+  rule.conditions.size <= options.max_conditions
+    and avoids(rule.conditions, options.forbidden)
+    and can_test_all(rule.conditions, examples)
+}
+
 // How many examples a rule would decide if it came after these rows.
 spec fn coverage_below(rows: [Row], rule: Rule, examples: [Example]) -> Int {
   examples.count(example => rule.matches(example.record) and is_left(rows, example.record))

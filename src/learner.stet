@@ -1,8 +1,10 @@
 // Learns a rule list, by adding one rule at a time below the fixed ones.
 import random
 import ./columns { Column }
+import ./conditions { Condition }
 import ./earning { are_groups_backed, backer_count, has_sound_groups }
 import ./fields { allowed_fields, check_steps }
+import ./growth { tests_only }
 import ./harms { has_no_harmful_rule, is_harmful, mistake_count }
 import ./lists {
   Row, RuleList, can_run, close, coverage_of, gives_commonest_label, later_rows_change_nothing,
@@ -27,8 +29,9 @@ import ./search {
   Strategy, cases_at, match_count, match_votes, has_commonest_label, next_rule, votes_if_allowed,
 }
 import ./shortening { is_shortened_from, shorten_groups }
+import ./steps { Step }
 
-part drafts, stepping, trimming
+part drafts, mending, stepping, trimming
 
 pub fn learn(examples: [Example], options: Options) -> RuleList {
   claim succeeds == is_good_input(examples, options)
@@ -65,17 +68,29 @@ pub fn learn(examples: [Example], options: Options) -> RuleList {
   // run out of room. Only the finished lists show which was better.
   bold = finish(cover(examples, columns, options, :bold), examples, options)
   careful = finish(cover(examples, columns, options, :careful), examples, options)
-  best = if burden(careful) < burden(bold) { careful } else { bold }
+  found = if burden(careful) < burden(bold) { careful } else { bold }
+  best = add_sure_rules(found, examples, columns, options)
 
   // Rounding comes last. If the search saw the mistakes that it leaves, it would keep proposing the
   // threshold that mends them, and miss the smaller rules.
   if not needs_rounding(best.rows, options) { return best }
-  finish(round_rules(best.rows, examples, options), examples, options)
+  rules = learned_rules(best.rows, examples, options)
+  finish(redraft(rules, options.steps, examples, options), examples, options)
 }
 
 // Another condition to read is worth it if it saves more than one mistake.
 fn burden(list: RuleList) -> Int {
   list.rows.sum(row => row.mistakes + row.rule.conditions.size)
+}
+
+fn total_mistakes(list: RuleList) -> Int { list.rows.sum(row => row.mistakes) }
+
+fn learned_rules(finished: [Row], examples: [Example], options: Options) -> List<Rule> {
+  proved require is_finished(finished, examples, options)
+  claim result.size == finished.size - options.fixed.size - 1
+  claim every rule in result { is_allowed(rule, examples, options) }
+
+  finished[options.fixed.size..finished.size - 1].map(row => row.rule)
 }
 
 // Returns the fixed rules, and then each rule that's learned from what those above it leave.
@@ -121,9 +136,7 @@ fn finish(rows: [Row], examples: [Example], options: Options) -> RuleList {
   claim if succeeds { has_no_harmful_rule(result.rows, examples) }
   claim if succeeds and learns_in_steps(rows, options) { learns_in_steps(result.rows, options) }
 
-  fallback = commonest_label(examples, left_by(rows, examples))
-    else commonest_label(examples, left_by([], examples))
-    else panic("`learn` refuses to start without examples")
+  fallback = fallback_for(rows, examples)
   needed = trim(rows, fallback, examples, options)
   list = close(copy needed, fallback).recount(examples)
 
@@ -149,6 +162,14 @@ fn finish(rows: [Row], examples: [Example], options: Options) -> RuleList {
 
   proof same_rules_leave_the_same(list.rows[..needed.size], needed, examples)
   list
+}
+
+fn fallback_for(rows: [Row], examples: [Example]) -> Text {
+  claim is_best_fallback(result, rows, examples)
+
+  commonest_label(examples, left_by(rows, examples))
+    else commonest_label(examples, left_by([], examples))
+    else panic("`learn` refuses to start without examples")
 }
 
 // Returns the positions of the examples that match none of the rules.

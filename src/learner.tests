@@ -48,6 +48,18 @@ test "a group takes its shorter form if a dropped rule's examples let those name
   expect trimmed(history, wordings, "-") == ["if x is not one of (d, e) then +"]
 }
 
+test "in a full list, a sure rule takes the place of one that saves fewer mistakes" {
+  count = each(15, 25)
+  examples =
+    spelled("ppa ".repeat(30) + "qpb ".repeat(count) + "rpc ".repeat(20) + "spd ".repeat(99))
+  wordings = ["if x is p then a", "if x is q then b"]
+  rows = wordings.map(wording => Row { rule: Rule.parse(wording), origin: :learned })
+  options = Options { max_rules: 2 }
+  list =
+    add_sure_rules(finish(rows, examples, options), examples, [Column.new("x", examples)], options)
+  expect list.rows.map(row => row.rule.label).join("") == if count < 20 { "cad" } else { "abd" }
+}
+
 // Each entry is an amount, a vendor, a label, and how many examples have the three.
 fn rounded_to_tens(wordings: [Str], history: [(Int, Str, Str, Int)]) -> List<Text> {
   examples = history.flat_map(((amount, vendor, label, count)) => List.filled(count, Example {
@@ -55,9 +67,9 @@ fn rounded_to_tens(wordings: [Str], history: [(Int, Str, Str, Int)]) -> List<Tex
     label,
   }))
 
-  rows = wordings.map(wording => Row { rule: Rule.parse(wording), origin: :learned })
-  options = Options { steps: Map.of_pairs([("amount", 10.0)]), min_coverage: 1 }
-  round_rules(close(rows, "-").rows, examples, options).map(row => row.rule.wording)
+  rules = wordings.map(wording => Rule.parse(wording))
+  redraft(rules, Map.of_pairs([("amount", 10.0)]), examples, Options { min_coverage: 1 })
+    .map(row => row.rule.wording)
 }
 
 // The vendors p, q and r are the usual ones. No multiple of ten divides 26 from 28.
@@ -119,8 +131,7 @@ test "whichever names leave its groups, a rule still decides its examples past t
     })
     .repeat(2)
 
-  options = Options { steps: Map.of_pairs([("n", 10.0)]), min_coverage: 1 }
-  rows = round_rules(close([Row { rule, origin: :learned }], "-").rows, examples, options)
+  rows = redraft([rule], Map.of_pairs([("n", 10.0)]), examples, Options { min_coverage: 1 })
   for example in examples.filter(example => example.record["n"] == :number(50.0)) {
     expect label_for(example.record, rows, "-") == example.label
   }

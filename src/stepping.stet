@@ -12,20 +12,29 @@ fn needs_rounding(rows: [Row], options: Options) -> Bool {
   )
 }
 
-// Returns the fixed rules, and each learned rule that still keeps the promises once it's rounded.
-// Even a rule with nothing to round is checked again, since other examples may now reach it.
-fn round_rules(finished: [Row], examples: [Example], options: Options) -> List<Row> {
-  proved require keeps_promises(finished, examples, options)
-  proved require every example in examples { can_run(finished, example.record) }
-  claim is_sound_draft(result, examples, options) and result.size < finished.size
-  claim learns_in_steps(result, options)
+// Returns the fixed rules, and each of these that still keeps the promises once it's rounded. Even
+// a rule with nothing to round is checked again, since other examples may now reach it.
+fn redraft(
+  rules: [Rule],
+  steps: Map<Text, Step>,
+  examples: [Example],
+  options: Options,
+) -> List<Row> {
+  proved require every rule in options.fixed { avoids(rule.conditions, options.forbidden) }
+  proved require every rule in rules { is_allowed(rule, examples, options) }
+  claim is_sound_draft(result, examples, options) and result.size <= options.fixed.size + rules.size
+  claim every row in result {
+    row.origin is :fixed or are_in_steps(row.rule.conditions, steps)
+  }
 
   var rows = options.fixed.map(rule => Row { rule, origin: :fixed })
-  for at in options.fixed.size..finished.size - 1 {
-    invariant is_sound_draft(rows, examples, options) and rows.size <= at
-    invariant learns_in_steps(rows, options)
+  for at, learned in rules {
+    invariant is_sound_draft(rows, examples, options) and rows.size <= options.fixed.size + at
+    invariant every row in rows {
+      row.origin is :fixed or are_in_steps(row.rule.conditions, steps)
+    }
 
-    rule = round_rule(finished[at].rule, examples, left_by(rows, examples), options) else continue
+    rule = round_rule(learned, steps, examples, left_by(rows, examples), options) else continue
     row = Row { rule, origin: :learned }
     proof adding_a_row(rows, row, examples)
     rows.push(row)
@@ -34,21 +43,24 @@ fn round_rules(finished: [Row], examples: [Example], options: Options) -> List<R
   rows
 }
 
-fn round_rule(learned: Rule, examples: [Example], reaching: [Int], options: Options) -> Rule? {
-  proved require avoids(learned.conditions, options.forbidden)
-  proved require can_test_all(learned.conditions, examples)
+fn round_rule(
+  learned: Rule,
+  steps: Map<Text, Step>,
+  examples: [Example],
+  reaching: [Int],
+  options: Options,
+) -> Rule? {
+  proved require is_allowed(learned, examples, options)
   claim if result is some(rule) {
-    rule.conditions.size <= learned.conditions.size
-      and avoids(rule.conditions, options.forbidden)
-      and can_test_all(rule.conditions, examples)
-      and are_in_steps(rule.conditions, options.steps)
+    is_allowed(rule, examples, options)
+      and are_in_steps(rule.conditions, steps)
       and max(options.min_coverage, 1) <= match_count(rule, examples, reaching) < reaching.size
       and has_commonest_label(rule, examples, reaching)
       and are_groups_backed(rule, examples, reaching, options.max_group_size)
   }
 
   cases = cases_at(reaching, learned.label, examples)
-  rounded = try round_thresholds(learned.conditions, options.steps, examples, cases)
+  rounded = try round_thresholds(learned.conditions, steps, examples, cases)
   rule = Rule.new(try shorten_groups(rounded, examples, cases), learned.label)
   if votes_if_allowed(rule, examples, reaching, options.min_coverage) is none { return none }
   if has_sound_groups(rule, examples, reaching, options.max_group_size) { rule } else { none }

@@ -82,7 +82,7 @@ test "the minimum is reached even if it needs a category whose records are all h
     == "if vendor is one of (0, 1, 2, 3, 4, 5, 6, 7, 8, 9) then true (20, 0)"
 }
 
-test "with at most one name, the lists are those that were learned before there were groups" {
+test "with at most one name, the lists have no group, and are as good as before there were groups" {
   options = Options { max_group_size: each(0, 1) }
   expect summary(learn(twelve_kinds(), options)) == [
     "if kind is k11 then deny (50, 0)",
@@ -90,14 +90,7 @@ test "with at most one name, the lists are those that were learned before there 
     "if kind is not k02 and kind is not k03 and kind is not k05 then approve (350, 0)",
     "otherwise deny (150, 0)",
   ]
-  expect summary(learn(draw_claims(1000, branches: 200, noise: 0.03, seed: 0), options)) == [
-    "if kind is k1 and tenure < 48 then deny (37, 5)",
-    "if kind is k0 and tenure < 50 then deny (24, 4)",
-    "if kind is k2 and tenure <= 47 then deny (37, 9)",
-    "if amount > 1000 and state is s11 then review (12, 0)",
-    "if amount < 1016 then pay (468, 4)",
-    "if state is s07 then review (14, 1)",
-    "if state is not s05 and state is not s09 and state is not s03 then pay (374, 60)",
-    "otherwise review (34, 0)",
-  ]
+
+  list = learn(draw_claims(1000, branches: 200, noise: 0.03, seed: 0), options)
+  expect not "{list}".contains(" one of ") and mistakes(list) <= 83
 }

@@ -35,15 +35,23 @@ test "with no options, learning stops at ten rules" {
   expect learn(examples, Options { max_rules: 50 }).rows.count(row => row.origin is :learned) == 14
 }
 
+// With many more records, the rule would be sure enough to need none held out.
 fn finds_rule(held_out_percent: HeldOutPercent) -> Bool {
-  learn(two_groups(20, 20), Options { held_out_percent }).rows.size > 1
+  learn(two_groups(6, 6), Options { held_out_percent }).rows.size > 1
 }
 
 // One example of each label is enough to bear a rule out, but it takes two to grow one.
 test "the held-out share is pruned against, and the rest is grown on" {
-  expect not finds_rule(1)
-  expect finds_rule(each(5, 33, 90))
-  expect not finds_rule(95)
+  expect not finds_rule(each(1, 8))
+  expect finds_rule(each(9, 33, 74))
+  expect not finds_rule(each(75, 95))
+}
+
+// Each record here is worth a bit. The rule takes three to state, and needs fourteen more.
+test "a rule that's never wrong needs none held out, if it's far beyond chance" {
+  options = Options { held_out_percent: 1 }
+  expect wordings(learn(two_groups(8, 8), options)) == ["otherwise p"]
+  expect wordings(learn(two_groups(9, 10), options)) == ["if x is a then p", "otherwise q"]
 }
 
 test "some examples have to be held out, and some left to grow on" {

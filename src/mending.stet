@@ -1,0 +1,135 @@
+// Adds the rules of one condition that are never wrong, where a finished list gets some of their
+// examples wrong. The search can miss one, since a broad condition that only makes a label likelier
+// gains more, and a broad rule can take its examples first.
+part of learner
+
+// No held-out examples bear such a rule out, so it has to explain this much more than it takes to
+// state. Chance does that less than one time in ten thousand.
+const sure_bits = 14.0
+
+// Works down the list, and tries one rule in each place.
+fn add_sure_rules(
+  take found: RuleList,
+  examples: [Example],
+  columns: [Column],
+  options: Options,
+) -> RuleList {
+  proved require is_finished(found.rows, examples, options)
+  proved require every column in columns { not options.forbidden.has(column.field) }
+  proved require every column in columns { column.agrees_with(examples) }
+  claim succeeds and is_finished(result.rows, examples, options)
+
+  if options.max_conditions == 0 { return found }
+  var list = found, deciders = deciding_rows(list.rows, examples), at: Int = options.fixed.size
+  while at < list.rows.size {
+    invariant is_finished(list.rows, examples, options) and at >= options.fixed.size
+
+    reaching = decided_from(at, deciders)
+    wrong = reaching.filter(index => list.rows[deciders[index]].rule.label != examples[index].label)
+    if sure_rule(examples, columns, reaching, wrong, options) is some(rule) {
+      mended = with_rule(list.rows, at, rule, examples, options)
+      if total_mistakes(mended) < total_mistakes(list) {
+        list = mended
+        deciders = deciding_rows(list.rows, examples)
+      }
+    }
+
+    at += 1
+  }
+
+  // The search may have found only such a rule's opposite, and left its examples to the fallback.
+  // The narrower one wins, so that the fallback has the usual label.
+  last = list.rows.size - 2
+  if last < options.fixed.size or list.rows[last].covered <= list.rows[last + 1].covered {
+    return list
+  }
+
+  left = decided_from(last + 1, deciders)
+  rule = sure_rule(examples, columns, decided_from(last, deciders), left, options) else return list
+  turned = with_rule(list.rows, last, rule, examples, options)
+  if total_mistakes(turned) <= total_mistakes(list) and burden(turned) <= burden(list) {
+    turned
+  } else {
+    list
+  }
+}
+
+fn deciding_rows(rows: [Row], examples: [Example]) -> List<Int> {
+  examples.map(example => {
+    rows.find_where(row => row.rule.matches(example.record))
+      else panic("the last rule always matches")
+  })
+}
+
+// Returns the positions of the examples that reach this row.
+fn decided_from(at: Int, deciders: [Int]) -> List<Int> {
+  List.filled_by(deciders.size, index => index).filter(index => deciders[index] >= at)
+}
+
+// Returns the rule that decides the most of the `wanted` examples, of those with one condition that
+// are never wrong on the `reaching` ones.
+fn sure_rule(
+  examples: [Example],
+  columns: [Column],
+  reaching: [Int],
+  wanted: [Int],
+  options: Options,
+) -> Rule? {
+  claim if result is some(rule) {
+    rule.conditions.size == 1 and tests_only(rule.conditions, columns)
+  }
+
+  counts = label_counts(examples, reaching)
+  wanted_by_label = wanted.group_by(index => examples[index].label)
+
+  // These are the bits to pick the label, the field and the direction.
+  min_bits = sure_bits + F64(counts.size).log2() + F64(columns.size).log2() + 1.0
+  var best: Rule? = none, most_decided = 0
+  for label in wanted_by_label.keys().sorted() {
+    own = wanted_by_label[label]
+    if counts[label] < options.min_coverage or own.size <= most_decided { continue }
+    cases = cases_at(reaching, label, examples)
+    for column in columns {
+      for test in column.pure_tests(cases, options.min_coverage, options.max_group_size, min_bits) {
+        condition = Condition { field: column.field, test }
+        decided = own.count(index => condition.holds(examples[index].record))
+        if decided > most_decided {
+          best = Rule.new([condition], label)
+          most_decided = decided
+        }
+      }
+    }
+  }
+
+  best
+}
+
+// Puts a rule into a finished list. If there's no room, the rule that saves the fewest mistakes
+// goes.
+fn with_rule(
+  finished: [Row],
+  at: Int,
+  rule: Rule,
+  examples: [Example],
+  options: Options,
+) -> RuleList {
+  proved require is_finished(finished, examples, options)
+    and options.fixed.size <= at < finished.size
+  proved require is_allowed(rule, examples, options)
+  claim succeeds and is_finished(result.rows, examples, options)
+
+  var rules = learned_rules(finished, examples, options)
+  rules.insert(at - options.fixed.size, rule)
+  var rows = redraft(rules, Map(), examples, options)
+  if rows.size > options.fixed.size + options.max_rules {
+    fallback = fallback_for(rows, examples)
+    savings = List.filled_by(
+      rules.size,
+      place => saved_by(rows, options.fixed.size + place, fallback, examples),
+    )
+    _ = rules.remove(savings.find_min_by(saved => saved) else panic("there's the new rule"))
+    rows = redraft(rules, Map(), examples, options)
+  }
+
+  finish(rows, examples, options)
+}
