@@ -99,6 +99,17 @@ test "a fixed rule isn't rounded, and the records that it takes aren't in the wa
     == ["{fixed} (40, 40)", "if amount > 700 then review (270, 0)", "otherwise pay (690, 0)"]
 }
 
+test "before a rule is left out, it tries the multiple on the other side of its threshold" {
+  (examples, seed) = (reviewing_over(750), each(0..10))
+  options = Options { ..stepping("amount", 100.0), seed }
+  expect summary(learn(examples, Options { ..options, min_coverage: 220 }))
+    == ["if amount > 700 then review (300, 50)", "otherwise pay (700, 0)"]
+  expect summary(learn(examples, options))
+    == ["if amount > 800 then review (200, 0)", "otherwise pay (800, 50)"]
+  expect summary(learn(examples, Options { ..stepping("amount", 1000.0), seed }))
+    == ["otherwise pay (1000, 250)"]
+}
+
 test "a rule is left out if rounding takes it under the minimum" {
   options = stepping("amount", 250.0)
   expect wordings(learn(reviewing_over(730), Options { ..options, min_coverage: 250 })).size == 2
