@@ -1,5 +1,6 @@
 // Learned thresholds come in the steps that the caller gives.
 import json
+import random
 import rulelist { Example, Options, Record, Rule, RuleList, Step, Value, learn }
 import ./samples { summary, wordings }
 
@@ -108,6 +109,27 @@ test "before a rule is left out, it tries the multiple on the other side of its 
     == ["if amount > 800 then review (200, 0)", "otherwise pay (800, 50)"]
   expect summary(learn(examples, Options { ..stepping("amount", 1000.0), seed }))
     == ["otherwise pay (1000, 250)"]
+}
+
+test "a rule stays if either of the two multiples keeps the promises" (seed: Int) {
+  var rng = random.new(seed)
+  (limit, step) = (rng.between(550, 950), rng.between(1, 600))
+  (examples, min_coverage) = (reviewing_over(limit), rng.between(1, 1000 - limit))
+  learned = learn(examples, Options { min_coverage }).rows[0].rule
+  condition = learned.conditions[0]
+  :compare(comparison, threshold) = condition.test else panic("amounts are numbers")
+
+  // A threshold that's a multiple already has no other side.
+  multiples = [(threshold / F64(step)).floor(), (threshold / F64(step)).ceil()]
+  would_do = multiples.any(count => {
+    rule = Rule.parse("if amount {comparison.symbol} {count * F64(step)} then {learned.label}")
+    decided = examples.filter(example => rule.matches(example.record))
+    right = decided.count(example => example.label == rule.label)
+    min_coverage <= decided.size < examples.size and right * 2 > decided.size
+  })
+
+  rounded = learn(examples, Options { ..stepping("amount", Step(F64(step))), min_coverage })
+  expect rounded.rows.size == 2 or not would_do
 }
 
 test "a rule is left out if rounding takes it under the minimum" {
