@@ -1,8 +1,7 @@
 # Notes
 
 ## Open questions about the spec
-- **What if the nearest multiple would break another rule?** A rounded rule may decide too few records, leave none for the fallback, or have another label commoner among its records. We leave that rule out, and don't try the farther multiple or learn another in its place. That can cost more than a few mistakes.
-- **What if a multiple has more digits than a number can hold?** That takes 16 or more, as with a step of 1/3. We count the closest number as that multiple, so it may print with its last digits off. A multiple that's too large to hold at all is passed over for the one on the other side.
+None.
 
 ## Rules that must always hold
 1. The coverage and mistakes beside each rule are exactly what I get by running the finished list on my records.
@@ -35,7 +34,9 @@
 - On a field with no step, a learned threshold is the roundest number between the two values that it separated when it was learned.
 - Steps round the list that I'd get without them, from the top down. "The same records" are those that the unrounded rule would decide below the rounded rules above it.
 - Of several multiples that decide the same records, a threshold takes the nearest, or the larger on a tie. But one that still passes every record that only an `is not one of` keeps out comes first. If a rule's thresholds can all be rounded so that it decides the same records, they are. If not, those that can are rounded first, in the rule's order.
-- A name that no longer earns its place after rounding leaves its group. If none is left, `is not one of` is taken out of its rule, and a rule with `is one of` is left out.
+- The other multiple keeps the learned comparison. A threshold that's a multiple already has no other, and nor does a rule that the rounded rules above it leave no record.
+- A multiple of 16 or more digits, as with a step of 1/3, is the closest number, so it may print with its last digits off. A multiple that's too large to hold at all is passed over for the one on the other side.
+- A name that no longer earns its place after rounding leaves its group. If none is left, `is not one of` is taken out of its rule, and a rule with `is one of` tries its other multiples, or is left out.
 - A step for a field whose values are all missing is accepted.
 - A learned rule decides at least one record, even if the minimum is 0, and leaves at least one for the fallback.
 - A rule has to save a mistake when it's learned, unless its label is the commonest among the records that remain then.

@@ -94,7 +94,7 @@ Growing can miss a narrow reason when broad conditions gain more. So for each pl
 
 Steps are applied last, to that list, from the top down. If a rule can decide the same records with a multiple, it gets one, and gains or loses its equals sign as needed, so `amount >= 160` may become `amount > 150`. Otherwise the threshold goes to the nearest multiple, or the larger on a tie, and keeps its comparison. Zero and negative multiples count, and multiples are decimal, so three steps of 0.1 are 0.3. One with more than 15 digits may only be held as the closest number. Fixed rules are never rounded.
 
-Rounding can change which records a rule gets, so each is checked again. A name that no longer earns its place leaves its group. A rule is left out if it now decides fewer than `min_coverage` records, leaves none for the fallback, or has another label commoner among its records, so a step that's too coarse can cost a whole rule. The fallback and the counts are then worked out afresh. Steps add little to the time.
+Rounding can change which records a rule gets, so each is checked again. A name that no longer earns its place leaves its group. A rule won't do if it now decides fewer than `min_coverage` records, leaves none for the fallback, or has another label commoner among its records. Then each of its thresholds in turn tries the multiple on its other side, and the first that will do is taken. If none will, the rule is left out, so a step that's too coarse can cost a whole rule. The fallback and the counts are then worked out afresh. Steps add little to the time.
 
 The search is greedy, so a shorter or better list may exist, and a pattern that shows in no single field may be missed. A handful of records may be too few to support any rule. With 20 fields and three labels, 5,000 records take about 0.3 seconds for two rules and 1 for ten, and 50,000 about 3 and 20. The time also grows with the number of labels, so 4,000 records with 2,000 labels take 8 seconds. Rules with hundreds of conditions are slow to prune, and groups with thousands of names are slow to run. Groups save time when they save rules, but looking for them among thousands of categories can add half as much again.
 

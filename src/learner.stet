@@ -23,7 +23,7 @@ import ./promises {
   starts_with_fixed_rules, votes_left,
 }
 import ./records { Example, Record, commonest_label, label_count, label_counts }
-import ./rounding { round_thresholds }
+import ./rounding { round_other_way, round_thresholds }
 import ./rules { Rule }
 import ./search {
   Strategy, cases_at, match_count, match_votes, has_commonest_label, next_rule, votes_if_allowed,

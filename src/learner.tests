@@ -72,6 +72,16 @@ fn rounded_to_tens(wordings: [Str], history: [(Int, Str, Str, Int)]) -> List<Tex
     .map(row => row.rule.wording)
 }
 
+test "of several thresholds, the first whose other multiple will do takes it, and no other does" {
+  history = [(17, "p", "-", 1), (18, "p", "+", 2), (22, "p", "+", 2), (23, "p", "-", 1)]
+  expect rounded_to_tens(["if amount > 17 and amount < 23 then +"], history)
+    == ["if amount > 10 and amount < 20 then +"]
+  expect rounded_to_tens(["if amount < 23 and amount > 17 then +"], history)
+    == ["if amount < 30 and amount > 20 then +"]
+  expect rounded_to_tens(["if amount > 17 and amount < 23 then +"], history + [(11, "p", "-", 2)])
+    == ["if amount > 20 and amount < 30 then +"]
+}
+
 // The vendors p, q and r are the usual ones. No multiple of ten divides 26 from 28.
 fn with_usual(rest: [(Int, Str, Str, Int)]) -> List<(Int, Str, Str, Int)> {
   [

@@ -4,7 +4,7 @@ import ./growth { covered_by }
 import ./information { Case }
 import ./promises { are_in_steps }
 import ./records { Example }
-import ./steps { Step, is_multiple, multiples_around }
+import ./steps { Step, is_multiple, multiple_opposite, multiples_around }
 import ./thresholds { side_of }
 
 // `inside` is the last number that a comparison has to pass, and `outside` the first that it
@@ -55,6 +55,28 @@ pub fn round_thresholds(
   }
 
   rounded
+}
+
+// Returns the rounded conditions, with the threshold at this position moved to the multiple on its
+// other side, if it has one.
+pub fn round_other_way(
+  learned: [Condition],
+  rounded: [Condition],
+  at: Size,
+  steps: Map<Text, Step>,
+) -> List<Condition>? {
+  proved require at < learned.size
+  proved require differ_only_in_thresholds(rounded, learned) and are_in_steps(rounded, steps)
+  claim if result is some(other) {
+    differ_only_in_thresholds(other, learned) and are_in_steps(other, steps)
+  }
+
+  :compare(comparison, threshold) = learned[at].test else return none
+  :compare(_, chosen) = rounded[at].test else return none
+  multiple = try multiple_opposite(chosen, threshold, try steps.get(learned[at].field))
+  var other = copy rounded
+  other[at].test = :compare(comparison, multiple)
+  other
 }
 
 spec fn differ_only_in_thresholds(a: [Condition], b: [Condition]) -> Bool {

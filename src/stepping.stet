@@ -54,14 +54,41 @@ fn round_rule(
   claim if result is some(rule) {
     is_allowed(rule, examples, options)
       and are_in_steps(rule.conditions, steps)
-      and max(options.min_coverage, 1) <= match_count(rule, examples, reaching) < reaching.size
-      and has_commonest_label(rule, examples, reaching)
-      and are_groups_backed(rule, examples, reaching, options.max_group_size)
+      and may_decide(rule, examples, reaching, options)
   }
 
   cases = cases_at(reaching, learned.label, examples)
   rounded = try round_thresholds(learned.conditions, steps, examples, cases)
-  rule = Rule.new(try shorten_groups(rounded, examples, cases), learned.label)
+  if admit(rounded, learned.label, examples, reaching, options) is some(rule) { return rule }
+  for at in 0..rounded.size {
+    other = round_other_way(learned.conditions, rounded, at, steps) else continue
+    if admit(other, learned.label, examples, reaching, options) is some(rule) { return rule }
+  }
+
+  none
+}
+
+// Makes the conditions into a rule, less the names that don't earn their places, if it may decide
+// its examples.
+fn admit(
+  conditions: [Condition],
+  label: Str,
+  examples: [Example],
+  reaching: [Int],
+  options: Options,
+) -> Rule? {
+  claim if result is some(rule) {
+    is_shortened_from(rule.conditions, conditions) and may_decide(rule, examples, reaching, options)
+  }
+
+  cases = cases_at(reaching, label, examples)
+  rule = Rule.new(try shorten_groups(conditions, examples, cases), label)
   if votes_if_allowed(rule, examples, reaching, options.min_coverage) is none { return none }
   if has_sound_groups(rule, examples, reaching, options.max_group_size) { rule } else { none }
+}
+
+spec fn may_decide(rule: Rule, examples: [Example], reaching: [Int], options: Options) -> Bool {
+  max(options.min_coverage, 1) <= match_count(rule, examples, reaching) < reaching.size
+    and has_commonest_label(rule, examples, reaching)
+    and are_groups_backed(rule, examples, reaching, options.max_group_size)
 }

@@ -23,6 +23,15 @@ pub fn multiples_around(number: Threshold, step: Step) -> List<Threshold> {
   counts.filter_map(count => multiple(count, step))
 }
 
+// Returns the nearest multiple on the other side of the number from the chosen one. A number that's
+// a multiple itself has no other side.
+pub fn multiple_opposite(chosen: Threshold, number: Threshold, step: Step) -> Threshold? {
+  claim if result is some(found) { is_multiple(found, step) }
+
+  multiples_around(number, step)
+    .first_where(other => other < number < chosen or chosen < number < other)
+}
+
 // Returns the float that's closest to this many steps, if it's finite.
 fn multiple(count: Integer, step: Step) -> Threshold? {
   (digits, exponent) = decimal(step)

@@ -132,14 +132,15 @@ test "a rule stays if either of the two multiples keeps the promises" (seed: Int
   expect rounded.rows.size == 2 or not would_do
 }
 
-test "a rule is left out if rounding takes it under the minimum" {
+test "the nearest multiple stays if it leaves the rule just the minimum" {
   options = stepping("amount", 250.0)
-  expect wordings(learn(reviewing_over(730), Options { ..options, min_coverage: 250 })).size == 2
+  expect summary(learn(reviewing_over(730), Options { ..options, min_coverage: 250 }))
+    == ["if amount > 750 then review (250, 0)", "otherwise pay (750, 20)"]
   expect summary(learn(reviewing_over(730), Options { ..options, min_coverage: 251 }))
-    == ["otherwise pay (1000, 270)"]
+    == ["if amount > 500 then review (500, 230)", "otherwise pay (500, 0)"]
 }
 
-test "a rule is left out if it then decides nothing or everything, or is outvoted" {
+test "a rule is left out if with each multiple it decides nothing or everything, or is outvoted" {
   (limit, step) = each((960, 100.0), (730, 2000.0), (960, 800.0))
   expect summary(learn(reviewing_over(limit), stepping("amount", Step(step))))
     == ["otherwise pay (1000, {1000 - limit})"]
