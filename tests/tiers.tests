@@ -1,5 +1,7 @@
 // Rounding keeps the tiers of one number in their order.
-import rulelist { Example, Options, Record, RuleList, Step, learn }
+import random { Rng }
+import rulelist { Example, Options, Record, Rule, RuleList, Step, learn }
+import ./samples { mistakes }
 
 // A tier has the amounts under its limit that no earlier tier has.
 fn tiered(amounts: [Int], tiers: [(Int, Str)], top: Str) -> List<Example> {
@@ -9,7 +11,9 @@ fn tiered(amounts: [Int], tiers: [(Int, Str)], top: Str) -> List<Example> {
   })
 }
 
-fn holding(amount: F64) -> Record { Map.of_pairs([("amount", :number(amount))]) }
+fn holding(amount: F64) -> Record {
+  Map.of_pairs([("amount", :number(amount)), ("blocked", :category("no"))])
+}
 
 fn up_to(last: Size) -> List<Int> { List.filled_by(last, at => at + 1) }
 
@@ -37,4 +41,72 @@ test "no hole opens between two tiers" {
   expect [499, 500, 999, 1001].map(amount => label_at(amount, list))
     == ["pay", "review", "review", "deny"]
   expect label_at(1000, list) is "review" | "deny"
+}
+
+const labels: List<Text> = ["pay", "review", "refer", "deny", "call", "hold"]
+
+// There are up to seven tiers, and a label may come back. Some amounts have many records, and some
+// have none.
+fn drawn_tiers(edit rng: Rng) -> List<Example> {
+  limits = List.filled_by(rng.between(1, 6), _ => rng.between(1, 200)).sorted()
+  spacing = rng.between(1, 10)
+  spread = List.filled_by(300, _ => rng.between(0, 200 / spacing) * spacing)
+  heaps = List.filled_by(rng.below(4), _ => List.filled(rng.below(150), rng.between(0, 20) * 10))
+  tiers = limits.map(limit => (limit, labels[rng.below(labels.size)][..]))
+  tiered((spread + heaps.flatten()).sorted(), tiers, labels[rng.below(labels.size)])
+}
+
+// What else a history has, besides the tiers.
+type Extra = nothing | blocked | blocked_by_hand | missing_amounts
+
+fn Extra.examples(self, edit rng: Rng) -> List<Example> {
+  List.filled_by(if self is :nothing { 0 } else { 40 }, _ => {
+    var record = holding(F64(rng.between(0, 200)))
+    if self is :missing_amounts {
+      record["amount"] = :missing
+    } else {
+      record["blocked"] = :category("yes")
+    }
+
+    Example { record, label: "stop" }
+  })
+}
+
+fn is_in_order(given: [Text], tiers: [Text]) -> Bool {
+  var at = 0
+  for label in given { at += tiers[at..].find(label) else return false }
+  true
+}
+
+test "reading up the amounts, a rounded list gives the tiers in their order" (seed: Int) {
+  var rng = random.new(seed)
+  (usual, extra) = (drawn_tiers(edit rng), each(Extra.all))
+  examples = usual + extra.examples(edit rng)
+  options = Options {
+    fixed: if extra is :blocked_by_hand { [Rule.parse("if blocked is yes then stop")] } else { [] },
+    min_coverage: [1, 5, 20][rng.below(3)],
+    max_conditions: rng.between(1, 3),
+  }
+
+  if mistakes(learn(examples, options)) > 0 { return }
+  steps = stepping([10.0, 25.0, 40.0, 70.0][rng.below(4)], 0).steps
+  list = learn(examples, Options { ..options, steps })
+  given = List.filled_by(800, at => list.decide(holding(F64(at - 200) / 2.0)).label)
+  expect is_in_order(given, usual.map(example => example.label))
+}
+
+// Each tier is at least two steps wide, so a multiple is left for each limit.
+test "a tier that's wide enough stays, and only its edges change hands" (seed: Int) {
+  var rng = random.new(seed), limits = List<Int>()
+  for _ in 0..rng.between(1, 5) { limits.push((limits.last() else 0) + rng.between(20, 50)) }
+  heap = List.filled(rng.below(200), limits[rng.below(limits.size)] / 10 * 10)
+  tiers = List.filled_by(limits.size, at => (limits[at], labels[at][..]))
+  examples = tiered(up_to(limits[limits.size - 1] + 30).repeat(3) + heap, tiers, "hold")
+  if mistakes(learn(examples)) > 0 { return }
+
+  list = learn(examples, stepping(10.0, 0))
+  for amount in -100..400 {
+    if limits.any(limit => (amount - limit).abs() <= 10) { continue }
+    expect label_at(amount, list) == tiered([amount], tiers, "hold")[0].label
+  }
 }
