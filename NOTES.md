@@ -1,7 +1,7 @@
 # Notes
 
 ## Open questions about the spec
-None.
+- **What if a fixed rule takes a tier in the middle?** A fixed rule never moves, so we order only the tiers that the fixed rules leave. Rounding can then put a sliver of one tier on the wrong side of the fixed one.
 
 ## Rules that must always hold
 1. The coverage and mistakes beside each rule are exactly what I get by running the finished list on my records.
@@ -17,6 +17,7 @@ None.
 11. A rule with a group, printed or saved and then read back, decides every record as it did.
 12. Every learned threshold on a field with a step is a whole multiple of that step.
 13. Striking out a learned rule never leaves fewer mistakes on my records, unless a later rule or the fallback would then no longer have its records' commonest label.
+14. Rounding keeps the tiers of one number in their order, within the limit that README.md gives.
 
 ## Other rules that a user would notice
 - Field names, categories and labels are compared exactly, so case and spaces matter. In a CSV, only numbers are trimmed.
@@ -32,9 +33,12 @@ None.
 - The package chooses the held-out records, afresh for each rule that it grows. The reported counts are over all the records, held out or not.
 - The order of a record's entries has no effect. Of two fields that gain the same, a rule tests the one whose name sorts first.
 - On a field with no step, a learned threshold is the roundest number between the two values that it separated when it was learned.
-- Steps round the list that I'd get without them, from the top down. "The same records" are those that the unrounded rule would decide below the rounded rules above it.
+- Steps round the list that I'd get without them, from the top down, unless the tiers have to be rounded together. "The same records" are those that the unrounded rule would decide below the rounded rules above it.
 - Of several multiples that decide the same records, a threshold takes the nearest, or the larger on a tie. But one that still passes every record that only an `is not one of` keeps out comes first. If a rule's thresholds can all be rounded so that it decides the same records, they are. If not, those that can are rounded first, in the rule's order.
 - The other multiple keeps the learned comparison. A threshold that's a multiple already has no other, and nor does a rule that the rounded rules above it leave no record.
+- The order of tiers is kept even if the list with no step makes mistakes. Its tiers are then the labels that it gives, reading up the records' amounts.
+- A tier that has to go joins the neighbor with which the list makes fewer mistakes, or the higher one on a tie.
+- If a rule loses its last threshold on a field that some records are missing, it gets `is not missing` in its place.
 - A multiple of 16 or more digits, as with a step of 1/3, is the closest number, so it may print with its last digits off. A multiple that's too large to hold at all is passed over for the one on the other side.
 - A name that no longer earns its place after rounding leaves its group. If none is left, `is not one of` is taken out of its rule, and a rule with `is one of` tries its other multiples, or is left out.
 - A step for a field whose values are all missing is accepted.

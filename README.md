@@ -94,7 +94,16 @@ Growing can miss a narrow reason when broad conditions gain more. So for each pl
 
 Steps are applied last, to that list, from the top down. If a rule can decide the same records with a multiple, it gets one, and gains or loses its equals sign as needed, so `amount >= 160` may become `amount > 150`. Otherwise the threshold goes to the nearest multiple, or the larger on a tie, and keeps its comparison. Zero and negative multiples count, and multiples are decimal, so three steps of 0.1 are 0.3. One with more than 15 digits may only be held as the closest number. Fixed rules are never rounded.
 
-Rounding can change which records a rule gets, so each is checked again. A name that no longer earns its place leaves its group. A rule won't do if it now decides fewer than `min_coverage` records, leaves none for the fallback, or has another label commoner among its records. Then each of its thresholds in turn tries the multiple on its other side, and the first that will do is taken. If none will, the rule is left out, so a step that's too coarse can cost a whole rule. The fallback and the counts are then worked out afresh. Steps add little to the time.
+Rounding can change which records a rule gets, so each is checked again. A name that no longer earns its place leaves its group. A rule won't do if it now decides fewer than `min_coverage` records, leaves none for the fallback, or has another label commoner among its records. Then each of its thresholds in turn tries the multiple on its other side, and the first that will do is taken. If none will, the rule is left out, so a step that's too coarse can cost a whole rule. The fallback and the counts are then worked out afresh.
+
+Rounding keeps the tiers of one number in their order. Reading up the amounts, even between and beyond your records, the rounded list gives the tiers in the order that the list with no step does, though some may drop out. If rounding rule by rule would break that, the tiers are rounded together, so that thresholds which met still meet. A tier that won't do, even the fallback's, tries the other multiple at each of its edges, and otherwise joins a tier beside it. So a threshold may gain or lose its equals sign, take the other multiple, or go. That list is also preferred if it keeps more tiers with fewer mistakes. Steps usually add little to the time, but one that's too coarse for dozens of tiers can double it.
+
+The order is kept for any list whose learned rules test just that number. For one that tests other fields too, there's a limit:
+- Only one field with a step may have learned thresholds.
+- The order is kept for the *usual* records. Those pass the other conditions of every rule with a threshold on that field, and get farthest past the rules with none. So a rule for blocked records, or `and blocked is no`, does no harm.
+- Each rule with such a threshold has to decide some usual record, and there have to be usual amounts on both sides of each threshold. So a list with separate tiers for each kind of record is only rounded rule by rule.
+
+A fixed rule never moves, and what it decides doesn't count as a tier.
 
 The search is greedy, so a shorter or better list may exist, and a pattern that shows in no single field may be missed. A handful of records may be too few to support any rule. With 20 fields and three labels, 5,000 records take about 0.3 seconds for two rules and 1 for ten, and 50,000 about 3 and 20. The time also grows with the number of labels, so 4,000 records with 2,000 labels take 8 seconds. Rules with hundreds of conditions are slow to prune, and groups with thousands of names are slow to run. Groups save time when they save rules, but looking for them among thousands of categories can add half as much again.
 
@@ -113,7 +122,7 @@ Whenever `learn` returns a list, with or without steps:
 - The learned rules and the fallback together make no more mistakes on the examples than any single label would in their place.
 - Striking out any one learned rule leaves at least as many mistakes on the examples, or else leaves a later rule or the fallback without the label that's promised above.
 
-The promises on a learned rule's coverage, groups and label hold because each rule is checked, before and after rounding, and is dropped if it falls short. Nothing proves that a good rule is found or kept.
+The promises on a learned rule's coverage, groups and label hold because each rule is checked, when it's learned and whenever it's rounded or the rules above it change, and is dropped if it falls short. Nothing proves that a good rule is found or kept.
 
 A rule matches a record just when each of its comparisons and tests is true of that field's value, with missing values as under Writing a rule. That covers every record that `decide` accepts.
 
@@ -124,7 +133,7 @@ The definitions are in src/meaning.stet, src/lists.stet, src/promises.stet, src/
 ## What's only tested or checked
 - **The search.** The proofs would allow a list with no learned rules. Tests cover how good the rules are, growing and pruning, which of the two lists is returned, that a condition that's never wrong is found, that rules which change no decision are dropped, round thresholds, ties between fields, the defaults, and the effect of `seed` and `held_out_percent`. They also cover that a forbidden field's values have no effect on the list.
 - **Which groups are learned.** Tests cover that true groups are found and lucky ones aren't, that a group is sorted, has no repeats and takes its shorter form, and that a rule names a field's categories once.
-- **What rounding changes.** The proofs would allow any multiple, however far off, and the loss of any learned rule, so compare the list with the one that you get without steps. Tests cover which multiple is chosen and which rules and names survive, though REVIEWS.md has a case where each goes wrong. They also cover that a step for a forbidden field has no effect.
+- **What rounding changes.** The proofs would allow any multiple, however far off, and the loss of any learned rule, so compare the list with the one that you get without steps. Tests cover which multiple is chosen, which rules and names survive, and that tiers keep their order. They also cover that a step for a forbidden field has no effect.
 - **That `learn` finishes without a panic.** Some of its indexes and sums are checked at run time, and aren't proved. It's tested on generated records, extreme numbers and awkward names, and on 50,000 records.
 - **Words.** The proofs are about a rule's conditions. That its wording says the same is tested, partly by a separate reader of the printed rules. So are the printed table, CSV and JSON, and that a rule with a group reads back the same once it's printed or saved.
 - **Which value a refusal blames,** and each refusal's message. It's only proved that the field which a `BadExample` or a `BadField` names is absent, not finite, or of the kind that it complains of.

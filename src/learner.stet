@@ -30,8 +30,9 @@ import ./search {
 }
 import ./shortening { is_shortened_from, shorten_groups }
 import ./steps { Step }
+import ./tiers { Cut, Tiers, ways_to_close }
 
-part drafts, mending, stepping, trimming
+part drafts, mending, ordering, stepping, trimming
 
 pub fn learn(examples: [Example], options: Options) -> RuleList {
   claim succeeds == is_good_input(examples, options)
@@ -73,9 +74,7 @@ pub fn learn(examples: [Example], options: Options) -> RuleList {
 
   // Rounding comes last. If the search saw the mistakes that it leaves, it would keep proposing the
   // threshold that mends them, and miss the smaller rules.
-  if not needs_rounding(best.rows, options) { return best }
-  rules = learned_rules(best.rows, examples, options)
-  finish(redraft(rules, options.steps, examples, options), examples, options)
+  if needs_rounding(best.rows, options) { round_list(best.rows, examples, options) } else { best }
 }
 
 // Another condition to read is worth it if it saves more than one mistake.

@@ -43,6 +43,26 @@ test "no hole opens between two tiers" {
   expect label_at(1000, list) is "review" | "deny"
 }
 
+test "the records in a hole don't outvote the rule that they'd fall to" {
+  examples = tiered(up_to(2000) + List.filled(600, 1000), [(500, "pay"), (1230, "review")], "deny")
+  list = learn(examples, stepping(500.0, each(0..10)))
+  expect [499, 500, 1000, 1500].map(amount => label_at(amount, list))
+    == ["pay", "review", "review", "deny"]
+}
+
+test "records with no amount keep their label when a tier goes" {
+  no_amount = Example {
+    record: Map.of_pairs([("amount", :missing), ("blocked", :category("no"))]),
+    label: "ask",
+  }
+
+  examples =
+    tiered(up_to(1900), [(1760, "review")], "deny") + List.filled(each(20, 3000), no_amount)
+  list = learn(examples, stepping(500.0, each(0..10)))
+  expect list.decide(no_amount.record).label == "ask"
+  for amount in 0..=5000 by 50 { expect label_at(amount, list) == "review" }
+}
+
 const labels: List<Text> = ["pay", "review", "refer", "deny", "call", "hold"]
 
 // There are up to seven tiers, and a label may come back. Some amounts have many records, and some
@@ -78,6 +98,10 @@ fn is_in_order(given: [Text], tiers: [Text]) -> Bool {
   true
 }
 
+fn has_threshold_to_stop(row: rulelist.Row) -> Bool {
+  row.rule.label == "stop" and row.rule.conditions.any(condition => condition.field == "amount")
+}
+
 test "reading up the amounts, a rounded list gives the tiers in their order" (seed: Int) {
   var rng = random.new(seed)
   (usual, extra) = (drawn_tiers(edit rng), each(Extra.all))
@@ -88,7 +112,9 @@ test "reading up the amounts, a rounded list gives the tiers in their order" (se
     max_conditions: rng.between(1, 3),
   }
 
-  if mistakes(learn(examples, options)) > 0 { return }
+  // README.md leaves out lists that have a threshold just for the blocked records.
+  plain = learn(examples, options)
+  if mistakes(plain) > 0 or (extra is :blocked and plain.rows.any(has_threshold_to_stop)) { return }
   steps = stepping([10.0, 25.0, 40.0, 70.0][rng.below(4)], 0).steps
   list = learn(examples, Options { ..options, steps })
   given = List.filled_by(800, at => list.decide(holding(F64(at - 200) / 2.0)).label)

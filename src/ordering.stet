@@ -1,0 +1,131 @@
+// Rounds a list so that the tiers of one number keep their order.
+part of learner
+
+// Rules that are rounded one by one may no longer meet, and the amounts of one that's left out may
+// fall to any rule below it, and outvote that one too. So if that puts the tiers out of order, or
+// loses one needlessly, the list is rounded as tiers instead.
+fn round_list(finished: [Row], examples: [Example], options: Options) -> RuleList {
+  proved require is_finished(finished, examples, options)
+  claim succeeds and is_rounded(result.rows, examples, options)
+
+  rules = learned_rules(finished, examples, options)
+  one_by_one = finish(redraft(rules, options.steps, examples, options), examples, options)
+  left = left_by(finished[..options.fixed.size], examples)
+  tiers = Tiers.of(rules_below_fixed(finished, options), options.steps, examples, left)
+    else return one_by_one
+  kept = tiers.count_kept_by(rules_below_fixed(one_by_one.rows, options))
+    else return round_tiers(tiers, rules, examples, options)
+  if kept == tiers.count() { return one_by_one }
+
+  as_tiers = round_tiers(tiers, rules, examples, options)
+  keeps_more =
+    tiers.count_kept_by(rules_below_fixed(as_tiers.rows, options)) is some(more) and more > kept
+  if keeps_more and total_mistakes(as_tiers) < total_mistakes(one_by_one) {
+    as_tiers
+  } else {
+    one_by_one
+  }
+}
+
+fn rules_below_fixed(rows: [Row], options: Options) -> List<Rule> {
+  rows[options.fixed.size..].map(row => row.rule)
+}
+
+// The list that comes of putting the tiers' edges at these cuts, once every promise is kept.
+data Attempt { cuts: List<Cut>, list: RuleList }
+
+fn Attempt.lost_tier(self, last_row: Int, tiers: Tiers, options: Options) -> Int? {
+  tiers.lost_tier(last_row, @cuts, rules_below_fixed(@list.rows, options))
+}
+
+// Whether this rule still has a tier, and neither it nor a rule above it has lost an open one.
+fn Attempt.keeps(self, row: Int, tiers: Tiers, options: Options) -> Bool {
+  not tiers.is_shut_out(row, @cuts) and @lost_tier(row, tiers, options) is none
+}
+
+// Works down the rules, to the fallback. One that loses its tiers tries their edges' other
+// multiples. If none will do, each tier that's lost joins the neighbor that makes fewer mistakes.
+fn round_tiers(tiers: Tiers, rules: [Rule], examples: [Example], options: Options) -> RuleList {
+  proved require can_redraft(rules, examples, options)
+  claim succeeds and is_rounded(result.rows, examples, options)
+
+  var best = attempt(tiers.rounded_cuts(), tiers, rules, examples, options)
+  for row in 0..=rules.size {
+    invariant is_rounded(best.list.rows, examples, options)
+
+    if best.keeps(row, tiers, options) { continue }
+    for cuts in tiers.other_ways(row, best.cuts) {
+      other = attempt(cuts, tiers, rules, examples, options)
+      if other.keeps(row, tiers, options) {
+        best = other
+        break
+      }
+    }
+
+    // This ends, since each pass closes a tier.
+    while best.lost_tier(row, tiers, options) is some(tier) {
+      invariant is_rounded(best.list.rows, examples, options)
+
+      best =
+        best_attempt(ways_to_close(tier, best.cuts), tiers, rules, examples, options) else break
+    }
+  }
+
+  best.list
+}
+
+// Returns the attempt with the fewest mistakes, or the first on a tie.
+fn best_attempt(
+  ways: [List<Cut>],
+  tiers: Tiers,
+  rules: [Rule],
+  examples: [Example],
+  options: Options,
+) -> Attempt? {
+  proved require can_redraft(rules, examples, options)
+  claim succeeds and if result is some(best) { is_rounded(best.list.rows, examples, options) }
+
+  var best: Attempt? = none
+  for cuts in ways {
+    other = attempt(cuts, tiers, rules, examples, options)
+    if best is some(rival) and total_mistakes(rival.list) <= total_mistakes(other.list) { continue }
+    best = other
+  }
+
+  best
+}
+
+fn attempt(
+  take cuts: List<Cut>,
+  tiers: Tiers,
+  rules: [Rule],
+  examples: [Example],
+  options: Options,
+) -> Attempt {
+  proved require can_redraft(rules, examples, options)
+  claim succeeds and is_rounded(result.list.rows, examples, options)
+
+  var moved = List<Rule>()
+  for row, rule in rules {
+    invariant moved.size <= row and every kept in moved { is_allowed(kept, examples, options) }
+
+    if tiers.move_thresholds(row, rule, cuts) is some(kept) { moved.push(kept) }
+  }
+
+  Attempt {
+    cuts,
+    list: finish(redraft(moved, options.steps, examples, options), examples, options),
+  }
+}
+
+spec fn is_rounded(rows: [Row], examples: [Example], options: Options) -> Bool {
+  is_finished(rows, examples, options) and learns_in_steps(rows, options)
+}
+
+spec fn can_redraft(rules: [Rule], examples: [Example], options: Options) -> Bool {
+  rules.size <= options.max_rules
+    and (every rule in rules { is_allowed(rule, examples, options) })
+    and every rule in options.fixed {
+      avoids(rule.conditions, options.forbidden) and can_test_all(rule.conditions, examples)
+    }
+}
