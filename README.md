@@ -90,7 +90,7 @@ A group is tried only if it explains more bits than it takes to choose its names
 
 It learns two lists that way. In one, the best rule is the one that saves the most mistakes. In the other it's the surest, which leaves the smallest share of other labels, compared with their share before. You get the list whose mistakes and conditions add up to less, or the first if they tie.
 
-Growing can miss a narrow reason when broad conditions gain more. So for each place in that list, from the top down, it then looks for one condition that's never wrong on the records that get there, and that explains 14 bits more than it takes to state. Chance does that less than one time in ten thousand, and no held-out records are needed. The condition that puts the most records right gets a rule there, if the list then makes fewer mistakes. If the list is full, the rule that saves the fewest goes. A reason that's only nearly always right has to be grown, and may still be missed.
+Growing can miss a narrow reason when broad conditions gain more. So for each place in that list, from the top down, it then looks for one condition that's never wrong on the records that get there, and that explains 14 bits more than it takes to state. Chance does that about one time in ten thousand at most, so no held-out records are needed. The condition that puts the most records right gets a rule there, if the list then makes fewer mistakes. If the list is full, the rule that saves the fewest goes. A reason that's only nearly always right has to be grown, and may still be missed.
 
 Steps are applied last, to that list, from the top down. If a rule can decide the same records with a multiple, it gets one, and gains or loses its equals sign as needed, so `amount >= 160` may become `amount > 150`. Otherwise the threshold goes to the nearest multiple, or the larger on a tie, and keeps its comparison. Zero and negative multiples count, and multiples are decimal, so three steps of 0.1 are 0.3. One with more than 15 digits may only be held as the closest number. Fixed rules are never rounded.
 

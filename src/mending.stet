@@ -4,7 +4,7 @@
 part of learner
 
 // No held-out examples bear such a rule out, so it has to explain this much more than it takes to
-// state. Chance does that less than one time in ten thousand.
+// state. Chance does that about one time in ten thousand, at most.
 const sure_bits = 14.0
 
 // Works down the list, and tries one rule in each place.
@@ -26,12 +26,11 @@ fn add_sure_rules(
 
     reaching = decided_from(at, deciders)
     wrong = reaching.filter(index => list.rows[deciders[index]].rule.label != examples[index].label)
-    if sure_rule(examples, columns, reaching, wrong, options) is some(rule) {
-      mended = with_rule(list.rows, at, rule, examples, options)
-      if total_mistakes(mended) < total_mistakes(list) {
-        list = mended
-        deciders = deciding_rows(list.rows, examples)
-      }
+    if sure_rule(examples, columns, reaching, wrong, options) is some(rule)
+        and with_rule(list.rows, at, rule, examples, options) is some(mended)
+        and total_mistakes(mended) < total_mistakes(list) {
+      list = mended
+      deciders = deciding_rows(list.rows, examples)
     }
 
     at += 1
@@ -46,7 +45,7 @@ fn add_sure_rules(
 
   left = decided_from(last + 1, deciders)
   rule = sure_rule(examples, columns, decided_from(last, deciders), left, options) else return list
-  turned = with_rule(list.rows, last, rule, examples, options)
+  turned = with_rule(list.rows, last, rule, examples, options) else return list
   if total_mistakes(turned) <= total_mistakes(list) and burden(turned) <= burden(list) {
     turned
   } else {
@@ -85,9 +84,11 @@ fn sure_rule(
   // These are the bits to pick the label, the field and the direction.
   min_bits = sure_bits + F64(counts.size).log2() + F64(columns.size).log2() + 1.0
   var best: Rule? = none, most_decided = 0
-  for label in wanted_by_label.keys().sorted() {
+  for label in wanted_by_label.keys()
+      .sorted_by(label => (-wanted_by_label[label].size, label[..])) {
     own = wanted_by_label[label]
-    if counts[label] < options.min_coverage or own.size <= most_decided { continue }
+    if own.size <= most_decided { break }
+    if counts[label] < options.min_coverage { continue }
     cases = cases_at(reaching, label, examples)
     for column in columns {
       for test in column.pure_tests(cases, options.min_coverage, options.max_group_size, min_bits) {
@@ -105,31 +106,32 @@ fn sure_rule(
 }
 
 // Puts a rule into a finished list. If there's no room, the rule that saves the fewest mistakes
-// goes.
+// goes, or none is returned if that's the new one.
 fn with_rule(
   finished: [Row],
   at: Int,
   rule: Rule,
   examples: [Example],
   options: Options,
-) -> RuleList {
+) -> RuleList? {
   proved require is_finished(finished, examples, options)
     and options.fixed.size <= at < finished.size
   proved require is_allowed(rule, examples, options)
-  claim succeeds and is_finished(result.rows, examples, options)
+  claim succeeds and if result is some(list) { is_finished(list.rows, examples, options) }
 
   var rules = learned_rules(finished, examples, options)
   rules.insert(at - options.fixed.size, rule)
-  var rows = redraft(rules, Map(), examples, options)
-  if rows.size > options.fixed.size + options.max_rules {
+  if rules.size > options.max_rules {
+    rows = finished[..options.fixed.size] + rules.map(each => Row { rule: each, origin: :learned })
     fallback = fallback_for(rows, examples)
     savings = List.filled_by(
       rules.size,
       place => saved_by(rows, options.fixed.size + place, fallback, examples),
     )
-    _ = rules.remove(savings.find_min_by(saved => saved) else panic("there's the new rule"))
-    rows = redraft(rules, Map(), examples, options)
+    weakest = savings.find_min_by(saved => saved) else panic("there's the new rule")
+    if weakest == at - options.fixed.size { return none }
+    _ = rules.remove(weakest)
   }
 
-  finish(rows, examples, options)
+  finish(redraft(rules, Map(), examples, options), examples, options)
 }

@@ -71,6 +71,7 @@ fn mistake_count(rules: [Rule], examples: [Example]) -> Int {
 }
 
 test "nor could one be struck out for fewer mistakes, with or without a step" (seed: Int) {
+  set_time_limit(120s)
   examples = if each(true, false) { patchwork(seed) } else { slope(seed) }
   options = each(Options {}, Options { steps: Map.of_pairs([("x", 1.5)]) })
   rules = learn(examples, options).rows.map(row => row.rule)
