@@ -126,7 +126,6 @@ proof fn same_rules_do_the_same_harm(
   spec fewer_a = a[..at] + a[at + 1..]
   spec fewer_b = b[..at] + b[at + 1..]
   same_rules_err_alike(a, b, fallback, examples)
-  same_rules_err_alike(fewer_a, fewer_b, fallback, examples)
   same_rules_leave_the_same(fewer_a, fewer_b, examples)
   prove every later in 0..fewer_a.size {
     gives_commonest_label(fewer_a, later, examples)

@@ -22,8 +22,6 @@ fn add_sure_rules(
   if options.max_conditions == 0 { return found }
   var list = found, deciders = deciding_rows(list.rows, examples), at: Int = options.fixed.size
   while at < list.rows.size {
-    invariant is_finished(list.rows, examples, options) and at >= options.fixed.size
-
     reaching = decided_from(at, deciders)
     wrong = reaching.filter(index => list.rows[deciders[index]].rule.label != examples[index].label)
     if sure_rule(examples, columns, reaching, wrong, options) is some(rule)

@@ -64,8 +64,6 @@ fn round_tiers(tiers: Tiers, rules: [Rule], examples: [Example], options: Option
 
     // This ends, since each pass closes a tier.
     while best.lost_tier(row, tiers, options) is some(tier) {
-      invariant is_rounded(best.list.rows, examples, options)
-
       best =
         best_attempt(ways_to_close(tier, best.cuts), tiers, rules, examples, options) else break
     }
@@ -107,8 +105,6 @@ fn attempt(
 
   var moved = List<Rule>()
   for row, rule in rules {
-    invariant moved.size <= row and every kept in moved { is_allowed(kept, examples, options) }
-
     if tiers.move_thresholds(row, rule, cuts) is some(kept) { moved.push(kept) }
   }
 

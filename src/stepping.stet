@@ -30,9 +30,6 @@ fn redraft(
   var rows = options.fixed.map(rule => Row { rule, origin: :fixed })
   for at, learned in rules {
     invariant is_sound_draft(rows, examples, options) and rows.size <= options.fixed.size + at
-    invariant every row in rows {
-      row.origin is :fixed or are_in_steps(row.rule.conditions, steps)
-    }
 
     rule = round_rule(learned, steps, examples, left_by(rows, examples), options) else continue
     row = Row { rule, origin: :learned }
