@@ -65,7 +65,7 @@ An `Example` has a `record` and a `label`. A `Record` maps each field's name to 
 | `max_conditions` | 3 | The most conditions in a learned rule. A group counts as one. |
 | `max_group_size` | 15 | The most names in a learned group. At 0 or 1, no group is learned. |
 | `min_coverage` | 5 | The fewest records that a learned rule may decide. The categories in a group count together. |
-| `held_out_percent` | 33 | The share of the records that each rule is pruned against, from 1 to 99. |
+| `held_out_percent` | 33 | The share of the records that each grown rule is pruned against, from 1 to 99. |
 | `seed` | 0 | Chooses the held-out records. The same input always gives the same list. |
 
 `learn` fails, and says why, if there are no examples, an example lacks a field that another has or that a fixed rule tests, a field mixes numbers and categories, or a number isn't finite. It also fails if a name in `forbidden` isn't a field of any example, or if a fixed rule tests a forbidden field or the wrong kind of value. `decide` fails if any field that the list tests is left out, of the wrong kind or not finite.
@@ -122,7 +122,7 @@ Whenever `learn` returns a list, with or without steps:
 - The learned rules and the fallback together make no more mistakes on the examples than any single label would in their place.
 - Striking out any one learned rule leaves at least as many mistakes on the examples, or else leaves a later rule or the fallback without the label that's promised above.
 
-The promises on a learned rule's coverage, groups and label hold because each rule is checked, when it's learned and whenever it's rounded or the rules above it change, and is dropped if it falls short. Nothing proves that a good rule is found or kept.
+The promises on a learned rule's coverage, groups and label hold because each rule is checked, when it's learned, when it's rounded and when a rule is put above it, and is dropped if it falls short. Nothing proves that a good rule is found or kept.
 
 A rule matches a record just when each of its comparisons and tests is true of that field's value, with missing values as under Writing a rule. That covers every record that `decide` accepts.
 
