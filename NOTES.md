@@ -1,7 +1,7 @@
 # Notes
 
 ## Open questions about the spec
-- **What if a fixed rule takes a tier in the middle?** A fixed rule never moves, so we order only the tiers that the fixed rules leave. Rounding can then put a sliver of one tier on the wrong side of the fixed one.
+None.
 
 ## Rules that must always hold
 1. The coverage and mistakes beside each rule are exactly what I get by running the finished list on my records.

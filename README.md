@@ -103,7 +103,7 @@ The order is kept for any list whose learned rules test just that number. For on
 - The order is kept for the *usual* records. Those pass the other conditions of every rule with a threshold on that field, and get farthest past the rules with none. So a rule for blocked records, or `and blocked is no`, does no harm.
 - Each rule with such a threshold has to decide some usual record, and there have to be usual amounts on both sides of each threshold. So a list with separate tiers for each kind of record is only rounded rule by rule.
 
-A fixed rule never moves, and what it decides doesn't count as a tier.
+A fixed rule never moves, and what it decides doesn't count as a tier. So if it takes a tier in the middle, rounding can put a sliver of another tier on the wrong side of it.
 
 The search is greedy, so a shorter or better list may exist, and a pattern that shows in no single field may be missed. A handful of records may be too few to support any rule. With 20 fields and three labels, 5,000 records take about 0.3 seconds for two rules and 1 for ten, and 50,000 about 3 and 20. The time also grows with the number of labels, so 4,000 records with 2,000 labels take 8 seconds. Rules with hundreds of conditions are slow to prune, and groups with thousands of names are slow to run. Groups save time when they save rules, but looking for them among thousands of categories can add half as much again.
 

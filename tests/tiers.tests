@@ -1,7 +1,7 @@
 // Rounding keeps the tiers of one number in their order.
 import random { Rng }
 import rulelist { Example, Options, Record, Rule, RuleList, Step, learn }
-import ./samples { mistakes }
+import ./samples { mistakes, summary }
 
 // A tier has the amounts under its limit that no earlier tier has.
 fn tiered(amounts: [Int], tiers: [(Int, Str)], top: Str) -> List<Example> {
@@ -41,6 +41,27 @@ test "no hole opens between two tiers" {
   expect [499, 500, 999, 1001].map(amount => label_at(amount, list))
     == ["pay", "review", "review", "deny"]
   expect label_at(1000, list) is "review" | "deny"
+}
+
+test "nor does one open beside a rule for blocked records" {
+  blocked = up_to(100).map(at => Example {
+    record: Map.of_pairs([("amount", :number(F64(at * 20))), ("blocked", :category("yes"))]),
+    label: "stop",
+  })
+
+  usual = tiered(up_to(2000) + List.filled(99, 1000), [(500, "pay"), (1230, "review")], "deny")
+  list = learn(usual + blocked, stepping(500.0, each(0..10)))
+  for example in blocked { expect list.decide(example.record).label == "stop" }
+  expect [499, 500, 999, 1001, 5000].map(amount => label_at(amount, list))
+    == ["pay", "review", "review", "deny", "deny"]
+  expect label_at(1000, list) is "review" | "deny"
+}
+
+test "a fixed rule may take a middle tier, and only the tiers that it leaves are ordered" {
+  fixed = Rule.parse("if amount >= 1020 and amount < 1200 then review")
+  examples = tiered(up_to(2000), [(1020, "pay"), (1200, "review")], "deny")
+  expect summary(learn(examples, Options { ..stepping(500.0, each(0..10)), fixed: [fixed] }))
+    == ["{fixed} (180, 0)", "if amount > 1000 then deny (820, 19)", "otherwise pay (1000, 0)"]
 }
 
 test "the records in a hole don't outvote the rule that they'd fall to" {
