@@ -1,0 +1,73 @@
+// Limits on one number for different kinds of record are each rounded by themselves.
+import rulelist { Example, Options, Step, learn }
+import ./samples { summary }
+
+fn stepping(step: Step, seed: Int) -> Options {
+  Options { steps: Map.of_pairs([("amount", step)]), seed }
+}
+
+// Claims over `high` with no receipt are denied, gifts up to `low` are paid, and the rest reviewed.
+fn claims(low: Int, high: Int, amounts_for: fn(Str, Str) -> List<Int>) -> List<Example> {
+  var examples = List<Example>()
+  for kind in ["gift", "hotel", "meal"] {
+    for receipt in ["yes", "no"] {
+      for amount in amounts_for(kind, receipt) {
+        (is_denied, is_paid) = (receipt == "no" and amount > high, kind == "gift" and amount <= low)
+        examples.push(Example {
+          record: Map.of_pairs([
+            ("kind", :category(kind)),
+            ("receipt", :category(receipt)),
+            ("amount", :number(F64(amount))),
+          ]),
+          label: if is_denied { "deny" } else if is_paid { "pay" } else { "review" },
+        })
+      }
+    }
+  }
+
+  examples
+}
+
+// The amounts are evenly spaced, but no gift with no receipt lies between the limits.
+fn history(low: Int, high: Int, spacing: Size = 10) -> List<Example> {
+  amounts = List.filled_by(3000 / spacing, at => (at + 1) * spacing)
+  claims(low, high, (kind, receipt) => {
+    amounts.filter(amount => not (kind == "gift" and receipt == "no" and low < amount <= high))
+  })
+}
+
+test "a list that's round already keeps its rules" {
+  (examples, seed) = (history(500, 2000), each(0..10))
+  plain = learn(examples, Options { seed })
+  expect summary(plain) == [
+    "if amount > 2000 and receipt is no then deny (300, 0)",
+    "if amount <= 500 and kind is gift then pay (100, 0)",
+    "otherwise review (1250, 0)",
+  ]
+  for step in [100.0, 500.0, 0.01] { expect learn(examples, stepping(Step(step), seed)) == plain }
+}
+
+test "one limit isn't raised to meet the other" {
+  (examples, seed) = (history(1000, 1500), each(0..10))
+  expect summary(learn(examples, each(Options { seed }, stepping(100.0, seed)))) == [
+    "if amount > 1500 and receipt is no then deny (450, 0)",
+    "if amount <= 1000 and kind is gift then pay (200, 0)",
+    "otherwise review (1100, 0)",
+  ]
+}
+
+test "each limit takes a multiple that decides the same records" {
+  expect summary(learn(history(500, 2000, spacing: 50), stepping(30.0, each(0..10)))) == [
+    "if amount > 2010 and receipt is no then deny (60, 0)",
+    "if amount <= 510 and kind is gift then pay (20, 0)",
+    "otherwise review (250, 0)",
+  ]
+}
+
+test "or else its own nearest multiple" {
+  expect summary(learn(history(1030, 1530), stepping(100.0, each(0..10)))) == [
+    "if amount >= 1500 and receipt is no then deny (449, 8)",
+    "if amount < 1000 and kind is gift then pay (198, 0)",
+    "otherwise review (1103, 8)",
+  ]
+}
