@@ -1,5 +1,6 @@
 // Limits on one number for different kinds of record are each rounded by themselves.
-import rulelist { Example, Options, Step, learn }
+import random
+import rulelist { Condition, Example, Options, Step, learn }
 import ./samples { summary }
 
 fn stepping(step: Step, seed: Int) -> Options {
@@ -70,4 +71,41 @@ test "or else its own nearest multiple" {
     "if amount < 1000 and kind is gift then pay (198, 0)",
     "otherwise review (1103, 8)",
   ]
+}
+
+test "the nearest multiples stay even if the tier between two limits closes" {
+  amounts = List.filled_by(300, at => (at + 1) * 10) + List.filled(20, 1090)
+  list = learn(claims(1060, 1130, (_, _) => amounts), stepping(100.0, 0))
+  expect list.rows.size == 3
+  for row in list.rows[..2] {
+    expect row.rule.conditions[0].test is :compare(_, limit) and limit == 1100.0
+  }
+}
+
+// The amounts have to be the multiples of 50, and the step a whole number.
+fn is_rounded_alone(rounded: Condition, learned: Condition, step: F64) -> Bool {
+  :compare(comparison, threshold) = learned.test else return rounded == learned
+  for amount in 50..3000 by 50 {
+    ends = [F64(amount), F64(amount + 50)]
+    passes = ends.map(end => learned.test.accepts(:number(end)))
+    if passes[0] != passes[1] and (ends[0] / step).ceil() * step <= ends[1] {
+      return passes == ends.map(end => rounded.test.accepts(:number(end)))
+    }
+  }
+
+  rounded.test == :compare(comparison, (threshold / step).round() * step)
+}
+
+// Each limit is over a step from the ends, so its nearest multiple will do.
+test "wherever two limits are, each is rounded as if it were the only one" (seed: Int) {
+  var rng = random.new(seed)
+  (low, step) = (rng.between(600, 1400), Step(F64(rng.between(1, 40) * 10)))
+  examples = history(low, low + rng.between(50, 1000), spacing: 50)
+  (plain, list) = (learn(examples, Options { seed }), learn(examples, stepping(step, seed)))
+  expect list.rows.size == plain.rows.size
+  for at, row in plain.rows {
+    for place, learned in row.rule.conditions {
+      expect is_rounded_alone(list.rows[at].rule.conditions[place], learned, step)
+    }
+  }
 }
