@@ -37,6 +37,7 @@ None.
 - Of several multiples that decide the same records, a threshold takes the nearest, or the larger on a tie. But one that still passes every record that only an `is not one of` keeps out comes first. If a rule's thresholds can all be rounded so that it decides the same records, they are. If not, those that can are rounded first, in the rule's order.
 - The other multiple keeps the learned comparison. A threshold that's a multiple already has no other, and nor does a rule that the rounded rules above it leave no record.
 - The order of tiers is kept even if the list with no step makes mistakes. Its tiers are then the labels that it gives, reading up the records' amounts.
+- Tiers that are still in order are also rounded together if that keeps more of them with fewer mistakes, but only if the rules with thresholds change the labels of usual records alone.
 - When tiers are rounded together, one that has to go joins the neighbor with which the list makes fewer mistakes, or the higher one on a tie.
 - If a rule loses its last threshold on a field that some records are missing, it gets `is not missing` in its place.
 - A multiple of 16 or more digits, as with a step of 1/3, is the closest number, so it may print with its last digits off. A multiple that's too large to hold at all is passed over for the one on the other side.

@@ -2,8 +2,9 @@
 part of learner
 
 // Rules that are rounded one by one may no longer meet, and the amounts of one that's left out may
-// fall to any rule below it, and outvote that one too. So if that puts the tiers out of order, or
-// loses one needlessly, the list is rounded as tiers instead.
+// fall to any rule below it, and outvote that one too. So if that puts the tiers out of order, the
+// list is rounded as tiers instead. It also is if a tier is lost needlessly, unless the thresholds
+// are limits for other examples too.
 fn round_list(finished: [Row], examples: [Example], options: Options) -> RuleList {
   proved require is_finished(finished, examples, options)
   claim succeeds and is_rounded(result.rows, examples, options)
@@ -15,7 +16,7 @@ fn round_list(finished: [Row], examples: [Example], options: Options) -> RuleLis
     else return one_by_one
   kept = tiers.count_kept_by(rules_below_fixed(one_by_one.rows, options))
     else return round_tiers(tiers, rules, examples, options)
-  if kept == tiers.count() { return one_by_one }
+  if kept == tiers.count() or tiers.affects_others { return one_by_one }
 
   as_tiers = round_tiers(tiers, rules, examples, options)
   keeps_more =

@@ -1,7 +1,7 @@
 // Sees a list as tiers of one number, which can be moved without changing their order.
 //
-// All the thresholds that lie between the same two amounts make one edge, and they move together.
-// An edge pushes along any that it meets, so a tier can close, but no hole can open.
+// All the thresholds that lie between the same two usual amounts make one edge, and they move
+// together. An edge pushes along any that it meets, so a tier can close, but no hole can open.
 import ./conditions { Comparison, Condition, Threshold, all_hold }
 import ./records { Example, Record }
 import ./rounding { round_thresholds }
@@ -18,6 +18,8 @@ fn Cut.start(self) -> F64 {
   if @is_after { @number.nextafter(F64.infinity()) } else { @number }
 }
 
+fn Cut.is_above(self, amount: F64) -> Bool { amount < @start() }
+
 fn cut_of(condition: Condition, field: Str) -> Cut? {
   if condition.field != field { return none }
   :compare(comparison, number) = condition.test else return none
@@ -31,7 +33,8 @@ fn cuts_in(rule: Rule, field: Str) -> List<Cut> {
 // `rules` are the learned ones and the fallback, before rounding. They're read as they'd decide the
 // usual examples. `sample` is one of those, and `points` has each one's amount and label, in rising
 // order. The first and last edges are the ends of the line. Tier n lies between edges n and n + 1,
-// and `owners` has the position of its rule.
+// and `owners` has the position of its rule. `affects_others` is whether the rules with thresholds
+// change the label of any example that isn't usual.
 pub type Tiers {
   field: Text,
   step: Step,
@@ -39,22 +42,29 @@ pub type Tiers {
   sample: Record,
   points: List<Point>,
   has_missing: Bool,
+  pub readonly affects_others: Bool,
   edges: List<Edge> = [],
   owners: List<Int> = [],
 }
 
 data Point { amount: F64, label: Text }
 
-// `gap` is how many points are below the edge. `learned` is its first threshold in the list, and
+// `gap` is how many points are below the edge. `learned` is the threshold that the rest follow, and
 // `rounded` is where that would go alone.
-data Edge { gap: Int, learned: Cut, rounded: Cut }
+data Edge { gap: Int, learned: Cut, rounded: Cut, has_bystanders: Bool = false }
+
+// A threshold's `bystanders` are the examples that aren't usual, but that reach its rule and pass
+// the conditions on other fields. So moving it may change their labels too.
+data Limit { condition: Condition, cut: Cut, bystanders: List<Int> }
 
 // Returns none unless the rules have thresholds on just one field with a step, and the usual ones
-// of the `left` examples lie on both sides of each, and are decided by each of those rules.
+// of the `left` examples lie on both sides of each, and are decided by each of those rules. The
+// thresholds that no usual example separates also have to be safe to join.
 pub fn Tiers.of(rules: [Rule], steps: Map<Text, Step>, examples: [Example], left: [Int]) -> Tiers? {
   [field] = steps.keys().filter(field => rules.any(rule => has_cut(rule, field))) else return none
   present = left.filter(index => amount_in(examples[index].record, field) is not none)
   usual = usual_examples(rules, field, examples, present)
+  others = Set.of(present).difference(Set.of(usual)).keys()
   points = usual
     .filter_map(index => Point {
       amount: try amount_in(examples[index].record, field),
@@ -68,9 +78,10 @@ pub fn Tiers.of(rules: [Rule], steps: Map<Text, Step>, examples: [Example], left
     sample: examples[try usual.first()].record,
     points,
     has_missing: present.size < left.size,
+    affects_others: others.any(index => depends_on_cuts(examples[index].record, rules, field)),
   }
 
-  tiers.edges = try tiers.find_edges(examples, usual)
+  tiers.edges = try tiers.find_edges(examples, usual, others)
   tiers.owners = tiers.edges[1..].map(edge => tiers.deciding(rules, points[edge.gap - 1].amount))
   for at, rule in rules {
     if has_cut(rule, field) and not tiers.owners.has(at) { return none }
@@ -83,6 +94,10 @@ fn has_cut(rule: Rule, field: Str) -> Bool {
   rule.conditions.any(condition => cut_of(condition, field) is not none)
 }
 
+fn guards_of(rule: Rule, field: Str) -> List<Condition> {
+  rule.conditions.filter(condition => condition.field != field)
+}
+
 fn amount_in(record: Record, field: Str) -> F64? {
   if record[field] is :number(amount) { amount } else { none }
 }
@@ -90,9 +105,7 @@ fn amount_in(record: Record, field: Str) -> F64? {
 // Returns the examples that pass the other conditions of every rule with a threshold, and that get
 // farthest past the rules with none.
 fn usual_examples(rules: [Rule], field: Str, examples: [Example], indexes: [Int]) -> List<Int> {
-  guards = rules
-    .filter(rule => has_cut(rule, field))
-    .flat_map(rule => rule.conditions.filter(condition => condition.field != field))
+  guards = rules.filter(rule => has_cut(rule, field)).flat_map(rule => guards_of(rule, field))
   others = rules.filter(rule => not has_cut(rule, field))
   by_depth = indexes
     .filter(index => all_hold(guards, examples[index].record))
@@ -104,29 +117,73 @@ fn first_match(rules: [Rule], record: Record) -> Int {
   rules.find_where(rule => rule.matches(record)) else panic("the last rule always matches")
 }
 
-fn Tiers.find_edges(self, examples: [Example], usual: [Int]) -> List<Edge>? {
+// Whether the record would get another label without the rules that have thresholds.
+fn depends_on_cuts(record: Record, rules: [Rule], field: Str) -> Bool {
+  without = rules.first_where(rule => not has_cut(rule, field) and rule.matches(record))
+    else panic("the last rule always matches")
+  rules[first_match(rules, record)].label != without.label
+}
+
+fn Tiers.find_edges(self, examples: [Example], usual: [Int], others: [Int]) -> List<Edge>? {
   (bottom, top) = (Cut { number: -F64.infinity() }, Cut { number: F64.infinity() })
   var edges = [
     Edge { gap: 0, learned: bottom, rounded: bottom },
     Edge { gap: @points.size, learned: top, rounded: top },
   ].list()
 
-  (steps, cases) = (Map.of_pairs([(@field, @step)]), cases_at(usual, "", examples))
-  for condition in @rules.flat_map(rule => rule.conditions) {
-    learned = cut_of(condition, @field) else continue
-    gap = @gap_at(learned)
+  // A threshold with bystanders is the least free to move, so it's the one to follow.
+  for limit in @limits(examples, others).sorted_by(limit => limit.bystanders.is_empty()) {
+    gap = @gap_at(limit.cut)
     if gap == 0 or gap == @points.size { return none }
-    if edges.any(edge => edge.gap == gap) { continue }
-    alone = round_thresholds([condition], steps, examples, cases) else panic("it passes an example")
-    rounded = cut_of(alone[0], @field) else panic("it's still a threshold")
-    edges.push(Edge { gap, learned, rounded })
+    if edges.first_where(edge => edge.gap == gap) is some(edge) {
+      if not @may_join(limit.cut, edge) { return none }
+    } else {
+      edges.push(Edge {
+        gap,
+        learned: limit.cut,
+        rounded: @round_alone(limit, examples, usual),
+        has_bystanders: not limit.bystanders.is_empty(),
+      })
+    }
   }
 
   edges.sorted_by(edge => edge.gap)
 }
 
+// Returns every threshold, in the list's order.
+fn Tiers.limits(self, examples: [Example], others: [Int]) -> List<Limit> {
+  var limits = List<Limit>(), reaching = copy others
+  for rule in @rules {
+    guards = guards_of(rule, @field)
+    for condition in rule.conditions {
+      cut = cut_of(condition, @field) else continue
+      bystanders = reaching.filter(index => all_hold(guards, examples[index].record))
+      limits.push(Limit { condition, cut, bystanders })
+    }
+
+    reaching.retain(index => not rule.matches(examples[index].record))
+  }
+
+  limits
+}
+
+// Two thresholds that no usual example separates may still be separate limits for their bystanders.
+// So those only join across a step at most, and if no other example's label depends on its amount.
+fn Tiers.may_join(self, cut: Cut, edge: Edge) -> Bool {
+  if cut == edge.learned or not edge.has_bystanders { return true }
+  (cut.number - edge.learned.number).abs() <= @step and not @affects_others
+}
+
+// Rounds the threshold as if it were a whole rule, and these examples reached it.
+fn Tiers.round_alone(self, limit: Limit, examples: [Example], indexes: [Int]) -> Cut {
+  (steps, cases) = (Map.of_pairs([(@field, @step)]), cases_at(indexes, "", examples))
+  alone =
+    round_thresholds([limit.condition], steps, examples, cases) else panic("it passes an example")
+  cut_of(alone[0], @field) else panic("it's still a threshold")
+}
+
 fn Tiers.gap_at(self, cut: Cut) -> Int {
-  @points.partition_point(point => point.amount < cut.start())
+  @points.partition_point(point => cut.is_above(point.amount))
 }
 
 fn Tiers.edge_at(self, learned: Cut) -> Int {
