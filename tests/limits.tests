@@ -109,3 +109,18 @@ test "wherever two limits are, each is rounded as if it were the only one" (seed
     }
   }
 }
+
+test "limits that meet may part, if each needs its own multiple to decide the same records" {
+  amounts = List.filled_by(60, at => (at + 1) * 50)
+  examples = claims(1000, 1000, (kind, receipt) => {
+    if kind != "gift" { return amounts }
+    instead = if receipt == "yes" { 1010 } else { 1050 }
+    amounts.map(amount => if amount == 1000 { instead } else { amount })
+  })
+
+  expect summary(learn(examples, stepping(30.0, each(0..10)))) == [
+    "if amount > 1020 and receipt is no then deny (121, 0)",
+    "if amount <= 990 and kind is gift then pay (38, 0)",
+    "otherwise review (201, 0)",
+  ]
+}
