@@ -1,7 +1,8 @@
-// Limits on one number for different kinds of record are each rounded by themselves.
-import random
-import rulelist { Condition, Example, Options, Step, learn }
-import ./samples { summary }
+// Limits on one number for different kinds of record are each rounded by themselves, and a step
+// changes no decision that it needn't.
+import random { Rng }
+import rulelist { Condition, Example, Options, RuleList, Step, learn }
+import ./samples { mistakes, summary }
 
 fn stepping(step: Step, seed: Int) -> Options {
   Options { steps: Map.of_pairs([("amount", step)]), seed }
@@ -123,4 +124,58 @@ test "limits that meet may part, if each needs its own multiple to decide the sa
     "if amount <= 990 and kind is gift then pay (38, 0)",
     "otherwise review (201, 0)",
   ]
+}
+
+// Each kind of claim has a few amounts of its own, so the gaps around the limits differ.
+fn drawn_claims(edit rng: Rng) -> List<Example> {
+  (low, high) = if rng.chance(0.5) { (100, 100) } else { (rng.below(200), rng.below(200)) }
+  claims(low, high, (_, _) => List.filled_by(12, _ => rng.below(200)).repeat(3))
+}
+
+fn decisions(list: RuleList, examples: [Example]) -> List<Text> {
+  examples.map(example => list.decide(example.record).label)
+}
+
+// Any threshold that's learned from whole amounts is a whole number.
+test "a step that divides every threshold changes no decision" (seed: Int) {
+  var rng = random.new(seed), examples = drawn_claims(edit rng)
+  noise = [0.0, 0.2][rng.below(2)]
+  for edit example in examples {
+    if rng.chance(noise) { example.label = ["pay", "deny"][rng.below(2)] }
+  }
+
+  list = learn(examples, stepping([1.0, 0.5, 0.01][rng.below(3)], 0))
+  expect decisions(list, examples) == decisions(learn(examples), examples)
+}
+
+// No multiple can separate two amounts that have the same ones around them.
+fn multiples_around(example: Example, step: F64) -> (F64, F64) {
+  :number(amount) = example.record["amount"] else panic("every claim has an amount")
+  ((amount / step).floor(), (amount / step).ceil())
+}
+
+// Whether multiples can separate what each rule decides from what only its thresholds keep out.
+fn can_round_exactly(list: RuleList, examples: [Example], step: F64) -> Bool {
+  for at, row in list.rows {
+    guards = row.rule.conditions.filter(condition => condition.field != "amount")
+    decided = examples
+      .filter(example => list.decide(example.record).row == at)
+      .map(example => multiples_around(example, step))
+    kept_out = examples.filter(example => {
+      list.decide(example.record).row > at and guards.all(guard => guard.holds(example.record))
+    })
+
+    if kept_out.any(example => decided.has(multiples_around(example, step))) { return false }
+  }
+
+  true
+}
+
+// A rule that makes mistakes may be struck out once those below it are rounded, whatever the order.
+test "nor does one with which every rule can decide the same records" (seed: Int) {
+  var rng = random.new(seed)
+  (examples, step) = (drawn_claims(edit rng), Step(F64(rng.between(2, 12))))
+  plain = learn(examples)
+  if mistakes(plain) > 0 or not can_round_exactly(plain, examples, step) { return }
+  expect decisions(learn(examples, stepping(step, 0)), examples) == decisions(plain, examples)
 }
