@@ -18,6 +18,8 @@ None.
 12. Every learned threshold on a field with a step is a whole multiple of that step.
 13. Striking out a learned rule never leaves fewer mistakes on my records, unless a later rule or the fallback would then no longer have its records' commonest label.
 14. Rounding keeps the tiers of one number in their order, within the limit that README.md gives.
+15. If every learned threshold on a field with a step is already a multiple of it, the steps change no decision on my records.
+16. If every learned rule can decide the same records with multiples, keeping tiers in order changes no decision on my records.
 
 ## Other rules that a user would notice
 - Field names, categories and labels are compared exactly, so case and spaces matter. In a CSV, only numbers are trimmed.
@@ -38,6 +40,7 @@ None.
 - The other multiple keeps the learned comparison. A threshold that's a multiple already has no other, and nor does a rule that the rounded rules above it leave no record.
 - The order of tiers is kept even if the list with no step makes mistakes. Its tiers are then the labels that it gives, reading up the records' amounts.
 - Tiers that are still in order are also rounded together if that keeps more of them with fewer mistakes, but only if the rules with thresholds change the labels of usual records alone.
+- Thresholds that make one edge follow the first that a record that isn't usual reaches, or else the first in the list. The edge takes a multiple that keeps those records on their sides too, if there's one.
 - When tiers are rounded together, one that has to go joins the neighbor with which the list makes fewer mistakes, or the higher one on a tie.
 - If a rule loses its last threshold on a field that some records are missing, it gets `is not missing` in its place.
 - A multiple of 16 or more digits, as with a step of 1/3, is the closest number, so it may print with its last digits off. A multiple that's too large to hold at all is passed over for the one on the other side.

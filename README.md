@@ -98,7 +98,7 @@ Rounding can change which records a rule gets, so each is checked again. A name 
 
 Rounding keeps the tiers of one number in their order. Reading up the amounts, even between and beyond your records, the rounded list gives the tiers in the order that the list with no step does, though some may drop out. If rounding rule by rule would break that, the tiers are rounded together, so that thresholds which met still meet. A tier that won't do, even the fallback's, tries the other multiple at each of its edges, and otherwise joins a tier beside it. So a threshold may gain or lose its equals sign, take the other multiple, or go. Steps usually add little to the time, but one that's too coarse for dozens of tiers can double it.
 
-The order is kept for any list whose learned rules test just that number. For one that tests other fields too, there's a limit:
+If every rule can decide the same records with multiples, the tiers are only rounded together if that changes no decision on your records. That comes before the order, so two limits that met may part. Otherwise the order is kept for any list whose learned rules test just that number. For one that tests other fields too, there's a limit:
 - Only one field with a step may have learned thresholds.
 - The order is kept for the *usual* records. Those pass the other conditions of every rule with a threshold on that field, and get farthest past the rules with none. So a rule for blocked records, or `and blocked is no`, does no harm.
 - Each rule with such a threshold has to decide some usual record, and there have to be usual amounts on both sides of each threshold. So a list with separate tiers for each kind of record is only rounded rule by rule.
@@ -118,6 +118,7 @@ Whenever `learn` returns a list, with or without steps:
 - Each learned rule decides at least `min_coverage` examples, and at least one. It has at most `max_conditions` conditions. There are at most `max_rules` learned rules.
 - Each learned group has from two to `max_group_size` names, and each name earns its place in the finished list, as under How it learns.
 - Each learned threshold on a field with a step is a whole multiple of that step, by the package's own arithmetic. That arithmetic, which makes three steps of 0.1 exactly 0.3, is only tested.
+- If it finds that every such threshold is a multiple already, rounding changes no example's label. That it recognizes every multiple, and that steps play no part before rounding, is only tested.
 - No label is commoner than a learned rule's own among the examples that it decides.
 - The fallback gives the commonest label of the examples that reach it, or of all of them if the fixed rules leave none. A tie goes to the label that sorts first. The last learned rule never has the fallback's label.
 - The learned rules and the fallback together make no more mistakes on the examples than any single label would in their place.
@@ -134,7 +135,7 @@ The definitions are in src/meaning.stet, src/lists.stet, src/promises.stet, src/
 ## What's only tested or checked
 - **The search.** The proofs would allow a list with no learned rules. Tests cover how good the rules are, growing and pruning, which of the two lists is returned, that a condition that's never wrong is found, that rules which change no decision are dropped, round thresholds, ties between fields, the defaults, and the effect of `seed` and `held_out_percent`. They also cover that a forbidden field's values have no effect on the list.
 - **Which groups are learned.** Tests cover that true groups are found and lucky ones aren't, that a group is sorted, has no repeats and takes its shorter form, and that a rule names a field's categories once.
-- **What rounding changes.** The proofs would allow any multiple, however far off, and the loss of any learned rule, so compare the list with the one that you get without steps. Tests cover which multiple is chosen, which rules and names survive, and that tiers keep their order. They also cover that a step for a forbidden field has no effect.
+- **What rounding changes.** The proofs would allow any multiple, however far off, and the loss of any learned rule, so compare the list with the one that you get without steps. Tests cover which multiple is chosen, which rules and names survive, that separate limits are each rounded by themselves, that tiers keep their order, and that the order changes no decision where every rule can decide the same records. They also cover that a step for a forbidden field has no effect.
 - **That `learn` finishes without a panic.** Some of its indexes and sums are checked at run time, and aren't proved. It's tested on generated records, extreme numbers and awkward names, and on 50,000 records.
 - **Words.** The proofs are about a rule's conditions. That its wording says the same is tested, partly by a separate reader of the printed rules. So are the printed table, CSV and JSON, and that a rule with a group reads back the same once it's printed or saved.
 - **Which value a refusal blames,** and each refusal's message. It's only proved that the field which a `BadExample` or a `BadField` names is absent, not finite, or of the kind that it complains of.

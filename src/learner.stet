@@ -29,7 +29,7 @@ import ./search {
   Strategy, cases_at, match_count, match_votes, has_commonest_label, next_rule, votes_if_allowed,
 }
 import ./shortening { is_shortened_from, shorten_groups }
-import ./steps { Step }
+import ./steps { Step, is_on_step }
 import ./tiers { Cut, Tiers, ways_to_close }
 
 part drafts, mending, ordering, stepping, trimming
@@ -74,7 +74,7 @@ pub fn learn(examples: [Example], options: Options) -> RuleList {
 
   // Rounding comes last. If the search saw the mistakes that it leaves, it would keep proposing the
   // threshold that mends them, and miss the smaller rules.
-  if needs_rounding(best.rows, options) { round_list(best.rows, examples, options) } else { best }
+  round_list(best, examples, options)
 }
 
 // Another condition to read is worth it if it saves more than one mistake.

@@ -1,31 +1,71 @@
 // Rounds a list so that the tiers of one number keep their order.
 part of learner
 
-// Rules that are rounded one by one may no longer meet, and the amounts of one that's left out may
-// fall to any rule below it, and outvote that one too. So if that puts the tiers out of order, the
-// list is rounded as tiers instead. It also is if a tier is lost needlessly, unless the thresholds
-// are limits for other examples too.
-fn round_list(finished: [Row], examples: [Example], options: Options) -> RuleList {
-  proved require is_finished(finished, examples, options)
+// Rounds each rule by itself, unless the tiers are better rounded together.
+fn round_list(finished: RuleList, examples: [Example], options: Options) -> RuleList {
+  proved require is_finished(finished.rows, examples, options)
   claim succeeds and is_rounded(result.rows, examples, options)
+  claim if succeeds and not needs_rounding(finished.rows, options) {
+    give_same_labels(result.rows, finished.rows, examples)
+  }
+
+  rules = learned_rules(finished.rows, examples, options)
+  var one_by_one = copy finished, is_exact = true
+  if needs_rounding(finished.rows, options) {
+    draft = redraft(rules, options.steps, examples, options)
+    one_by_one = finish(draft, examples, options)
+    is_exact = decide_same_examples(draft, finished.rows[..finished.rows.size - 1], examples)
+  }
+
+  as_tiers = better_as_tiers(finished.rows, one_by_one, examples, options) else return one_by_one
+
+  // Where rounding needn't change any decision, the order isn't worth one.
+  if is_exact and not give_same_labels(as_tiers.rows, finished.rows, examples) {
+    one_by_one
+  } else {
+    as_tiers
+  }
+}
+
+// Rules that are rounded one by one may no longer meet, and the amounts of one that's left out may
+// fall to any rule below it, and outvote that one too. So if that puts the tiers out of order, this
+// returns the list that's rounded as tiers. It also does if a tier is lost needlessly, unless the
+// thresholds are limits for other examples too.
+fn better_as_tiers(
+  finished: [Row],
+  one_by_one: RuleList,
+  examples: [Example],
+  options: Options,
+) -> RuleList? {
+  proved require is_finished(finished, examples, options)
+  claim succeeds and if result is some(list) { is_rounded(list.rows, examples, options) }
 
   rules = learned_rules(finished, examples, options)
-  one_by_one = finish(redraft(rules, options.steps, examples, options), examples, options)
   left = left_by(finished[..options.fixed.size], examples)
-  tiers = Tiers.of(rules_below_fixed(finished, options), options.steps, examples, left)
-    else return one_by_one
+  tiers = try Tiers.of(rules_below_fixed(finished, options), options.steps, examples, left)
   kept = tiers.count_kept_by(rules_below_fixed(one_by_one.rows, options))
     else return round_tiers(tiers, rules, examples, options)
-  if kept == tiers.count() or tiers.affects_others { return one_by_one }
+  if kept == tiers.count() or tiers.affects_others { return none }
 
   as_tiers = round_tiers(tiers, rules, examples, options)
   keeps_more =
     tiers.count_kept_by(rules_below_fixed(as_tiers.rows, options)) is some(more) and more > kept
-  if keeps_more and total_mistakes(as_tiers) < total_mistakes(one_by_one) {
-    as_tiers
-  } else {
-    one_by_one
-  }
+  if keeps_more and total_mistakes(as_tiers) < total_mistakes(one_by_one) { as_tiers } else { none }
+}
+
+// Whether each row decides the same examples as the one at its position in the other list.
+fn decide_same_examples(a: [Row], b: [Row], examples: [Example]) -> Bool {
+  examples.all(example => {
+    a.find_where(row => row.rule.matches(example.record))
+      == b.find_where(row => row.rule.matches(example.record))
+  })
+}
+
+fn give_same_labels(a: [Row], b: [Row], examples: [Example]) -> Bool {
+  examples.all(example => {
+    a.first_where(row => row.rule.matches(example.record))?.rule.label
+      == b.first_where(row => row.rule.matches(example.record))?.rule.label
+  })
 }
 
 fn rules_below_fixed(rows: [Row], options: Options) -> List<Rule> {

@@ -7,7 +7,9 @@ fn needs_rounding(rows: [Row], options: Options) -> Bool {
   rows.any(
     row => row.origin is :learned
       and row.rule.conditions.any(
-        condition => condition.test is :compare(_, _) and options.steps.has(condition.field)
+        condition => condition.test is :compare(_, threshold)
+          and options.steps.get(condition.field) is some(step)
+          and not is_on_step(threshold, step)
       )
   )
 }

@@ -23,6 +23,12 @@ pub fn multiples_around(number: Threshold, step: Step) -> List<Threshold> {
   counts.filter_map(count => multiple(count, step))
 }
 
+pub fn is_on_step(number: Threshold, step: Step) -> Bool {
+  claim if result { is_multiple(number, step) }
+
+  multiples_around(number, step).any(found => found.bits() == number.bits())
+}
+
 // Returns the nearest multiple on the other side of the number from the chosen one. A number that's
 // a multiple itself has no other side.
 pub fn multiple_opposite(chosen: Threshold, number: Threshold, step: Step) -> Threshold? {

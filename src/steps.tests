@@ -45,3 +45,12 @@ test "any number has a nearest multiple" (number: Threshold, step: Step) {
   around = multiples_around(number, step)
   expect around.size == 1 or min(around[0], around[1]) <= number <= max(around[0], around[1])
 }
+
+test "a number is on a step just when it's a decimal multiple" (cents: i32, step: u8) {
+  (number, unit) = (Threshold(F64.from_decimal(cents, -2)), Int(step) + 1)
+  expect is_on_step(number, Step(F64.from_decimal(unit, -2))) == (Int(cents) % unit == 0)
+}
+
+test "every multiple is on its step" (number: Threshold, step: Step) {
+  expect multiples_around(number, step).all(found => is_on_step(found, step))
+}

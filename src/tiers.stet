@@ -141,7 +141,7 @@ fn Tiers.find_edges(self, examples: [Example], usual: [Int], others: [Int]) -> L
       edges.push(Edge {
         gap,
         learned: limit.cut,
-        rounded: @round_alone(limit, examples, usual),
+        rounded: @round_edge(limit, examples, usual),
         has_bystanders: not limit.bystanders.is_empty(),
       })
     }
@@ -172,6 +172,13 @@ fn Tiers.limits(self, examples: [Example], others: [Int]) -> List<Limit> {
 fn Tiers.may_join(self, cut: Cut, edge: Edge) -> Bool {
   if cut == edge.learned or not edge.has_bystanders { return true }
   (cut.number - edge.learned.number).abs() <= @step and not @affects_others
+}
+
+// Of the multiples that divide the usual examples as before, one that spares the bystanders wins.
+fn Tiers.round_edge(self, limit: Limit, examples: [Example], usual: [Int]) -> Cut {
+  for_all = @round_alone(limit, examples, usual + limit.bystanders)
+  if limit.bystanders.is_empty() or @gap_at(for_all) == @gap_at(limit.cut) { return for_all }
+  @round_alone(limit, examples, usual)
 }
 
 // Rounds the threshold as if it were a whole rule, and these examples reached it.

@@ -38,3 +38,8 @@ test "one that decides another record's label joins only those that it meets" {
   expect beside_blocked(paid: "<= 30", denied: "> 30") is not none
   expect beside_blocked(paid: "<= 30", denied: each("> 31", ">= 30")) is none
 }
+
+test "an edge takes a farther multiple to keep another record on its side" {
+  tiers = beside_blocked(paid: "<= 26", denied: "> 30") else panic("they're within a step")
+  expect tiers.rounded_cuts()[1] == Cut { number: 20.0, is_after: true }
+}
