@@ -39,7 +39,6 @@ None.
 - Of several multiples that decide the same records, a threshold takes the nearest, or the larger on a tie. But one that still passes every record that only an `is not one of` keeps out comes first. If a rule's thresholds can all be rounded so that it decides the same records, they are. If not, those that can are rounded first, in the rule's order.
 - The other multiple keeps the learned comparison. A threshold that's a multiple already has no other, and nor does a rule that the rounded rules above it leave no record.
 - The order of tiers is kept even if the list with no step makes mistakes. Its tiers are then the labels that it gives, reading up the records' amounts.
-- Tiers that are still in order are also rounded together if that keeps more of them with fewer mistakes, but only if the rules with thresholds change the labels of usual records alone.
 - Thresholds that make one edge follow the first that a record that isn't usual reaches, or else the first in the list. The edge takes a multiple that keeps those records on their sides too, if there's one.
 - When tiers are rounded together, one that has to go joins the neighbor with which the list makes fewer mistakes, or the higher one on a tie.
 - If a rule loses its last threshold on a field that some records are missing, it gets `is not missing` in its place.

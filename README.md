@@ -96,11 +96,11 @@ Steps are applied last, to that list, from the top down. If a rule can decide th
 
 Rounding can change which records a rule gets, so each is checked again. A name that no longer earns its place leaves its group. A rule won't do if it now decides fewer than `min_coverage` records, leaves none for the fallback, or has another label commoner among its records. Then each of its thresholds in turn tries the multiple on its other side, and the first that will do is taken. If none will, the rule is left out, so a step that's too coarse can cost a whole rule. The fallback and the counts are then worked out afresh.
 
-Rounding keeps the tiers of one number in their order. Reading up the amounts, even between and beyond your records, the rounded list gives the tiers in the order that the list with no step does, though some may drop out. If rounding rule by rule would break that, the tiers are rounded together, so that thresholds which met still meet. A tier that won't do, even the fallback's, tries the other multiple at each of its edges, and otherwise joins a tier beside it. So a threshold may gain or lose its equals sign, take the other multiple, or go. Steps usually add little to the time, but one that's too coarse for dozens of tiers can double it.
+Rounding keeps the tiers of one number in their order. Reading up the amounts, even between and beyond your records, the rounded list gives the tiers in the order that the list with no step does, though some may drop out. If rounding rule by rule would break that, the tiers are rounded together, so that thresholds which met still meet. A tier that won't do, even the fallback's, tries the other multiple at each of its edges, and otherwise joins a tier beside it. So a threshold may gain or lose its equals sign, take the other multiple, or go. That list is also preferred if it keeps more tiers with fewer mistakes, and the rules with thresholds change only the labels of usual records, as defined below. Steps usually add little to the time, but one that's too coarse for dozens of tiers can double it.
 
 If every rule can decide the same records with multiples, the tiers are only rounded together if that changes no decision on your records. That comes before the order, so two limits that met may part. Otherwise the order is kept for any list whose learned rules test just that number. For one that tests other fields too, there's a limit:
 - Only one field with a step may have learned thresholds.
-- The order is kept for the *usual* records. Those pass the other conditions of every rule with a threshold on that field, and get farthest past the rules with none. So a rule for blocked records, or `and blocked is no`, does no harm.
+- The order is kept for the *usual* records. Those pass the other conditions of every rule with a threshold on that field, and get farthest past the rules with none. So a rule for blocked records, or `and blocked is no`, doesn't get in the way.
 - Each rule with such a threshold has to decide some usual record, and there have to be usual amounts on both sides of each threshold. So a list with separate tiers for each kind of record is only rounded rule by rule.
 - Two different thresholds with no usual amount between them may be separate limits, as in `amount > 2000 and receipt is no` and `amount <= 500 and kind is gift`. So the list is only rounded rule by rule if a record that isn't usual reaches either rule and passes its other conditions. The exception is a gap of a step at most, in a list whose rules with thresholds change only usual records' labels.
 

@@ -18,8 +18,6 @@ fn Cut.start(self) -> F64 {
   if @is_after { @number.nextafter(F64.infinity()) } else { @number }
 }
 
-fn Cut.is_above(self, amount: F64) -> Bool { amount < @start() }
-
 fn cut_of(condition: Condition, field: Str) -> Cut? {
   if condition.field != field { return none }
   :compare(comparison, number) = condition.test else return none
@@ -190,7 +188,7 @@ fn Tiers.round_alone(self, limit: Limit, examples: [Example], indexes: [Int]) ->
 }
 
 fn Tiers.gap_at(self, cut: Cut) -> Int {
-  @points.partition_point(point => cut.is_above(point.amount))
+  @points.partition_point(point => point.amount < cut.start())
 }
 
 fn Tiers.edge_at(self, learned: Cut) -> Int {
