@@ -59,6 +59,10 @@ data Limit { condition: Condition, cut: Cut, bystanders: List<Int> }
 // of the `left` examples lie on both sides of each, and are decided by each of those rules. The
 // thresholds that no usual example separates also have to be safe to join.
 pub fn Tiers.of(rules: [Rule], steps: Map<Text, Step>, examples: [Example], left: [Int]) -> Tiers? {
+  require rules.all(
+    rule => rule.conditions.all(condition => condition.test is not :compare(:equal | :unequal, _))
+  )
+
   [field] = steps.keys().filter(field => rules.any(rule => has_cut(rule, field))) else return none
   present = left.filter(index => amount_in(examples[index].record, field) is not none)
   usual = usual_examples(rules, field, examples, present)
