@@ -45,7 +45,7 @@ pub type Tiers {
   owners: List<Int> = [],
 }
 
-data Point { amount: F64, label: Text }
+data Point { index: Int, amount: F64, label: Text }
 
 // `gap` is how many points are below the edge. `learned` is the threshold that the rest follow, and
 // `rounded` is where that would go alone.
@@ -66,9 +66,12 @@ pub fn Tiers.of(rules: [Rule], steps: Map<Text, Step>, examples: [Example], left
   [field] = steps.keys().filter(field => rules.any(rule => has_cut(rule, field))) else return none
   present = left.filter(index => amount_in(examples[index].record, field) is not none)
   usual = usual_examples(rules, field, examples, present)
-  others = Set.of(present).difference(Set.of(usual)).keys()
+  var is_usual = List.filled(examples.size, false)
+  for index in usual { is_usual[index] = true }
+  others = present.filter(index => not is_usual[index])
   points = usual
     .filter_map(index => Point {
+      index,
       amount: try amount_in(examples[index].record, field),
       label: examples[index].label,
     })
@@ -83,7 +86,7 @@ pub fn Tiers.of(rules: [Rule], steps: Map<Text, Step>, examples: [Example], left
     affects_others: others.any(index => depends_on_cuts(examples[index].record, rules, field)),
   }
 
-  tiers.edges = try tiers.find_edges(examples, usual, others)
+  tiers.edges = try tiers.find_edges(examples, others)
   tiers.owners = tiers.edges[1..].map(edge => tiers.deciding(rules, points[edge.gap - 1].amount))
   for at, rule in rules {
     if has_cut(rule, field) and not tiers.owners.has(at) { return none }
@@ -126,7 +129,7 @@ fn depends_on_cuts(record: Record, rules: [Rule], field: Str) -> Bool {
   rules[first_match(rules, record)].label != without.label
 }
 
-fn Tiers.find_edges(self, examples: [Example], usual: [Int], others: [Int]) -> List<Edge>? {
+fn Tiers.find_edges(self, examples: [Example], others: [Int]) -> List<Edge>? {
   (bottom, top) = (Cut { number: -F64.infinity() }, Cut { number: F64.infinity() })
   var edges = [
     Edge { gap: 0, learned: bottom, rounded: bottom },
@@ -143,7 +146,7 @@ fn Tiers.find_edges(self, examples: [Example], usual: [Int], others: [Int]) -> L
       edges.push(Edge {
         gap,
         learned: limit.cut,
-        rounded: @round_edge(limit, examples, usual),
+        rounded: @round_edge(limit, examples),
         has_bystanders: not limit.bystanders.is_empty(),
       })
     }
@@ -155,7 +158,7 @@ fn Tiers.find_edges(self, examples: [Example], usual: [Int], others: [Int]) -> L
 // Returns every threshold, in the list's order.
 fn Tiers.limits(self, examples: [Example], others: [Int]) -> List<Limit> {
   var limits = List<Limit>(), reaching = copy others
-  for rule in @rules {
+  for row, rule in @rules {
     guards = guards_of(rule, @field)
     for condition in rule.conditions {
       cut = cut_of(condition, @field) else continue
@@ -163,6 +166,7 @@ fn Tiers.limits(self, examples: [Example], others: [Int]) -> List<Limit> {
       limits.push(Limit { condition, cut, bystanders })
     }
 
+    if not @rules[row + 1..].any(later => has_cut(later, @field)) { break }
     reaching.retain(index => not rule.matches(examples[index].record))
   }
 
@@ -177,10 +181,18 @@ fn Tiers.may_join(self, cut: Cut, edge: Edge) -> Bool {
 }
 
 // Of the multiples that divide the usual examples as before, one that spares the bystanders wins.
-fn Tiers.round_edge(self, limit: Limit, examples: [Example], usual: [Int]) -> Cut {
-  for_all = @round_alone(limit, examples, usual + limit.bystanders)
-  if limit.bystanders.is_empty() or @gap_at(for_all) == @gap_at(limit.cut) { return for_all }
-  @round_alone(limit, examples, usual)
+// Only the two usual examples beside the threshold matter, and the bystanders between them.
+fn Tiers.round_edge(self, limit: Limit, examples: [Example]) -> Cut {
+  gap = @gap_at(limit.cut)
+  (below, above) = (@points[gap - 1], @points[gap])
+  beside = [below.index, above.index].list()
+  between = limit.bystanders.filter(index => {
+    amount_in(examples[index].record, @field) is some(amount)
+      and below.amount < amount < above.amount
+  })
+
+  for_all = @round_alone(limit, examples, beside + between)
+  if @gap_at(for_all) == gap { for_all } else { @round_alone(limit, examples, beside) }
 }
 
 // Rounds the threshold as if it were a whole rule, and these examples reached it.
