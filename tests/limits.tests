@@ -83,6 +83,23 @@ test "the nearest multiples stay even if the tier between two limits closes" {
   }
 }
 
+test "limits for two kinds of claim each go to their nearest multiple" {
+  examples = List.filled_by(400, at => {
+    (kind, limit, label) = [("hotel", 1380, "refer"), ("meal", 1120, "deny")][at / 200]
+    amount = (at % 200 + 1) * 10
+    Example {
+      record: Map.of_pairs([("kind", :category(kind)), ("amount", :number(F64(amount)))]),
+      label: if amount > limit { label } else { "pay" },
+    }
+  })
+
+  expect summary(learn(examples, stepping(500.0, each(0..10)))) == [
+    "if amount >= 1000 and kind is meal then deny (101, 13)",
+    "if amount >= 1500 then refer (51, 0)",
+    "otherwise pay (248, 11)",
+  ]
+}
+
 // The amounts have to be the multiples of 50, and the step a whole number.
 fn is_rounded_alone(rounded: Condition, learned: Condition, step: F64) -> Bool {
   :compare(comparison, threshold) = learned.test else return rounded == learned

@@ -1,4 +1,4 @@
-// Made-up loan decisions for the other tests, which follow a known policy.
+// Made-up histories for the other tests, which follow known policies.
 import random { Rng }
 import rulelist { Example, RuleList }
 
@@ -34,6 +34,14 @@ fn loan(id: Int, noise: F64, edit rng: Rng) -> Example {
     ]),
     label,
   }
+}
+
+// There's one record for each amount from 1 to 1,000.
+pub fn reviewing_over(limit: Int) -> List<Example> {
+  List.filled_by(1000, at => Example {
+    record: Map.of_pairs([("amount", :number(F64(at + 1)))]),
+    label: if at + 1 > limit { "review" } else { "pay" },
+  })
 }
 
 pub fn wordings(list: RuleList) -> List<Text> { list.rows.map(row => row.rule.wording) }

@@ -2,23 +2,11 @@
 import json
 import random
 import rulelist { Example, Options, Record, Rule, RuleList, Step, Value, learn }
-import ./samples { summary, wordings }
+import ./samples { reviewing_over, summary, wordings }
 
 fn stepping(field: Str, step: Step) -> Options { Options { steps: Map.of_pairs([(field, step)]) } }
 
 fn holding(field: Str, number: F64) -> Record { Map.of_pairs([(field, :number(number))]) }
-
-// There's one record for each amount from 1 to 1,000.
-fn amounts(label_for: fn(Int) -> Text) -> List<Example> {
-  List.filled_by(1000, at => Example {
-    record: holding("amount", F64(at + 1)),
-    label: label_for(at + 1),
-  })
-}
-
-fn reviewing_over(limit: Int) -> List<Example> {
-  amounts(amount => if amount > limit { "review" } else { "pay" })
-}
 
 test "a threshold goes to the nearest multiple" {
   examples = reviewing_over(730)
@@ -93,11 +81,36 @@ test "a field with no step keeps its threshold" {
     == ["if amount > 700 and days >= 14 then review (210, 21)", "otherwise pay (1790, 0)"]
 }
 
+test "each of two fields is rounded to its own step" {
+  examples = List.filled_by(3000, at => {
+    (amount, days) = ((at / 30 + 1) * 10, at % 30 + 1)
+    Example {
+      record: Map.of_pairs([("amount", :number(F64(amount))), ("days", :number(F64(days)))]),
+      label: if amount > 730 and days > 13 { "review" } else { "pay" },
+    }
+  })
+
+  seed = each(0..10)
+  expect summary(learn(examples, Options { seed }))
+    == ["if amount >= 740 and days >= 14 then review (459, 0)", "otherwise pay (2541, 0)"]
+  options = Options { steps: Map.of_pairs([("amount", 100.0), ("days", 5.0)]), seed }
+  expect summary(learn(examples, options))
+    == ["if amount >= 700 and days >= 15 then review (496, 64)", "otherwise pay (2504, 27)"]
+}
+
 test "a fixed rule isn't rounded, and the records that it takes aren't in the way" {
   fixed = Rule.parse("if amount <= 730 and amount > 690.5 then call")
   options = Options { ..stepping("amount", 100.0), fixed: [fixed] }
   expect summary(learn(reviewing_over(730), options))
     == ["{fixed} (40, 40)", "if amount > 700 then review (270, 0)", "otherwise pay (690, 0)"]
+}
+
+test "a fixed rule may have `!=` on a field with a step, and leave only missing values" {
+  no_amount = Example { record: Map.of_pairs([("amount", :missing)]), label: "ask" }
+  fixed = Rule.parse("if amount != 5 then pay")
+  options = Options { ..stepping("amount", 100.0), fixed: [fixed], seed: each(0..10) }
+  expect summary(learn(reviewing_over(700) + List.filled(20, no_amount), options))
+    == ["{fixed} (999, 300)", "otherwise ask (21, 1)"]
 }
 
 test "before a rule is left out, it tries the multiple on the other side of its threshold" {

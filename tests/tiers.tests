@@ -35,6 +35,17 @@ test "nor do they go to any other tier that isn't beside theirs" {
   for amount in 751..=5000 { expect label_at(amount, list) is "refer" | "deny" }
 }
 
+test "a middle tier that's too narrow for the step goes to a tier beside it" {
+  (examples, seed) = (tiered(up_to(2000), [(1201, "pay"), (1301, "review")], "deny"), each(0..10))
+  expect summary(learn(examples, Options { seed })) == [
+    "if amount <= 1200 then pay (1200, 0)",
+    "if amount <= 1300 then review (100, 0)",
+    "otherwise deny (700, 0)",
+  ]
+  expect summary(learn(examples, stepping(500.0, seed)))
+    == ["if amount <= 1000 then pay (1000, 0)", "otherwise deny (1000, 300)"]
+}
+
 test "no hole opens between two tiers" {
   examples = tiered(up_to(2000) + List.filled(99, 1000), [(500, "pay"), (1230, "review")], "deny")
   list = learn(examples, stepping(500.0, each(0..10)))
