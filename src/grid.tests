@@ -40,3 +40,5 @@ pub fn cases_for(label: Str, examples: [Example]) -> List<Case> {
     is_held_out: false,
   })
 }
+
+pub fn positions(examples: [Example]) -> List<Int> { List.filled_by(examples.size, index => index) }

@@ -1,51 +1,49 @@
 // Moves a learned rule's thresholds to whole multiples of their fields' steps.
-import ./conditions { Comparison, Condition, Test, Threshold }
-import ./growth { covered_by }
-import ./information { Case }
+import ./conditions { Comparison, Condition, Test, Threshold, all_hold }
 import ./promises { are_in_steps }
 import ./records { Example }
 import ./steps { Step, is_multiple, multiple_opposite, multiples_around }
 import ./thresholds { side_of }
 
-// `inside` is the last number that a comparison has to pass, and `outside` the first that it
-// mustn't.
-data Gap { inside: Threshold, outside: Threshold? = none }
+// How far a threshold can move and change nothing. `inside` is the last number that its comparison
+// has to pass, and `outside` the first that it mustn't.
+data Leeway { inside: Threshold, outside: Threshold? = none }
 
-// Each threshold goes to a multiple with which the rule covers the same cases, or else to the
-// nearest. Returns none if the rule covers no case.
+// Each threshold goes to a multiple with which the rule covers the same of the `reaching` examples,
+// or else to the nearest. Their labels play no part. Returns none if the rule covers none of them.
 pub fn round_thresholds(
   learned: [Condition],
   steps: Map<Text, Step>,
   examples: [Example],
-  cases: [Case],
+  reaching: [Int],
 ) -> List<Condition>? {
   require learned.all(condition => condition.test is not :compare(:equal | :unequal, _))
   claim if result is some(rounded) {
     differ_only_in_thresholds(rounded, learned) and are_in_steps(rounded, steps)
   }
 
-  covered = covered_by(learned, examples, cases)
+  covered = passing(learned, examples, reaching)
   if covered.is_empty() { return none }
 
-  // A case that two conditions exclude can be let through by only one. If any multiples will do for
-  // all the thresholds at once, the tightest will, and starting there leaves room for each.
+  // An example that two conditions exclude can be let through by only one. If any multiples will do
+  // for all the thresholds at once, the tightest will, and starting there leaves room for each.
   tight = learned.map(condition => tighten(condition, steps, examples, covered) else condition)
-  is_tight_alike = covered_by(tight, examples, cases).size == covered.size
+  is_tight_alike = passing(tight, examples, reaching).size == covered.size
 
-  // `alike` always covers the same cases, so it gets only the multiples that change nothing.
+  // `alike` always covers the same examples, so it gets only the multiples that change nothing.
   var alike = if is_tight_alike { tight } else { copy learned }, rounded = copy learned
   for at, condition in learned {
     step = steps.get(condition.field) else continue
     :compare(comparison, threshold) = condition.test else continue
     others = alike[..at] + alike[at + 1..]
-    gap = gap_of(alike[at], examples, covered_by(others, examples, cases))
+    leeway = leeway_of(alike[at], examples, passing(others, examples, reaching))
 
-    // The names in `is not one of` earn their places on cases that the rule doesn't cover, so a
+    // The names in `is not one of` earn their places on examples that the rule doesn't cover, so a
     // multiple that still passes those comes first.
     ungrouped = others.filter(other => other.test is not :is_not_one_of(_))
-    inside = gap_of(condition, examples, covered_by(ungrouped, examples, cases)).inside
-    found = test_in(Gap { ..gap, inside }, comparison, threshold, step)
-      else test_in(gap, comparison, threshold, step)
+    inside = leeway_of(condition, examples, passing(ungrouped, examples, reaching)).inside
+    found = test_in(Leeway { ..leeway, inside }, comparison, threshold, step)
+      else test_in(leeway, comparison, threshold, step)
     if found is some(test) {
       alike[at].test = test
       rounded[at].test = test
@@ -87,24 +85,29 @@ spec fn differ_only_in_thresholds(a: [Condition], b: [Condition]) -> Bool {
   }
 }
 
-// Returns the condition at the multiple that passes the covered cases and as little else as it can.
+fn passing(conditions: [Condition], examples: [Example], indexes: [Int]) -> List<Int> {
+  indexes.filter(index => all_hold(conditions, examples[index].record))
+}
+
+// Returns the condition at the multiple that passes the covered examples and as little else as it
+// can.
 fn tighten(
   condition: Condition,
   steps: Map<Text, Step>,
   examples: [Example],
-  covered: [Case],
+  covered: [Int],
 ) -> Condition? {
   step = try steps.get(condition.field)
   strict: Comparison = if (try side_of(condition.test)) is :lower { :below } else { :above }
-  gap = gap_of(condition, examples, covered)
-  Condition { ..condition, test: try test_in(gap, strict, gap.inside, step) }
+  leeway = leeway_of(condition, examples, covered)
+  Condition { ..condition, test: try test_in(leeway, strict, leeway.inside, step) }
 }
 
-// The condition has to be a comparison that some of the cases pass.
-fn gap_of(condition: Condition, examples: [Example], cases: [Case]) -> Gap {
+// The condition has to be a comparison that some of the examples pass.
+fn leeway_of(condition: Condition, examples: [Example], indexes: [Int]) -> Leeway {
   var passed = List<Threshold>(), failed = List<Threshold>()
-  for case in cases {
-    :number(n) = examples[case.index].record[condition.field] else continue
+  for index in indexes {
+    :number(n) = examples[index].record[condition.field] else continue
     if condition.test.accepts(:number(n)) { passed.push(n) } else { failed.push(n) }
   }
 
@@ -114,17 +117,17 @@ fn gap_of(condition: Condition, examples: [Example], cases: [Case]) -> Gap {
     :upper => (passed.min(), failed.max())
   }
 
-  Gap { inside: inside else panic("the rule covers a case"), outside }
+  Leeway { inside: inside else panic("the rule covers an example"), outside }
 }
 
-// Returns the comparison at the multiple in the gap that's nearest to the threshold, if there's
+// Returns the comparison at the multiple in the leeway that's nearest to the threshold, if there's
 // one. It gains or loses its equals sign only if it has to.
-fn test_in(gap: Gap, comparison: Comparison, threshold: Threshold, step: Step) -> Test? {
+fn test_in(leeway: Leeway, comparison: Comparison, threshold: Threshold, step: Step) -> Test? {
   claim if result is some(test) { test is :compare(_, found) and is_multiple(found, step) }
 
-  // Rounding the other conditions may have narrowed the gap, and left the threshold beyond it.
+  // Rounding the other conditions may have narrowed the leeway, and left the threshold beyond it.
   learned = Test.compare(comparison, threshold)
-  start = if gap.outside is some(edge) and learned.accepts(:number(edge)) {
+  start = if leeway.outside is some(edge) and learned.accepts(:number(edge)) {
     edge
   } else {
     threshold
@@ -133,14 +136,14 @@ fn test_in(gap: Gap, comparison: Comparison, threshold: Threshold, step: Step) -
   for multiple in multiples_around(start, step) {
     for tried in [comparison, toggle_equals(comparison)] {
       test = Test.compare(tried, multiple)
-      if gap.is_divided_by(test) { return test }
+      if leeway.is_divided_by(test) { return test }
     }
   }
 
   none
 }
 
-fn Gap.is_divided_by(self, test: Test) -> Bool {
+fn Leeway.is_divided_by(self, test: Test) -> Bool {
   test.accepts(:number(@inside)) and not (@outside is some(n) and test.accepts(:number(n)))
 }
 

@@ -1,5 +1,5 @@
 import random
-import ./grid { cases_for, conditions_of }
+import ./grid { conditions_of, positions }
 import ./rules { Rule }
 
 const tens: Map<Text, Step> = Map.of_pairs([("x", 10.0), ("y", 10.0)])
@@ -14,7 +14,7 @@ fn examples_at(points: [(Int, Int)]) -> List<Example> {
 // Rounds the conditions to tens, on examples with these values of x and y.
 fn rounded(text: Str, points: [(Int, Int)]) -> Text? {
   examples = examples_at(points)
-  found = try round_thresholds(conditions_of(text), tens, examples, cases_for("yes", examples))
+  found = try round_thresholds(conditions_of(text), tens, examples, positions(examples))
   Rule.new(found, "yes").wording.trim_prefix("if ").trim_suffix(" then yes")
 }
 
@@ -74,13 +74,13 @@ fn every_test_on(side: thresholds.Side) -> List<Test> {
 test "if any multiples cover the same cases, the chosen ones do" (seed: Int) {
   var rng = random.new(seed)
   examples = examples_at(List.filled_by(6, _ => (rng.below(41), rng.below(41))))
-  cases = cases_for("yes", examples)
+  reaching = positions(examples)
   parts = ["x", rng.choice(["x", "y"]) else "y"].map(
     field => "{field} {["<", "<=", ">=", ">"][rng.below(4)]} {rng.below(41)}"
   )
   learned = conditions_of(parts.join(" and "))
-  covered = covered_by(learned, examples, cases)
-  found = round_thresholds(learned, tens, examples, cases)
+  covered = passing(learned, examples, reaching)
+  found = round_thresholds(learned, tens, examples, reaching)
   expect (found is none) == covered.is_empty()
   if found is not some(_) { return }
 
@@ -90,6 +90,6 @@ test "if any multiples cover the same cases, the chosen ones do" (seed: Int) {
   }) else panic("there are two conditions")
 
   choices = firsts.flat_map(first => seconds.map(second => [first, second].list()))
-  exact = choices.filter(choice => covered_by(choice, examples, cases) == covered)
+  exact = choices.filter(choice => passing(choice, examples, reaching) == covered)
   expect found is some(chosen) and choices.has(chosen) and (exact.is_empty() or exact.has(chosen))
 }

@@ -1,4 +1,5 @@
 import random
+import ./grid { positions }
 
 // Each group is a category of the field x, a label, and how many examples have the two.
 fn examples_of(groups: [(Str, Str, Size)]) -> List<Example> {
@@ -6,8 +7,6 @@ fn examples_of(groups: [(Str, Str, Size)]) -> List<Example> {
     List.filled(count, Example { record: Map.of_pairs([("x", :category(x))]), label })
   })
 }
-
-fn positions(examples: [Example]) -> List<Int> { List.filled_by(examples.size, index => index) }
 
 // The mistakes that `if x is a then p` saves, or none if it isn't worth having.
 fn saved_on(groups: [(Str, Str, Size)], min_coverage: Size = 0) -> Int? {

@@ -56,8 +56,7 @@ fn round_rule(
       and may_decide(rule, examples, reaching, options)
   }
 
-  cases = cases_at(reaching, learned.label, examples)
-  rounded = try round_thresholds(learned.conditions, steps, examples, cases)
+  rounded = try round_thresholds(learned.conditions, steps, examples, reaching)
   if admit(rounded, learned.label, examples, reaching, options) is some(rule) { return rule }
   for at in 0..rounded.size {
     other = round_other_way(learned.conditions, rounded, at, steps) else continue

@@ -6,7 +6,6 @@ import ./conditions { Comparison, Condition, Threshold, all_hold }
 import ./records { Example, Record }
 import ./rounding { round_thresholds }
 import ./rules { Rule }
-import ./search { cases_at }
 import ./steps { Step, multiple_opposite }
 import ./thresholds { side_of }
 
@@ -197,9 +196,9 @@ fn Tiers.round_edge(self, limit: Limit, examples: [Example]) -> Cut {
 
 // Rounds the threshold as if it were a whole rule, and these examples reached it.
 fn Tiers.round_alone(self, limit: Limit, examples: [Example], indexes: [Int]) -> Cut {
-  (steps, cases) = (Map.of_pairs([(@field, @step)]), cases_at(indexes, "", examples))
+  steps = Map.of_pairs([(@field, @step)])
   alone =
-    round_thresholds([limit.condition], steps, examples, cases) else panic("it passes an example")
+    round_thresholds([limit.condition], steps, examples, indexes) else panic("it passes an example")
   cut_of(alone[0], @field) else panic("it's still a threshold")
 }
 
