@@ -30,7 +30,8 @@ import ./search {
 }
 import ./shortening { is_shortened_from, shorten_groups }
 import ./steps { Step, is_on_step }
-import ./tiers { Cut, Tiers, ways_to_close }
+import ./tiers/cuts { Cut }
+import ./tiers/tiers { Tiers, ways_to_close }
 
 part drafts, mending, ordering, stepping, trimming
 

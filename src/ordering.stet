@@ -42,14 +42,14 @@ fn better_as_tiers(
 
   rules = learned_rules(finished, examples, options)
   left = left_by(finished[..options.fixed.size], examples)
-  tiers = try Tiers.of(rules_below_fixed(finished, options), options.steps, examples, left)
-  kept = tiers.count_kept_by(rules_below_fixed(one_by_one.rows, options))
+  tiers = try Tiers.of(learned_and_fallback(finished, options), options.steps, examples, left)
+  kept = tiers.count_kept_by(learned_and_fallback(one_by_one.rows, options))
     else return round_tiers(tiers, rules, examples, options)
-  if kept == tiers.count() or tiers.affects_others { return none }
+  if kept == tiers.count() or tiers.usual.affects_others { return none }
 
   as_tiers = round_tiers(tiers, rules, examples, options)
   keeps_more =
-    tiers.count_kept_by(rules_below_fixed(as_tiers.rows, options)) is some(more) and more > kept
+    tiers.count_kept_by(learned_and_fallback(as_tiers.rows, options)) is some(more) and more > kept
   if keeps_more and total_mistakes(as_tiers) < total_mistakes(one_by_one) { as_tiers } else { none }
 }
 
@@ -68,15 +68,13 @@ fn give_same_labels(a: [Row], b: [Row], examples: [Example]) -> Bool {
   })
 }
 
-fn rules_below_fixed(rows: [Row], options: Options) -> List<Rule> {
-  rows[options.fixed.size..].map(row => row.rule)
-}
+fn learned_and_fallback(rows: [Row], options: Options) -> [Row] { rows[options.fixed.size..] }
 
 // The list that comes of putting the tiers' edges at these cuts, once every promise is kept.
 data Attempt { cuts: List<Cut>, list: RuleList }
 
 fn Attempt.lost_tier(self, last_row: Int, tiers: Tiers, options: Options) -> Int? {
-  tiers.lost_tier(last_row, @cuts, rules_below_fixed(@list.rows, options))
+  tiers.lost_tier(last_row, @cuts, learned_and_fallback(@list.rows, options))
 }
 
 // Whether this rule still has a tier, and neither it nor a rule above it has lost an open one.

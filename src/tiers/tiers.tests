@@ -5,8 +5,8 @@ fn tiers_of(wordings: [Str]) -> Tiers? {
     label: "any",
   })
 
-  rules = wordings.map(wording => Rule.parse(wording))
-  Tiers.of(rules, Map.of_pairs([("amount", 10.0)]), examples, [0, 1, 2])
+  rows = wordings.map(wording => Row { rule: Rule.parse(wording), origin: :learned })
+  Tiers.of(rows, Map.of_pairs([("amount", 10.0)]), examples, [0, 1, 2])
 }
 
 // The blocked record reaches the rule that pays, and only its amount keeps it out.
