@@ -1,15 +1,14 @@
 // Sees a list as tiers of one number, which can be moved without changing their order.
 //
-// All the thresholds that lie between the same two usual amounts make one edge, and they move
-// together. An edge pushes along any that it meets, so a tier can close, but no hole can open.
-import ../conditions { Condition, Threshold, all_hold }
+// An edge pushes along any that it meets, so a tier can close, but no hole can open.
+import ../conditions { Condition, Threshold }
 import ../lists { Row }
 import ../records { Example }
-import ../rounding { round_thresholds }
 import ../rules { Rule }
 import ../steps { Step, multiple_opposite }
-import ./cuts { Cut, asks_no_more, cut_of, cuts_in, has_cut, moved_to, other_conditions }
-import ./usual { Rank, Usual, amount_in }
+import ./cuts { Cut, asks_no_more, cut_of, cuts_in, has_cut, moved_to }
+import ./edges { Edge, find_edges, has_no_equality }
+import ./usual { Usual }
 
 // `rows` are the learned ones and the fallback, before rounding. They're read as they'd decide the
 // usual examples. The first and last edges are the ends of the line. Tier n lies between edges n
@@ -18,112 +17,25 @@ pub type Tiers {
   step: Step,
   rows: List<Row>,
   pub readonly usual: Usual,
-  edges: List<Edge> = [],
-  owners: List<Int> = [],
+  edges: List<Edge>,
+  owners: List<Int>,
 }
-
-// `learned` is the threshold that the rest follow, and `rounded` is where that would go alone.
-data Edge { rank: Rank, learned: Cut, rounded: Cut, has_bystanders: Bool = false }
-
-// A threshold's `bystanders` are the examples that aren't usual, but that reach its rule and pass
-// the conditions on other fields. So moving it may change their labels too.
-data Limit { condition: Condition, cut: Cut, bystanders: List<Int> }
 
 // Returns none unless the rules have thresholds on just one field with a step, and the usual ones
 // of the `left` examples lie on both sides of each, and are decided by each of those rules. The
 // thresholds that no usual example separates also have to be safe to join.
 pub fn Tiers.of(rows: [Row], steps: Map<Text, Step>, examples: [Example], left: [Int]) -> Tiers? {
-  require rows.all(
-    row => row.rule.conditions.all(
-      condition => condition.test is not :compare(:equal | :unequal, _)
-    )
-  )
+  require has_no_equality(rows)
 
   [field] = steps.keys().filter(field => rows.any(row => has_cut(row.rule, field))) else return none
-  var tiers = Tiers { step: steps[field], rows, usual: try Usual.of(rows, field, examples, left) }
-  tiers.edges = try tiers.find_edges(examples, tiers.usual.others)
-  tiers.owners = tiers.edges[1..].map(
-    edge => tiers.usual.row_for(tiers.usual.points[Int(edge.rank) - 1].amount, rows)
-  )
+  usual = try Usual.of(rows, field, examples, left)
+  edges = try find_edges(rows, usual, steps[field], examples)
+  owners = edges[1..].map(edge => usual.row_for(usual.just_below(edge.rank).amount, rows))
   for at, row in rows {
-    if has_cut(row.rule, field) and not tiers.owners.has(at) { return none }
+    if has_cut(row.rule, field) and not owners.has(at) { return none }
   }
 
-  tiers
-}
-
-fn Tiers.find_edges(self, examples: [Example], others: [Int]) -> List<Edge>? {
-  (bottom, top) = (Cut { number: -F64.infinity() }, Cut { number: F64.infinity() })
-  var edges = [
-    Edge { rank: 0, learned: bottom, rounded: bottom },
-    Edge { rank: Rank(@usual.points.size), learned: top, rounded: top },
-  ].list()
-
-  // A threshold with bystanders is the least free to move, so it's the one to follow.
-  for limit in @limits(examples, others).sorted_by(limit => limit.bystanders.is_empty()) {
-    rank = @usual.rank_of(limit.cut)
-    if rank == 0 or rank == Rank(@usual.points.size) { return none }
-    if edges.first_where(edge => edge.rank == rank) is some(edge) {
-      if not @may_join(limit.cut, edge) { return none }
-    } else {
-      edges.push(Edge {
-        rank,
-        learned: limit.cut,
-        rounded: @round_edge(limit, examples),
-        has_bystanders: not limit.bystanders.is_empty(),
-      })
-    }
-  }
-
-  edges.sorted_by(edge => edge.rank)
-}
-
-// Returns every threshold, in the list's order.
-fn Tiers.limits(self, examples: [Example], others: [Int]) -> List<Limit> {
-  var limits = List<Limit>(), reaching = copy others
-  for row, Row { rule, .. } in @rows {
-    guards = other_conditions(rule, @usual.field)
-    for condition in rule.conditions {
-      cut = cut_of(condition, @usual.field) else continue
-      bystanders = reaching.filter(index => all_hold(guards, examples[index].record))
-      limits.push(Limit { condition, cut, bystanders })
-    }
-
-    if not @rows[row + 1..].any(later => has_cut(later.rule, @usual.field)) { break }
-    reaching.retain(index => not rule.matches(examples[index].record))
-  }
-
-  limits
-}
-
-// Two thresholds that no usual example separates may still be separate limits for their bystanders.
-// So those only join across a step at most, and if no other example's label depends on its amount.
-fn Tiers.may_join(self, cut: Cut, edge: Edge) -> Bool {
-  if cut == edge.learned or not edge.has_bystanders { return true }
-  (cut.number - edge.learned.number).abs() <= @step and not @usual.affects_others
-}
-
-// Of the multiples that divide the usual examples as before, one that spares the bystanders wins.
-// Only the two usual examples beside the threshold matter, and the bystanders between them.
-fn Tiers.round_edge(self, limit: Limit, examples: [Example]) -> Cut {
-  rank = @usual.rank_of(limit.cut)
-  (below, above) = (@usual.points[Int(rank) - 1], @usual.points[Int(rank)])
-  beside = [below.index, above.index].list()
-  between = limit.bystanders.filter(index => {
-    amount_in(examples[index].record, @usual.field) is some(amount)
-      and below.amount < amount < above.amount
-  })
-
-  for_all = @round_alone(limit, examples, beside + between)
-  if @usual.rank_of(for_all) == rank { for_all } else { @round_alone(limit, examples, beside) }
-}
-
-// Rounds the threshold as if it were a whole rule, and these examples reached it.
-fn Tiers.round_alone(self, limit: Limit, examples: [Example], indexes: [Int]) -> Cut {
-  steps = Map.of_pairs([(@usual.field, @step)])
-  alone =
-    round_thresholds([limit.condition], steps, examples, indexes) else panic("it passes an example")
-  cut_of(alone[0], @usual.field) else panic("it's still a threshold")
+  Tiers { step: steps[field], rows, usual, edges, owners }
 }
 
 fn Tiers.edge_at(self, learned: Cut) -> Int {

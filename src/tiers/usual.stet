@@ -80,6 +80,12 @@ pub fn Usual.rank_of(self, cut: Cut) -> Rank {
   Rank(@points.partition_point(point => point.amount < cut.start()))
 }
 
+pub fn Usual.is_divided_at(self, rank: Rank) -> Bool { 0 < Int(rank) < @points.size }
+
+pub fn Usual.just_below(self, rank: Rank) -> read Point { @points[Int(rank) - 1] }
+
+pub fn Usual.just_above(self, rank: Rank) -> read Point { @points[Int(rank)] }
+
 pub fn Usual.between(self, low: Cut, high: Cut) -> [Point] {
   @points[Int(@rank_of(low))..Int(@rank_of(high))]
 }
