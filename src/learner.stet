@@ -30,8 +30,9 @@ import ./search {
 }
 import ./shortening { is_shortened_from, shorten_groups }
 import ./steps { Step, is_on_step }
-import ./tiers/cuts { Cut }
-import ./tiers/tiers { Tiers, ways_to_close }
+import ./tiers/order { count_before_rounding, count_kept, lost_tier }
+import ./tiers/placements { Placement }
+import ./tiers/tiers { RowId, Tier, Tiers }
 
 part drafts, mending, ordering, stepping, trimming
 

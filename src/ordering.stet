@@ -40,16 +40,15 @@ fn better_as_tiers(
   proved require is_finished(finished, examples, options)
   claim succeeds and if result is some(list) { is_rounded(list.rows, examples, options) }
 
-  rules = learned_rules(finished, examples, options)
   left = left_by(finished[..options.fixed.size], examples)
   tiers = try Tiers.of(learned_and_fallback(finished, options), options.steps, examples, left)
-  kept = tiers.count_kept_by(learned_and_fallback(one_by_one.rows, options))
-    else return round_tiers(tiers, rules, examples, options)
-  if kept == tiers.count() or tiers.usual.affects_others { return none }
+  kept = count_kept(tiers, learned_and_fallback(one_by_one.rows, options))
+    else return round_tiers(tiers, examples, options)
+  if kept == count_before_rounding(tiers) or tiers.usual.affects_others { return none }
 
-  as_tiers = round_tiers(tiers, rules, examples, options)
+  as_tiers = round_tiers(tiers, examples, options)
   keeps_more =
-    tiers.count_kept_by(learned_and_fallback(as_tiers.rows, options)) is some(more) and more > kept
+    count_kept(tiers, learned_and_fallback(as_tiers.rows, options)) is some(more) and more > kept
   if keeps_more and total_mistakes(as_tiers) < total_mistakes(one_by_one) { as_tiers } else { none }
 }
 
@@ -70,31 +69,31 @@ fn give_same_labels(a: [Row], b: [Row], examples: [Example]) -> Bool {
 
 fn learned_and_fallback(rows: [Row], options: Options) -> [Row] { rows[options.fixed.size..] }
 
-// The list that comes of putting the tiers' edges at these cuts, once every promise is kept.
-data Attempt { cuts: List<Cut>, list: RuleList }
+// The list that comes of this placement of the edges, once every promise is kept.
+data Attempt { placement: Placement, list: RuleList }
 
-fn Attempt.lost_tier(self, last_row: Int, tiers: Tiers, options: Options) -> Int? {
-  tiers.lost_tier(last_row, @cuts, learned_and_fallback(@list.rows, options))
+fn Attempt.lost_tier(self, last_row: RowId, tiers: Tiers, options: Options) -> Tier? {
+  lost_tier(tiers, last_row, @placement, learned_and_fallback(@list.rows, options))
 }
 
 // Whether this rule still has a tier, and neither it nor a rule above it has lost an open one.
-fn Attempt.keeps(self, row: Int, tiers: Tiers, options: Options) -> Bool {
-  not tiers.is_shut_out(row, @cuts) and @lost_tier(row, tiers, options) is none
+fn Attempt.keeps(self, row: RowId, tiers: Tiers, options: Options) -> Bool {
+  not @placement.shuts_out(row, tiers) and @lost_tier(row, tiers, options) is none
 }
 
 // Works down the rules, to the fallback. One that loses its tiers tries their edges' other
 // multiples. If none will do, each tier that's lost joins the neighbor that makes fewer mistakes.
-fn round_tiers(tiers: Tiers, rules: [Rule], examples: [Example], options: Options) -> RuleList {
-  proved require can_redraft(rules, examples, options)
+fn round_tiers(tiers: Tiers, examples: [Example], options: Options) -> RuleList {
+  proved require can_redraft(tiers, examples, options)
   claim succeeds and is_rounded(result.rows, examples, options)
 
-  var best = attempt(tiers.rounded_cuts(), tiers, rules, examples, options)
-  for row in 0..=rules.size {
+  var best = attempt(Placement.rounded(tiers), tiers, examples, options)
+  for row: RowId, _ in tiers.rows {
     invariant is_rounded(best.list.rows, examples, options)
 
     if best.keeps(row, tiers, options) { continue }
-    for cuts in tiers.other_ways(row, best.cuts) {
-      other = attempt(cuts, tiers, rules, examples, options)
+    for placement in best.placement.other_ways(row, tiers) {
+      other = attempt(placement, tiers, examples, options)
       if other.keeps(row, tiers, options) {
         best = other
         break
@@ -103,8 +102,7 @@ fn round_tiers(tiers: Tiers, rules: [Rule], examples: [Example], options: Option
 
     // This ends, since each pass closes a tier.
     while best.lost_tier(row, tiers, options) is some(tier) {
-      best =
-        best_attempt(ways_to_close(tier, best.cuts), tiers, rules, examples, options) else break
+      best = best_attempt(best.placement.ways_to_close(tier), tiers, examples, options) else break
     }
   }
 
@@ -113,18 +111,17 @@ fn round_tiers(tiers: Tiers, rules: [Rule], examples: [Example], options: Option
 
 // Returns the attempt with the fewest mistakes, or the first on a tie.
 fn best_attempt(
-  ways: [List<Cut>],
+  ways: [Placement],
   tiers: Tiers,
-  rules: [Rule],
   examples: [Example],
   options: Options,
 ) -> Attempt? {
-  proved require can_redraft(rules, examples, options)
+  proved require can_redraft(tiers, examples, options)
   claim succeeds and if result is some(best) { is_rounded(best.list.rows, examples, options) }
 
   var best: Attempt? = none
-  for cuts in ways {
-    other = attempt(cuts, tiers, rules, examples, options)
+  for placement in ways {
+    other = attempt(placement, tiers, examples, options)
     if best is some(rival) and total_mistakes(rival.list) <= total_mistakes(other.list) { continue }
     best = other
   }
@@ -133,22 +130,17 @@ fn best_attempt(
 }
 
 fn attempt(
-  take cuts: List<Cut>,
+  take placement: Placement,
   tiers: Tiers,
-  rules: [Rule],
   examples: [Example],
   options: Options,
 ) -> Attempt {
-  proved require can_redraft(rules, examples, options)
+  proved require can_redraft(tiers, examples, options)
   claim succeeds and is_rounded(result.list.rows, examples, options)
 
-  var moved = List<Rule>()
-  for row, rule in rules {
-    if tiers.move_thresholds(row, rule, cuts) is some(kept) { moved.push(kept) }
-  }
-
+  moved = placement.learned_rules(tiers)
   Attempt {
-    cuts,
+    placement,
     list: finish(redraft(moved, options.steps, examples, options), examples, options),
   }
 }
@@ -157,9 +149,9 @@ spec fn is_rounded(rows: [Row], examples: [Example], options: Options) -> Bool {
   is_finished(rows, examples, options) and learns_in_steps(rows, options)
 }
 
-spec fn can_redraft(rules: [Rule], examples: [Example], options: Options) -> Bool {
-  rules.size <= options.max_rules
-    and (every rule in rules { is_allowed(rule, examples, options) })
+spec fn can_redraft(tiers: Tiers, examples: [Example], options: Options) -> Bool {
+  tiers.rows.size <= options.max_rules + 1
+    and (every row in tiers.rows { is_allowed(row.rule, examples, options) })
     and every rule in options.fixed {
       avoids(rule.conditions, options.forbidden) and can_test_all(rule.conditions, examples)
     }

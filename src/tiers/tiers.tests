@@ -1,3 +1,6 @@
+import ../rules { Rule }
+import ./placements { Placement }
+
 // The usual amounts are 0 and 100, and a blocked record has 27. The step is 10.
 fn tiers_of(wordings: [Str]) -> Tiers? {
   examples = [(0.0, "no"), (100.0, "no"), (27.0, "yes")].map(((amount, blocked)) => Example {
@@ -25,12 +28,12 @@ test "thresholds that only usual records reach make one edge, however far apart 
     "if amount <= 20 then pay",
     "otherwise ask",
   ])
-  expect tiers?.rounded_cuts().size == 3
+  expect tiers is some(found) and Placement.rounded(found).cuts.items.size == 3
 }
 
 test "one that others reach leads its edge, if the rest are within a step" {
   tiers = beside_blocked(paid: "<= 20", denied: "> 30") else panic("they're a step apart")
-  expect tiers.rounded_cuts()[1] == Cut { number: 20.0, is_after: true }
+  expect Placement.rounded(tiers).cuts[EdgeId(1)] == Cut { number: 20.0, is_after: true }
   expect beside_blocked(paid: "<= 20", denied: "> 31") is none
 }
 
@@ -41,5 +44,5 @@ test "one that decides another record's label joins only those that it meets" {
 
 test "an edge takes a farther multiple to keep another record on its side" {
   tiers = beside_blocked(paid: "<= 26", denied: "> 30") else panic("they're within a step")
-  expect tiers.rounded_cuts()[1] == Cut { number: 20.0, is_after: true }
+  expect Placement.rounded(tiers).cuts[EdgeId(1)] == Cut { number: 20.0, is_after: true }
 }
