@@ -1,7 +1,8 @@
 // Rounds a list so that the tiers of one number keep their order.
 part of learner
 
-// Rounds each rule by itself, unless the tiers are better rounded together.
+// Rounds each rule by itself, unless that does damage which rounding the tiers together repairs.
+// Where rounding needn't change any decision, the repair isn't worth one.
 fn round_list(finished: RuleList, examples: [Example], options: Options) -> RuleList {
   proved require is_finished(finished.rows, examples, options)
   claim succeeds and is_rounded(result.rows, examples, options)
@@ -9,47 +10,44 @@ fn round_list(finished: RuleList, examples: [Example], options: Options) -> Rule
     give_same_labels(result.rows, finished.rows, examples)
   }
 
-  rules = learned_rules(finished.rows, examples, options)
-  var one_by_one = copy finished, is_exact = true
-  if needs_rounding(finished.rows, options) {
-    draft = redraft(rules, options.steps, examples, options)
-    one_by_one = finish(draft, examples, options)
-    is_exact = decide_same_examples(draft, finished.rows[..finished.rows.size - 1], examples)
+  by_rule = round_rule_by_rule(finished, examples, options)
+  left = left_by(finished.rows[..options.fixed.size], examples)
+  unrounded = learned_and_fallback(finished.rows, options)
+  if Tiers.of(unrounded, options.steps, examples, left) is some(tiers)
+      and damage_to(tiers, by_rule.list, options) is some(damage) {
+    together = round_tiers(tiers, examples, options)
+    if damage.is_repaired_by(together, tiers, options)
+        and (not by_rule.is_exact or give_same_labels(together.rows, finished.rows, examples)) {
+      return together
+    }
   }
 
-  as_tiers = better_as_tiers(finished.rows, one_by_one, examples, options) else return one_by_one
-
-  // Where rounding needn't change any decision, the order isn't worth one.
-  if is_exact and not give_same_labels(as_tiers.rows, finished.rows, examples) {
-    one_by_one
-  } else {
-    as_tiers
-  }
+  by_rule.list
 }
 
 // Rules that are rounded one by one may no longer meet, and the amounts of one that's left out may
-// fall to any rule below it, and outvote that one too. So if that puts the tiers out of order, this
-// returns the list that's rounded as tiers. It also does if a tier is lost needlessly, unless the
-// thresholds are limits for other examples too.
-fn better_as_tiers(
-  finished: [Row],
-  one_by_one: RuleList,
-  examples: [Example],
-  options: Options,
-) -> RuleList? {
-  proved require is_finished(finished, examples, options)
-  claim succeeds and if result is some(list) { is_rounded(list.rows, examples, options) }
+// fall to any rule below it, and outvote that one too.
+type Damage = out_of_order | fewer_tiers(Score)
 
-  left = left_by(finished[..options.fixed.size], examples)
-  tiers = try Tiers.of(learned_and_fallback(finished, options), options.steps, examples, left)
-  kept = count_kept(tiers, learned_and_fallback(one_by_one.rows, options))
-    else return round_tiers(tiers, examples, options)
-  if kept == count_before_rounding(tiers) or tiers.usual.affects_others { return none }
+data Score { tiers_kept: Int, mistakes: Int }
 
-  as_tiers = round_tiers(tiers, examples, options)
-  keeps_more =
-    count_kept(tiers, learned_and_fallback(as_tiers.rows, options)) is some(more) and more > kept
-  if keeps_more and total_mistakes(as_tiers) < total_mistakes(one_by_one) { as_tiers } else { none }
+// Losing a tier doesn't count if the thresholds are limits for other examples too.
+fn damage_to(tiers: Tiers, by_rule: RuleList, options: Options) -> Damage? {
+  tiers_kept =
+    count_kept(tiers, learned_and_fallback(by_rule.rows, options)) else return :out_of_order
+  if tiers_kept == count_before_rounding(tiers) or tiers.usual.affects_others { return none }
+  :fewer_tiers(Score { tiers_kept, mistakes: total_mistakes(by_rule) })
+}
+
+fn Damage.is_repaired_by(self, together: RuleList, tiers: Tiers, options: Options) -> Bool {
+  match self {
+    :out_of_order => true
+    :fewer_tiers(damaged) => {
+      count_kept(tiers, learned_and_fallback(together.rows, options)) is some(tiers_kept)
+        and tiers_kept > damaged.tiers_kept
+        and total_mistakes(together) < damaged.mistakes
+    }
+  }
 }
 
 // Whether each row decides the same examples as the one at its position in the other list.

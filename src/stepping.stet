@@ -1,6 +1,27 @@
 // Puts a finished list's learned thresholds in the caller's steps.
 part of learner
 
+// `is_exact` is whether every rule decided the same examples once it was rounded.
+data RoundedByRule { list: RuleList, is_exact: Bool }
+
+fn round_rule_by_rule(finished: RuleList, examples: [Example], options: Options) -> RoundedByRule {
+  proved require is_finished(finished.rows, examples, options)
+  claim succeeds and is_rounded(result.list.rows, examples, options)
+  claim if succeeds and not needs_rounding(finished.rows, options) {
+    identical(result.list, finished) and result.is_exact
+  }
+
+  if not needs_rounding(finished.rows, options) {
+    return RoundedByRule { list: finished, is_exact: true }
+  }
+
+  draft = redraft(learned_rules(finished.rows, examples, options), options.steps, examples, options)
+  RoundedByRule {
+    list: finish(draft, examples, options),
+    is_exact: decide_same_examples(draft, finished.rows[..finished.rows.size - 1], examples),
+  }
+}
+
 fn needs_rounding(rows: [Row], options: Options) -> Bool {
   claim result or learns_in_steps(rows, options)
 
