@@ -1,6 +1,6 @@
 // The tests that a rule can make of a record's fields.
 import ./problems { Flaw }
-import ./records { Record, Value }
+import ./records { Example, Record, Value }
 
 pub type Threshold = F64 where it.is_finite()
 
@@ -61,6 +61,11 @@ pub fn Condition.holds(self, record: Record) -> Bool {
 
 pub fn all_hold(conditions: [Condition], record: Record) -> Bool {
   conditions.all(condition => condition.holds(record))
+}
+
+// Returns those of the positions whose examples pass all the conditions.
+pub fn passing_all(conditions: [Condition], examples: [Example], indexes: [Int]) -> List<Int> {
+  indexes.filter(index => all_hold(conditions, examples[index].record))
 }
 
 // Says why the condition can't be asked of this record, if it can't. It would just be false there,

@@ -105,6 +105,34 @@ proof fn removing_a_row(rows: [Row], gone: Int, examples: [Example]) {
   }
 }
 
+// Without a row, only the examples that it decided can change from right to wrong, or back.
+proof fn mistakes_without_a_row(rows: [Row], gone: Int, fallback: Str, examples: [Example]) {
+  require 0 <= gone < rows.size
+  claim mistake_count(rows[..gone] + rows[gone + 1..], fallback, examples)
+      + right_without(rows, gone, fallback, examples)
+    == mistake_count(rows, fallback, examples)
+      + votes_at(rows, gone, rows[gone].rule.label, examples)
+  decreases examples.size
+
+  if examples.last() is some(last) {
+    only_its_own_change(rows, gone, fallback, last)
+    mistakes_without_a_row(rows, gone, fallback, examples[..examples.size - 1])
+  }
+}
+
+proof fn only_its_own_change(rows: [Row], gone: Int, fallback: Str, example: Example) {
+  require 0 <= gone < rows.size
+
+  spec is_right_without = gets_right(rows[..gone] + rows[gone + 1..], fallback, example)
+
+  claim if decides(rows, gone, example.record) {
+    is_right_without == gets_right(rows[gone + 1..], fallback, example)
+      and gets_right(rows, fallback, example) == (example.label == rows[gone].rule.label)
+  } else {
+    is_right_without == gets_right(rows, fallback, example)
+  }
+}
+
 proof fn same_rules_leave_the_same(a: [Row], b: [Row], examples: [Example]) {
   require lists.have_same_rules(a, b)
   claim left_count(a, examples) == left_count(b, examples)

@@ -2,13 +2,17 @@
 import random
 import ./columns { Column }
 import ./conditions { Condition }
+import ./deciding {
+  count_as_decided, decide_same_examples, decided_by, deciding_rows, give_same_labels, label_for,
+  right_count, right_without,
+}
 import ./earning { are_groups_backed, backer_count, has_sound_groups }
 import ./fields { allowed_fields, check_steps }
 import ./growth { tests_only }
-import ./harms { has_no_harmful_rule, is_harmful, mistake_count }
+import ./harms { gets_right, has_no_harmful_rule, is_harmful, mistake_count }
 import ./lists {
-  Row, RuleList, can_run, close, coverage_of, gives_commonest_label, later_rows_change_nothing,
-  votes_at,
+  Row, RuleList, can_run, close, coverage_of, decides, first_match, gives_commonest_label,
+  later_rows_change_nothing, votes_at,
 }
 import ./meaning { has_flaw_at }
 import ./options { Options }
@@ -19,8 +23,8 @@ import ./problems {
 import ./promises {
   are_in_steps, avoids, backers_below, learns_in_steps, can_test_all, decided_or_left,
   has_good_groups, has_no_forbidden_field, is_best_fallback, is_field, is_forbidden_in_rule,
-  is_good_input, is_left, is_step_for_categories, keeps_promises, learns_good_groups, left_count,
-  starts_with_fixed_rules, votes_left,
+  is_good_input, is_left, is_step_for_categories, keeps_promises, labels_agree, learns_good_groups,
+  left_count, starts_with_fixed_rules, votes_left,
 }
 import ./records { Example, Record, commonest_label, label_count, label_counts }
 import ./rounding { round_other_way, round_thresholds }
@@ -181,7 +185,7 @@ fn left_by(rows: [Row], examples: [Example]) -> List<Int> {
   for index, example in examples {
     invariant count_as_left(left, rows, examples, examples[..index])
 
-    if not rows.any(row => row.rule.matches(example.record)) { left.push(index) }
+    if first_match(rows, example.record) is none { left.push(index) }
   }
 
   left

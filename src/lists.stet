@@ -87,6 +87,16 @@ pub fn close(take rows: List<Row>, fallback: Str) -> RuleList {
   RuleList { rows }
 }
 
+// Returns the position of the row that decides the record, or none if the rows all leave it.
+pub fn first_match(rows: [Row], record: Record) -> Size? {
+  rows.find_where(row => row.rule.matches(record))
+}
+
+// The rows have to end with a fallback.
+pub fn deciding_row(rows: [Row], record: Record) -> Size {
+  first_match(rows, record) else panic("the last rule always matches")
+}
+
 // Gives a record the label of the first rule that it matches. The record has to have every field
 // that the list tests, with a value of the kind that's tested. Its other fields are ignored.
 pub fn RuleList.decide(self, record: Record) -> Decision fails BadField {
@@ -105,7 +115,7 @@ pub fn RuleList.decide(self, record: Record) -> Decision fails BadField {
     }
   }
 
-  at = @rows.find_where(row => row.rule.matches(record)) else panic("the last rule always matches")
+  at = deciding_row(@rows, record)
   Decision { label: @rows[at].rule.label, row: at }
 }
 

@@ -51,15 +51,8 @@ fn add_sure_rules(
   }
 }
 
-fn deciding_rows(rows: [Row], examples: [Example]) -> List<Int> {
-  examples.map(example => {
-    rows.find_where(row => row.rule.matches(example.record))
-      else panic("the last rule always matches")
-  })
-}
-
 // Returns the positions of the examples that reach this row.
-fn decided_from(at: Int, deciders: [Int]) -> List<Int> {
+fn decided_from(at: Int, deciders: [Size]) -> List<Int> {
   List.filled_by(deciders.size, index => index).filter(index => deciders[index] >= at)
 }
 
@@ -120,16 +113,24 @@ fn with_rule(
   var rules = learned_rules(finished, examples, options)
   rules.insert(at - options.fixed.size, rule)
   if rules.size > options.max_rules {
-    rows = finished[..options.fixed.size] + rules.map(each => Row { rule: each, origin: :learned })
-    fallback = fallback_for(rows, examples)
-    savings = List.filled_by(
-      rules.size,
-      place => saved_by(rows, options.fixed.size + place, fallback, examples),
-    )
-    weakest = savings.find_min_by(saved => saved) else panic("there's the new rule")
+    weakest = find_weakest(rules, finished[..options.fixed.size], examples)
     if weakest == at - options.fixed.size { return none }
     _ = rules.remove(weakest)
   }
 
   finish(redraft(rules, Map(), examples, options), examples, options)
+}
+
+// Returns the position of the rule that saves the fewest mistakes, or the first on a tie.
+fn find_weakest(rules: [Rule], fixed: [Row], examples: [Example]) -> Size {
+  require not rules.is_empty()
+
+  rows = fixed + rules.map(rule => Row { rule, origin: :learned })
+  fallback = fallback_for(rows, examples)
+  savings = List.filled_by(rules.size, place => {
+    at = fixed.size + place
+    saved_by(rows, at, fallback, examples, decided_by(rows, at, examples))
+  })
+
+  savings.find_min_by(saved => saved) else panic("there's a rule")
 }

@@ -7,7 +7,7 @@ fn round_list(finished: RuleList, examples: [Example], options: Options) -> Rule
   proved require is_finished(finished.rows, examples, options)
   claim succeeds and is_rounded(result.rows, examples, options)
   claim if succeeds and not needs_rounding(finished.rows, options) {
-    give_same_labels(result.rows, finished.rows, examples)
+    labels_agree(result.rows, finished.rows, examples)
   }
 
   by_rule = round_rule_by_rule(finished, examples, options)
@@ -48,21 +48,6 @@ fn Damage.is_repaired_by(self, together: RuleList, tiers: Tiers, options: Option
         and total_mistakes(together) < damaged.mistakes
     }
   }
-}
-
-// Whether each row decides the same examples as the one at its position in the other list.
-fn decide_same_examples(a: [Row], b: [Row], examples: [Example]) -> Bool {
-  examples.all(example => {
-    a.find_where(row => row.rule.matches(example.record))
-      == b.find_where(row => row.rule.matches(example.record))
-  })
-}
-
-fn give_same_labels(a: [Row], b: [Row], examples: [Example]) -> Bool {
-  examples.all(example => {
-    a.first_where(row => row.rule.matches(example.record))?.rule.label
-      == b.first_where(row => row.rule.matches(example.record))?.rule.label
-  })
 }
 
 fn learned_and_fallback(rows: [Row], options: Options) -> [Row] { rows[options.fixed.size..] }

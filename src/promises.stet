@@ -1,6 +1,8 @@
 // What `learn` promises: which input it accepts, and what holds of the rows that it returns.
 import ./conditions { Condition }
-import ./lists { Row, coverage_of, gives_commonest_label, has_exact_counts, mistakes_of, votes_at }
+import ./lists {
+  Row, coverage_of, decides, gives_commonest_label, has_exact_counts, mistakes_of, votes_at,
+}
 import ./meaning { can_test, is_finite }
 import ./options { Options }
 import ./records { Example, Record, wins }
@@ -119,6 +121,17 @@ pub spec fn are_in_steps(conditions: [Condition], steps: Map<Text, Step>) -> Boo
   every condition in conditions {
     if condition.test is :compare(_, threshold) and steps.get(condition.field) is some(step) {
       is_multiple(threshold, step)
+    }
+  }
+}
+
+// Whether the two lists give each example the same label.
+pub spec fn labels_agree(a: [Row], b: [Row], examples: [Example]) -> Bool {
+  every example in examples {
+    every in_a: Int, in_b: Int {
+      if decides(a, in_a, example.record) and decides(b, in_b, example.record) {
+        a[in_a].rule.label == b[in_b].rule.label
+      }
     }
   }
 }

@@ -1,5 +1,5 @@
 // Moves a learned rule's thresholds to whole multiples of their fields' steps.
-import ./conditions { Comparison, Condition, Test, Threshold, all_hold }
+import ./conditions { Comparison, Condition, Test, Threshold, passing_all }
 import ./promises { are_in_steps }
 import ./records { Example }
 import ./steps { Step, is_multiple, multiple_opposite, multiples_around }
@@ -22,13 +22,13 @@ pub fn round_thresholds(
     differ_only_in_thresholds(rounded, learned) and are_in_steps(rounded, steps)
   }
 
-  covered = passing(learned, examples, reaching)
+  covered = passing_all(learned, examples, reaching)
   if covered.is_empty() { return none }
 
   // An example that two conditions exclude can be let through by only one. If any multiples will do
   // for all the thresholds at once, the tightest will, and starting there leaves room for each.
   tight = learned.map(condition => tighten(condition, steps, examples, covered) else condition)
-  is_tight_alike = passing(tight, examples, reaching).size == covered.size
+  is_tight_alike = passing_all(tight, examples, reaching).size == covered.size
 
   // `alike` always covers the same examples, so it gets only the multiples that change nothing.
   var alike = if is_tight_alike { tight } else { copy learned }, rounded = copy learned
@@ -36,12 +36,12 @@ pub fn round_thresholds(
     step = steps.get(condition.field) else continue
     :compare(comparison, threshold) = condition.test else continue
     others = alike[..at] + alike[at + 1..]
-    leeway = leeway_of(alike[at], examples, passing(others, examples, reaching))
+    leeway = leeway_of(alike[at], examples, passing_all(others, examples, reaching))
 
     // The names in `is not one of` earn their places on examples that the rule doesn't cover, so a
     // multiple that still passes those comes first.
     ungrouped = others.filter(other => other.test is not :is_not_one_of(_))
-    inside = leeway_of(condition, examples, passing(ungrouped, examples, reaching)).inside
+    inside = leeway_of(condition, examples, passing_all(ungrouped, examples, reaching)).inside
     found = test_in(Leeway { ..leeway, inside }, comparison, threshold, step)
       else test_in(leeway, comparison, threshold, step)
     if found is some(test) {
@@ -83,10 +83,6 @@ spec fn differ_only_in_thresholds(a: [Condition], b: [Condition]) -> Bool {
       and (identical(a[at].test, b[at].test)
         or (a[at].test is :compare(_, _) and b[at].test is :compare(_, _)))
   }
-}
-
-fn passing(conditions: [Condition], examples: [Example], indexes: [Int]) -> List<Int> {
-  indexes.filter(index => all_hold(conditions, examples[index].record))
 }
 
 // Returns the condition at the multiple that passes the covered examples and as little else as it

@@ -79,7 +79,7 @@ test "if any multiples cover the same cases, the chosen ones do" (seed: Int) {
     field => "{field} {["<", "<=", ">=", ">"][rng.below(4)]} {rng.below(41)}"
   )
   learned = conditions_of(parts.join(" and "))
-  covered = passing(learned, examples, reaching)
+  covered = passing_all(learned, examples, reaching)
   found = round_thresholds(learned, tens, examples, reaching)
   expect (found is none) == covered.is_empty()
   if found is not some(_) { return }
@@ -90,6 +90,6 @@ test "if any multiples cover the same cases, the chosen ones do" (seed: Int) {
   }) else panic("there are two conditions")
 
   choices = firsts.flat_map(first => seconds.map(second => [first, second].list()))
-  exact = choices.filter(choice => passing(choice, examples, reaching) == covered)
+  exact = choices.filter(choice => passing_all(choice, examples, reaching) == covered)
   expect found is some(chosen) and choices.has(chosen) and (exact.is_empty() or exact.has(chosen))
 }

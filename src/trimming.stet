@@ -49,9 +49,7 @@ fn drop_needless(rows: [Row], fallback: Str, examples: [Example], options: Optio
     others = kept[..at] + kept[at + 1..]
     proof removing_a_row(kept, at, examples)
     proof decided_or_left(kept, at, examples)
-    is_needless =
-      is_idle(kept, at, fallback, examples) or saved_by(kept, at, fallback, examples) < 0
-    if is_needless and labels_stand(others, at, fallback, examples) {
+    if is_needless(kept, at, fallback, examples) and labels_stand(others, at, fallback, examples) {
       prove every place in options.fixed.size..others.size {
         has_good_groups(others[place].rule, others[..place], examples, options.max_group_size)
       } by {
@@ -99,48 +97,43 @@ fn shorter_twin(rule: Rule, above: [Row], examples: [Example], max_group_size: S
   twin = Rule.new(try shorten_groups(rule.conditions, examples, cases), rule.label)
   is_alike = examples.all(example => {
     twin.matches(example.record) == rule.matches(example.record)
-      or above.any(row => row.rule.matches(example.record))
+      or first_match(above, example.record) is not none
   })
 
   if is_alike and has_sound_groups(twin, examples, reaching, max_group_size) { twin } else { none }
 }
 
-// Whether each example that the rule decides would get the same label from the rules below it.
-fn is_idle(rows: [Row], at: Size, fallback: Str, examples: [Example]) -> Bool {
+// Whether the rows below would give the rule's examples the same label, or make fewer mistakes.
+fn is_needless(rows: [Row], at: Size, fallback: Str, examples: [Example]) -> Bool {
   require at < rows.size
   claim if at == rows.size - 1 and rows[at].rule.label == fallback { result }
+  claim if is_harmful(rows, at, fallback, examples) { result }
 
-  decided_by(rows, at, examples).all(
+  decided = decided_by(rows, at, examples)
+  is_idle = decided.all(
     index => rows[at].rule.label == label_for(examples[index].record, rows[at + 1..], fallback)
   )
+  is_idle or saved_by(rows, at, fallback, examples, decided) < 0
 }
 
-// How many fewer mistakes the list makes with this rule than without it.
-fn saved_by(rows: [Row], at: Size, fallback: Str, examples: [Example]) -> Int {
-  require at < rows.size
+// How many fewer mistakes the list makes with this rule than without it, given what it decides.
+fn saved_by(rows: [Row], at: Size, fallback: Str, examples: [Example], decided: [Int]) -> Int {
+  proved require count_as_decided(decided, rows, at, examples, examples)
 
   spec others = rows[..at] + rows[at + 1..]
 
   claim result
     == mistake_count(others, fallback, examples) - mistake_count(rows, fallback, examples)
 
-  var saved = 0
-  for index, example in examples {
-    invariant saved
-      == mistake_count(others, fallback, examples[..index])
-        - mistake_count(rows, fallback, examples[..index])
+  with_it = decided.count(index => examples[index].label == rows[at].rule.label)
+  without_it = decided.count(index => {
+    examples[index].label == label_for(examples[index].record, rows[at + 1..], fallback)
+  })
 
-    if not rows[at].rule.matches(example.record) { continue }
-    if rows[..at].any(row => row.rule.matches(example.record)) { continue }
-    inherited = label_for(example.record, rows[at + 1..], fallback)
-    saved += Int(example.label == rows[at].rule.label) - Int(example.label == inherited)
-  }
-
-  saved
-}
-
-fn label_for(record: Record, rows: [Row], fallback: Str) -> Str {
-  rows.first_where(row => row.rule.matches(record))?.rule.label else fallback
+  prove with_it == label_count(rows[at].rule.label, examples, decided)
+  prove without_it == right_count(rows[at + 1..], fallback, examples, decided)
+  proof mistakes_without_a_row(rows, at, fallback, examples)
+  with_it - without_it
 }
 
 // Whether the rules from this position on, and the fallback, each give their examples' commonest
@@ -158,24 +151,4 @@ fn labels_stand(rows: [Row], from: Size, fallback: Str, examples: [Example]) -> 
   }
 
   commonest_label(examples, left_by(rows, examples)) is some(label) and label == fallback
-}
-
-// Returns the positions of the examples that the rule at this position decides.
-fn decided_by(rows: [Row], at: Size, examples: [Example]) -> List<Int> {
-  require at < rows.size
-  claim every label: Text {
-    label_count(label, examples, result) == votes_at(rows, at, label, examples)
-  }
-
-  var decided = List<Int>()
-  for index, example in examples {
-    invariant every label: Text {
-      label_count(label, examples, decided) == votes_at(rows, at, label, examples[..index])
-    }
-
-    if not rows[at].rule.matches(example.record) { continue }
-    if not rows[..at].any(row => row.rule.matches(example.record)) { decided.push(index) }
-  }
-
-  decided
 }

@@ -1,6 +1,6 @@
 // Finds the edges between a list's tiers. All the thresholds that lie between the same two usual
 // amounts make one edge, and they move together.
-import ../conditions { Condition, all_hold }
+import ../conditions { Condition, passing_all }
 import ../lists { Row }
 import ../records { Example }
 import ../rounding { round_thresholds }
@@ -55,7 +55,7 @@ fn limits_in(rows: [Row], usual: Usual, examples: [Example]) -> List<Limit> {
     required = other_conditions(row.rule, usual.field)
     for condition in row.rule.conditions {
       cut = cut_of(condition, usual.field) else continue
-      bystanders = reaching.filter(index => all_hold(required, examples[index].record))
+      bystanders = passing_all(required, examples, reaching)
       limits.push(Limit { condition, cut, rank: usual.rank_of(cut), bystanders })
     }
 

@@ -1,7 +1,8 @@
 // Picks the usual examples, which are the ones that a list's tiers are kept in order for. They pass
 // the other conditions of every rule with a threshold, and get farthest past the rules with none.
-import ../conditions { all_hold }
-import ../lists { Row }
+import ../conditions { passing_all }
+import ../deciding { give_same_label }
+import ../lists { Row, deciding_row }
 import ../records { Example, Record }
 import ./cuts { Cut, has_cut, other_conditions }
 
@@ -30,7 +31,11 @@ pub type Rank = distinct Int
 // reach them. Returns none if no example is usual.
 pub fn Usual.of(rows: [Row], field: Str, examples: [Example], left: [Int]) -> Usual? {
   present = left.filter(index => amount_in(examples[index].record, field) is not none)
-  usual = usual_examples(rows, field, examples, present)
+  required =
+    rows.filter(row => has_cut(row.rule, field)).flat_map(row => other_conditions(row.rule, field))
+  uncut = rows.filter(row => not has_cut(row.rule, field))
+  usual = farthest_past(uncut, examples, passing_all(required, examples, present))
+
   var is_usual = List.filled(examples.size, false)
   for index in usual { is_usual[index] = true }
   others = present.filter(index => not is_usual[index])
@@ -45,7 +50,7 @@ pub fn Usual.of(rows: [Row], field: Str, examples: [Example], left: [Int]) -> Us
     field,
     points,
     sample: examples[try usual.first()].record,
-    affects_others: others.any(index => depends_on_cuts(examples[index].record, rows, field)),
+    affects_others: others.any(index => not give_same_label(rows, uncut, examples[index].record)),
     others,
     has_missing: present.size < left.size,
   }
@@ -55,25 +60,10 @@ pub fn amount_in(record: Record, field: Str) -> F64? {
   if record[field] is :number(amount) { amount } else { none }
 }
 
-fn usual_examples(rows: [Row], field: Str, examples: [Example], indexes: [Int]) -> List<Int> {
-  required =
-    rows.filter(row => has_cut(row.rule, field)).flat_map(row => other_conditions(row.rule, field))
-  uncut = rows.filter(row => not has_cut(row.rule, field))
-  by_depth = indexes
-    .filter(index => all_hold(required, examples[index].record))
-    .group_by(index => first_match(uncut, examples[index].record))
+// Returns those of these examples that get farthest down the rows.
+fn farthest_past(rows: [Row], examples: [Example], indexes: [Int]) -> List<Int> {
+  by_depth = indexes.group_by(index => deciding_row(rows, examples[index].record))
   if by_depth.keys().max() is some(deepest) { by_depth[deepest] } else { [] }
-}
-
-fn first_match(rows: [Row], record: Record) -> Int {
-  rows.find_where(row => row.rule.matches(record)) else panic("the last rule always matches")
-}
-
-// Whether the record would get another label without the rules that have thresholds.
-fn depends_on_cuts(record: Record, rows: [Row], field: Str) -> Bool {
-  without = rows.first_where(row => not has_cut(row.rule, field) and row.rule.matches(record))
-    else panic("the last rule always matches")
-  rows[first_match(rows, record)].rule.label != without.rule.label
 }
 
 pub fn Usual.rank_of(self, cut: Cut) -> Rank {
