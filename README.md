@@ -130,7 +130,7 @@ A rule matches a record just when each of its comparisons and tests is true of t
 
 `decide` answers just when the record has every field that the list tests, with a value that's missing, or of the right kind and finite. It gives the label of the first rule that matches. `recount` succeeds just when that's so of every example, and then gives the same rules with exact counts. Neither can panic or loop forever.
 
-The definitions are in src/meaning.stet, src/lists.stet, src/promises.stet, src/steps.stet and src/harms.stet.
+The definitions are in src/meaning.stet, src/lists.stet, src/promises.stet, src/multiples.stet and src/harms.stet.
 
 ## What's only tested or checked
 - **The search.** The proofs would allow a list with no learned rules. Tests cover how good the rules are, growing and pruning, which of the two lists is returned, that a condition that's never wrong is found, that rules which change no decision are dropped, round thresholds, ties between fields, the defaults, and the effect of `seed` and `held_out_percent`. They also cover that a forbidden field's values have no effect on the list.

@@ -9,13 +9,13 @@ import ./src/harms
 import ./src/learner
 import ./src/lists
 import ./src/meaning
+import ./src/multiples
 import ./src/options as choices
 import ./src/problems
 import ./src/promises
 import ./src/records
 import ./src/rules
 import ./src/spreadsheets
-import ./src/steps
 
 pub type Value = records.Value
 pub type Record = records.Record
@@ -30,7 +30,7 @@ pub type Rule = rules.Rule
 
 pub type Options = choices.Options
 pub type HeldOutPercent = choices.HeldOutPercent
-pub type Step = steps.Step
+pub type Step = multiples.Step
 pub type RuleList = lists.RuleList
 pub type Row = lists.Row
 pub type Origin = lists.Origin

@@ -1,9 +1,9 @@
 // Examples for the other tests: each point of a grid, with x and y from 0 to 9.
-import ./columns { Column }
+import ./cases { Case }
 import ./conditions { Condition }
-import ./information { Case }
 import ./records { Example }
 import ./rules { Rule }
+import ./search/columns { Column }
 
 pub data Grid { examples: List<Example>, columns: List<Column>, cases: List<Case> }
 

@@ -1,8 +1,5 @@
 // Measures, in bits, how much a test says about whether an example has a label.
-
-// An example, as it's seen while a rule for one label is learned. `index` is its position among the
-// examples, and it's positive if it has that label.
-pub data Case { index: Int, is_positive: Bool, is_held_out: Bool }
+import ./cases { Case }
 
 pub data Tally { positives: Int = 0, negatives: Int = 0 }
 

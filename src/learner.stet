@@ -1,39 +1,40 @@
 // Learns a rule list, by adding one rule at a time below the fixed ones.
 import random
-import ./columns { Column }
+import ./cases { cases_at }
 import ./conditions { Condition }
 import ./deciding {
   count_as_decided, decide_same_examples, decided_by, deciding_rows, give_same_labels, label_for,
   right_count, right_without,
 }
-import ./earning { are_groups_backed, backer_count, has_sound_groups }
 import ./fields { allowed_fields, check_steps }
-import ./growth { tests_only }
+import ./groups/earning { are_groups_backed, backer_count, has_sound_groups }
+import ./groups/shortening { is_shortened_from, shorten_groups }
 import ./harms { gets_right, has_no_harmful_rule, is_harmful, mistake_count }
 import ./lists {
   Row, RuleList, can_run, close, coverage_of, decides, first_match, gives_commonest_label,
   later_rows_change_nothing, votes_at,
 }
 import ./meaning { has_flaw_at }
+import ./multiples { Step, is_on_step }
 import ./options { Options }
 import ./problems {
   BadExample, ForbiddenInFixedRule, NoExamples, StepForCategories, UnknownForbiddenField,
   UnknownStepField,
 }
 import ./promises {
-  are_in_steps, avoids, backers_below, learns_in_steps, can_test_all, decided_or_left,
-  has_good_groups, has_no_forbidden_field, is_best_fallback, is_field, is_forbidden_in_rule,
-  is_good_input, is_left, is_step_for_categories, keeps_promises, labels_agree, learns_good_groups,
-  left_count, starts_with_fixed_rules, votes_left,
+  are_in_steps, avoids, backers_below, can_test_all, decided_or_left, has_good_groups,
+  has_no_forbidden_field, is_best_fallback, is_field, is_forbidden_in_rule, is_good_input, is_left,
+  is_step_for_categories, keeps_promises, labels_agree, learns_in_steps, left_count,
+  starts_with_fixed_rules, votes_left,
 }
-import ./records { Example, Record, commonest_label, label_count, label_counts }
-import ./rounding { round_other_way, round_thresholds }
+import ./records { Example, commonest_label, label_count, label_counts }
+import ./rounding/one_rule { round_other_way, round_thresholds }
 import ./rules { Rule }
-import ./search {
-  Strategy, cases_at, match_count, match_votes, has_commonest_label, next_rule, votes_if_allowed,
+import ./search/candidates {
+  Strategy, has_commonest_label, match_count, match_votes, next_rule, votes_if_allowed,
 }
-import ./shortening { is_shortened_from, shorten_groups }
-import ./steps { Step, is_on_step }
+import ./search/columns { Column }
+import ./search/growth { tests_only }
 import ./tiers/order { count_before_rounding, count_kept, lost_tier }
 import ./tiers/placements { Placement }
 import ./tiers/tiers { RowId, Tier, Tiers }

@@ -1,4 +1,5 @@
 import ./grid { spelled }
+import ./records { Record }
 
 test "every rule at the end that repeats the fallback is left out, but not one above another label" {
   examples = List.filled_by(5, x => Example {

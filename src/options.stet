@@ -1,6 +1,6 @@
 // What the caller asks of the list.
+import ./multiples { Step }
 import ./rules { Rule }
-import ./steps { Step }
 
 pub type HeldOutPercent = Int where 0 < it < 100
 

@@ -4,10 +4,10 @@ import ./lists {
   Row, coverage_of, decides, gives_commonest_label, has_exact_counts, mistakes_of, votes_at,
 }
 import ./meaning { can_test, is_finite }
+import ./multiples { Step, is_multiple }
 import ./options { Options }
 import ./records { Example, Record, wins }
 import ./rules { Rule }
-import ./steps { Step, is_multiple }
 
 pub spec fn is_good_input(examples: [Example], options: Options) -> Bool {
   not examples.is_empty()

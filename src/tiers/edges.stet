@@ -2,9 +2,9 @@
 // amounts make one edge, and they move together.
 import ../conditions { Condition, passing_all }
 import ../lists { Row }
+import ../multiples { Step }
 import ../records { Example }
-import ../rounding { round_thresholds }
-import ../steps { Step }
+import ../rounding/one_rule { round_thresholds }
 import ./cuts { Cut, cut_of, has_cut, other_conditions }
 import ./usual { Rank, Usual, amount_in }
 

@@ -1,8 +1,8 @@
 // Moves the edges of tiers, and writes the rules that result. An edge pushes along any that it
 // meets, so a tier can close, but no hole can open.
 import ../conditions { Condition, Threshold }
+import ../multiples { multiple_opposite }
 import ../rules { Rule }
-import ../steps { multiple_opposite }
 import ./cuts { Cut, asks_no_more, cut_of, has_cut, moved_to }
 import ./edges { Edge }
 import ./tiers { EdgeId, RowId, Tier, Tiers }

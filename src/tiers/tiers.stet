@@ -1,7 +1,7 @@
 // Sees a list as tiers of one number: stretches of amounts that one rule decides.
 import ../lists { Row }
+import ../multiples { Step }
 import ../records { Example }
-import ../steps { Step }
 import ./cuts { Cut, cuts_in, has_cut }
 import ./edges { Edge, find_edges, has_no_equality }
 import ./usual { Usual }

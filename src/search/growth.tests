@@ -1,4 +1,4 @@
-import ./grid { Grid, cases_for, conditions_of, spelled }
+import ../grid { Grid, cases_for, conditions_of, spelled }
 
 // No held-out case is positive, which would spoil each rule here if their labels were used.
 fn grown(

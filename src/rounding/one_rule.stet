@@ -1,9 +1,9 @@
 // Moves a learned rule's thresholds to whole multiples of their fields' steps.
-import ./conditions { Comparison, Condition, Test, Threshold, passing_all }
-import ./promises { are_in_steps }
-import ./records { Example }
-import ./steps { Step, is_multiple, multiple_opposite, multiples_around }
-import ./thresholds { side_of }
+import ../conditions { Comparison, Condition, Test, Threshold, passing_all }
+import ../multiples { Step, is_multiple, multiple_opposite, multiples_around }
+import ../promises { are_in_steps }
+import ../records { Example }
+import ../thresholds { side_of }
 
 // How far a threshold can move and change nothing. `inside` is the last number that its comparison
 // has to pass, and `outside` the first that it mustn't.

@@ -1,10 +1,10 @@
 // Words each of a rule's groups in as few names as will do.
-import ./conditions { Condition, Group, Test, names_categories }
+import ../cases { Case, covered_by }
+import ../conditions { Condition, Group, Test, names_categories }
+import ../information { Tally }
+import ../records { Example }
+import ./choices { Choice, Form, choice_of }
 import ./earning { min_backers }
-import ./groups { Choice, Form, choice_of }
-import ./growth { covered_by }
-import ./information { Case, Tally }
-import ./records { Example }
 
 // The group at this position in a rule, and the tally of each category among the cases that pass
 // the rule's other conditions.

@@ -1,6 +1,6 @@
 // Treats the four tests that name categories alike, as the learner adds names and drops them.
-import ./conditions { Group, Test, names_categories }
-import ./information { Tally }
+import ../conditions { Group, Test, names_categories }
+import ../information { Tally }
 
 // Whether a test passes the categories that it names, or all the others.
 pub type Form = including | excluding

@@ -1,7 +1,8 @@
 // Removes the conditions that the held-out cases don't bear out.
-import ./conditions { Condition, all_hold }
-import ./information { Case, Tally, evidence }
-import ./records { Example }
+import ../cases { Case }
+import ../conditions { Condition, all_hold }
+import ../information { Tally, evidence }
+import ../records { Example }
 
 // A condition that has nothing to do with the label shows this many bits about one time in twenty.
 const min_evidence = 1.95

@@ -1,4 +1,4 @@
-import ./grid { cases_for, conditions_of, spelled }
+import ../grid { cases_for, conditions_of, spelled }
 
 fn shortened(draft: Str, history: Str) -> List<Condition>? {
   examples = spelled(history)

@@ -1,4 +1,4 @@
-import ./records { Value }
+import ../records { Value }
 
 type Digit = u8 where it <= 5
 

@@ -1,6 +1,6 @@
 import random
-import ./grid { conditions_of, positions }
-import ./rules { Rule }
+import ../grid { conditions_of, positions }
+import ../rules { Rule }
 
 const tens: Map<Text, Step> = Map.of_pairs([("x", 10.0), ("y", 10.0)])
 

@@ -1,8 +1,8 @@
 // Checks that a proposed rule's groups are of an allowed size, and that each name earns its place.
-import ./conditions { Condition }
-import ./promises { backs }
-import ./records { Example, Record }
-import ./rules { Rule }
+import ../conditions { Condition }
+import ../promises { backs }
+import ../records { Example, Record }
+import ../rules { Rule }
 
 // The fewest examples that have to speak for a name.
 pub const min_backers = 2

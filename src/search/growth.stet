@@ -1,10 +1,10 @@
 // Grows a rule's conditions, one at a time, by information gain.
+import ../cases { Case, covered_by }
+import ../conditions { Condition, names_categories }
+import ../groups/choices { Room, choice_of }
+import ../records { Example }
+import ../thresholds { side_of }
 import ./columns { Column, column_for }
-import ./conditions { Condition, all_hold, names_categories }
-import ./groups { Room, choice_of }
-import ./information { Case }
-import ./records { Example }
-import ./thresholds { side_of }
 
 // Excluding a single case gains at most log2(e) bits, about 1.44. Asking for more stops a rule from
 // listing its exceptions one by one, such as by their ids.
@@ -125,10 +125,6 @@ pub spec fn tests_only(conditions: [Condition], columns: [Column]) -> Bool {
       column.field == condition.field and column.offers(condition.test)
     }
   }
-}
-
-pub fn covered_by(conditions: [Condition], examples: [Example], cases: [Case]) -> List<Case> {
-  cases.filter(case => all_hold(conditions, examples[case.index].record))
 }
 
 fn best_condition(

@@ -1,13 +1,14 @@
 // One field of all the examples, indexed so that one pass over some cases finds its best test.
-import ./conditions { Test, Threshold, names_categories }
-import ./earning { min_backers }
-import ./groups { Choice, Form, Room }
-import ./information { Case, Tally, bits_to_choose, evidence, gain }
-import ./promises { has_category, has_number, is_usable }
-import ./records { Example }
-import ./thresholds { Side, separating_test }
+import ../cases { Case }
+import ../conditions { Test, Threshold, names_categories }
+import ../groups/choices { Choice, Form, Room }
+import ../groups/earning { min_backers }
+import ../information { Tally, bits_to_choose, evidence, gain }
+import ../promises { has_category, has_number, is_usable }
+import ../records { Example }
+import ../thresholds { Side, separating_test }
 
-part grouping, purity
+part group_picks, purity
 
 // The field's different values are in `numbers` or in `categories`, in rising order. `levels` has
 // the position there of each example's value, and the position after the last if it's missing.

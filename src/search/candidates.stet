@@ -1,16 +1,17 @@
 // Finds the next rule for the examples that the rules so far have left.
 import random { Rng }
+import ../cases { Case, cases_at }
+import ../conditions { Condition }
+import ../groups/choices { choice_of }
+import ../groups/earning { are_groups_backed, has_sound_groups }
+import ../groups/shortening { shorten_groups }
+import ../information { Tally, bits_to_choose, evidence }
+import ../options { HeldOutPercent, Options }
+import ../records { Example, label_count, label_counts }
+import ../rules { Rule }
 import ./columns { Column, column_for }
-import ./conditions { Condition }
-import ./earning { are_groups_backed, has_sound_groups }
-import ./groups { choice_of }
 import ./growth { grow, settle_groups, settle_thresholds, tests_only }
-import ./information { Case, Tally, bits_to_choose, evidence }
-import ./options { HeldOutPercent, Options }
 import ./pruning { is_surer_than, prune }
-import ./records { Example, label_count, label_counts }
-import ./rules { Rule }
-import ./shortening { shorten_groups }
 
 // With one split, an unlucky choice of held-out examples could spoil a rule or end the list early.
 const splits_per_rule = 3
@@ -154,14 +155,6 @@ pub spec fn match_count(rule: Rule, examples: [Example], indexes: [Int]) -> Int 
 // mistakes than the label has examples.
 fn is_too_rare(example_count: Int, rivals: [Candidate]) -> Bool {
   example_count < 2 or rivals.any(rival => rival.saved > example_count)
-}
-
-pub fn cases_at(indexes: [Int], label: Str, examples: [Example]) -> List<Case> {
-  indexes.map(index => Case {
-    index,
-    is_positive: examples[index].label == label,
-    is_held_out: false,
-  })
 }
 
 // Holds out the same share of the positives as of the negatives, so a rare label is on both sides.
