@@ -1,8 +1,8 @@
 // Runs rows on the examples, to see which of them each row decides.
-import ./harms { gets_right }
-import ./lists { Row, decides, deciding_row, first_match, votes_at }
+import ./counting { count_as_decided, count_as_left }
+import ./lists { Row, deciding_row, first_match }
 import ./promises { labels_agree }
-import ./records { Example, Record, label_count }
+import ./records { Example, Record }
 
 // Returns the position of the row that decides each example.
 pub fn deciding_rows(rows: [Row], examples: [Example]) -> List<Size> {
@@ -11,6 +11,20 @@ pub fn deciding_rows(rows: [Row], examples: [Example]) -> List<Size> {
 
 pub fn label_for(record: Record, rows: [Row], fallback: Str) -> Str {
   if first_match(rows, record) is some(at) { rows[at].rule.label } else { fallback }
+}
+
+// Returns the positions of the examples that match none of the rules.
+pub fn left_by(rows: [Row], examples: [Example]) -> List<Int> {
+  claim count_as_left(result, rows, examples, examples)
+
+  var left = List<Int>()
+  for index, example in examples {
+    invariant count_as_left(left, rows, examples, examples[..index])
+
+    if first_match(rows, example.record) is none { left.push(index) }
+  }
+
+  left
 }
 
 // Returns the positions of the examples that the rule at this position decides.
@@ -29,34 +43,6 @@ pub fn decided_by(rows: [Row], at: Size, examples: [Example]) -> List<Int> {
   }
 
   decided
-}
-
-// Whether counting at these positions in the examples gives the same as counting what the row
-// decides of `seen`.
-pub spec fn count_as_decided(
-  indexes: [Int],
-  rows: [Row],
-  at: Int,
-  examples: [Example],
-  seen: [Example],
-) -> Bool {
-  0 <= at < rows.size and every label: Text {
-    label_count(label, examples, indexes) == votes_at(rows, at, label, seen)
-      and right_count(rows[at + 1..], label, examples, indexes)
-        == right_without(rows, at, label, seen)
-  }
-}
-
-// How many of the examples at these positions the rows and the fallback get right.
-pub spec fn right_count(rows: [Row], fallback: Str, examples: [Example], indexes: [Int]) -> Int {
-  indexes.count(index => 0 <= index < examples.size and gets_right(rows, fallback, examples[index]))
-}
-
-// How many of the examples that a row decides would get the right label from the rows below it.
-pub spec fn right_without(rows: [Row], at: Int, fallback: Str, examples: [Example]) -> Int {
-  examples.count(
-    example => decides(rows, at, example.record) and gets_right(rows[at + 1..], fallback, example)
-  )
 }
 
 // Whether each row decides the same examples as the one at its position in the other list.

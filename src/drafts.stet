@@ -34,39 +34,6 @@ spec fn is_allowed(rule: Rule, examples: [Example], options: Options) -> Bool {
     and can_test_all(rule.conditions, examples)
 }
 
-// How many examples a rule would decide if it came after these rows.
-spec fn coverage_below(rows: [Row], rule: Rule, examples: [Example]) -> Int {
-  examples.count(example => rule.matches(example.record) and is_left(rows, example.record))
-}
-
-// How many of those have the label.
-spec fn votes_below(rows: [Row], rule: Rule, label: Str, examples: [Example]) -> Int {
-  examples.count(
-    example => example.label == label
-      and rule.matches(example.record)
-      and is_left(rows, example.record)
-  )
-}
-
-// Whether counting at these positions in the examples gives the same as counting what the rows
-// leave of `seen`.
-spec fn count_as_left(indexes: [Int], rows: [Row], examples: [Example], seen: [Example]) -> Bool {
-  indexes.size == left_count(rows, seen)
-    and (every label: Text {
-      label_count(label, examples, indexes) == votes_left(rows, label, seen)
-    })
-    and (every rule: Rule, place: Int, name: Text {
-      backer_count(rule, place, name, examples, indexes)
-        == backers_below(rows, rule, place, name, seen)
-    })
-    and every rule: Rule {
-      match_count(rule, examples, indexes) == coverage_below(rows, rule, seen)
-        and every label: Text {
-          match_votes(rule, label, examples, indexes) == votes_below(rows, rule, label, seen)
-        }
-    }
-}
-
 // A new last row decides what it matches of the examples that were left, and disturbs no other.
 proof fn adding_a_row(rows: [Row], row: Row, examples: [Example]) {
   spec longer = rows + [row]

@@ -2,12 +2,13 @@
 import random
 import ./cases { cases_at }
 import ./conditions { Condition }
+import ./counting { count_as_decided, coverage_below, right_count, right_without, votes_below }
 import ./deciding {
-  count_as_decided, decide_same_examples, decided_by, deciding_rows, give_same_labels, label_for,
-  right_count, right_without,
+  decide_same_examples, decided_by, deciding_rows, give_same_labels, label_for, left_by,
 }
+import ./drafts/admission { admit, may_decide }
 import ./fields { allowed_fields, check_steps }
-import ./groups/earning { are_groups_backed, backer_count, has_sound_groups }
+import ./groups/earning { has_sound_groups }
 import ./groups/shortening { is_shortened_from, shorten_groups }
 import ./harms { gets_right, has_no_harmful_rule, is_harmful, mistake_count }
 import ./lists {
@@ -22,17 +23,14 @@ import ./problems {
   UnknownStepField,
 }
 import ./promises {
-  are_in_steps, avoids, backers_below, can_test_all, decided_or_left, has_good_groups,
-  has_no_forbidden_field, is_best_fallback, is_field, is_forbidden_in_rule, is_good_input, is_left,
-  is_step_for_categories, keeps_promises, labels_agree, learns_in_steps, left_count,
-  starts_with_fixed_rules, votes_left,
+  are_in_steps, avoids, can_test_all, decided_or_left, has_good_groups, has_no_forbidden_field,
+  is_best_fallback, is_field, is_forbidden_in_rule, is_good_input, is_left, is_step_for_categories,
+  keeps_promises, labels_agree, learns_in_steps, left_count, starts_with_fixed_rules, votes_left,
 }
 import ./records { Example, commonest_label, label_count, label_counts }
 import ./rounding/one_rule { round_other_way, round_thresholds }
 import ./rules { Rule }
-import ./search/candidates {
-  Strategy, has_commonest_label, match_count, match_votes, next_rule, votes_if_allowed,
-}
+import ./search/candidates { Strategy, next_rule }
 import ./search/columns { Column }
 import ./search/growth { tests_only }
 import ./tiers/order { count_before_rounding, count_kept, lost_tier }
@@ -176,20 +174,6 @@ fn fallback_for(rows: [Row], examples: [Example]) -> Text {
   commonest_label(examples, left_by(rows, examples))
     else commonest_label(examples, left_by([], examples))
     else panic("`learn` refuses to start without examples")
-}
-
-// Returns the positions of the examples that match none of the rules.
-fn left_by(rows: [Row], examples: [Example]) -> List<Int> {
-  claim count_as_left(result, rows, examples, examples)
-
-  var left = List<Int>()
-  for index, example in examples {
-    invariant count_as_left(left, rows, examples, examples[..index])
-
-    if first_match(rows, example.record) is none { left.push(index) }
-  }
-
-  left
 }
 
 fn check_fixed_rules(options: Options) fails ForbiddenInFixedRule {

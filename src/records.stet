@@ -25,6 +25,13 @@ pub fn label_counts(examples: [Example], indexes: [Int]) -> Map<Text, Int> {
   counts
 }
 
+// How many examples a fallback would get right.
+pub fn most_votes(counts: Map<Text, Int>) -> Int {
+  claim every _, count in counts { count <= result }
+
+  counts.values().max() else 0
+}
+
 // More votes win, and a tie goes to the label that sorts first.
 pub spec fn wins(label: Str, votes: Int, other: Str, other_votes: Int) -> Bool {
   votes > other_votes or (votes == other_votes and label <= other)

@@ -86,28 +86,3 @@ fn round_rule(
 
   none
 }
-
-// Makes the conditions into a rule, less the names that don't earn their places, if it may decide
-// its examples.
-fn admit(
-  conditions: [Condition],
-  label: Str,
-  examples: [Example],
-  reaching: [Int],
-  options: Options,
-) -> Rule? {
-  claim if result is some(rule) {
-    is_shortened_from(rule.conditions, conditions) and may_decide(rule, examples, reaching, options)
-  }
-
-  cases = cases_at(reaching, label, examples)
-  rule = Rule.new(try shorten_groups(conditions, examples, cases), label)
-  if votes_if_allowed(rule, examples, reaching, options.min_coverage) is none { return none }
-  if has_sound_groups(rule, examples, reaching, options.max_group_size) { rule } else { none }
-}
-
-spec fn may_decide(rule: Rule, examples: [Example], reaching: [Int], options: Options) -> Bool {
-  max(options.min_coverage, 1) <= match_count(rule, examples, reaching) < reaching.size
-    and has_commonest_label(rule, examples, reaching)
-    and are_groups_backed(rule, examples, reaching, options.max_group_size)
-}

@@ -2,12 +2,14 @@
 import random { Rng }
 import ../cases { Case, cases_at }
 import ../conditions { Condition }
+import ../counting { match_count }
+import ../drafts/admission { has_commonest_label, votes_if_allowed }
 import ../groups/choices { choice_of }
 import ../groups/earning { are_groups_backed, has_sound_groups }
 import ../groups/shortening { shorten_groups }
 import ../information { Tally, bits_to_choose, evidence }
 import ../options { HeldOutPercent, Options }
-import ../records { Example, label_count, label_counts }
+import ../records { Example, label_counts, most_votes }
 import ../rules { Rule }
 import ./columns { Column, column_for }
 import ./growth { grow, settle_groups, settle_thresholds, tests_only }
@@ -132,25 +134,6 @@ pub spec fn is_admissible(
     and are_groups_backed(rule, examples, remaining, options.max_group_size)
 }
 
-pub spec fn has_commonest_label(rule: Rule, examples: [Example], indexes: [Int]) -> Bool {
-  every other: Text {
-    match_votes(rule, other, examples, indexes) <= match_votes(rule, rule.label, examples, indexes)
-  }
-}
-
-// How many of these examples match the rule and have the label.
-pub spec fn match_votes(rule: Rule, label: Str, examples: [Example], indexes: [Int]) -> Int {
-  indexes.count(
-    index => 0 <= index < examples.size
-      and rule.matches(examples[index].record)
-      and examples[index].label == label
-  )
-}
-
-pub spec fn match_count(rule: Rule, examples: [Example], indexes: [Int]) -> Int {
-  indexes.count(index => 0 <= index < examples.size and rule.matches(examples[index].record))
-}
-
 // A label needs an example to grow on and another to prune against. And its rule can't save more
 // mistakes than the label has examples.
 fn is_too_rare(example_count: Int, rivals: [Candidate]) -> Bool {
@@ -201,8 +184,8 @@ fn assess(
   if net_bits <= 0.0 { return none }
 
   // A rule for the commonest label may save nothing yet, but clear the way for a later one.
-  saved = covered.positives + largest(outside) - largest(all)
-  if saved == 0 and all.get(rule.label) != largest(all) { return none }
+  saved = covered.positives + most_votes(outside) - most_votes(all)
+  if saved == 0 and all.get(rule.label) != most_votes(all) { return none }
 
   // Adding one example of each sort keeps a tiny rule from looking perfect.
   share_wrong = (F64(covered.negatives) + 1.0) / (F64(covered.total()) + 2.0)
@@ -210,42 +193,9 @@ fn assess(
   Candidate { rule, coverage: covered.total(), saved, net_bits, sureness }
 }
 
-// Counts the labels of the remaining examples that the rule matches. Returns none if it matches too
-// few or all of them, or if another label is commoner than its own.
-pub fn votes_if_allowed(
-  rule: Rule,
-  examples: [Example],
-  remaining: [Int],
-  min_coverage: Size,
-) -> Map<Text, Int>? {
-  claim if result is not none {
-    match_count(rule, examples, remaining) >= min_coverage
-      and 0 < match_count(rule, examples, remaining) < remaining.size
-      and has_commonest_label(rule, examples, remaining)
-  }
-
-  matched = remaining.filter(index => rule.matches(examples[index].record))
-  if matched.size < min_coverage { return none }
-  if matched.is_empty() or matched.size == remaining.size { return none }
-
-  prove every label: Text {
-    label_count(label, examples, matched) == match_votes(rule, label, examples, remaining)
-  }
-
-  votes = label_counts(examples, matched)
-  if (votes.get(rule.label) else 0) < largest(votes) { none } else { votes }
-}
-
 fn tally_for(label: Str, counts: Map<Text, Int>) -> Tally {
   positives = counts.get(label) else 0
   Tally { positives, negatives: counts.values().sum() - positives }
-}
-
-// How many examples a fallback would get right.
-fn largest(counts: Map<Text, Int>) -> Int {
-  claim every _, count in counts { count <= result }
-
-  counts.values().max() else 0
 }
 
 // The bits that it takes to pick the label, and each condition's field, values and direction.
