@@ -163,6 +163,13 @@ pub fn RuleList.recount(self, examples: [Example]) -> RuleList fails BadExample 
   RuleList { rows }
 }
 
+pub fn total_mistakes(list: RuleList) -> Int { list.rows.sum(row => row.mistakes) }
+
+// Another condition to read is worth it if it saves more than one mistake.
+pub fn burden(list: RuleList) -> Int {
+  list.rows.sum(row => row.mistakes + row.rule.conditions.size)
+}
+
 // The wording comes last, so that it never has to be padded or cut.
 pub RuleList is Shown {
   fn text(self) -> Text {

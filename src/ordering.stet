@@ -50,8 +50,6 @@ fn Damage.is_repaired_by(self, together: RuleList, tiers: Tiers, options: Option
   }
 }
 
-fn learned_and_fallback(rows: [Row], options: Options) -> [Row] { rows[options.fixed.size..] }
-
 // The list that comes of this placement of the edges, once every promise is kept.
 data Attempt { placement: Placement, list: RuleList }
 

@@ -50,7 +50,7 @@ fn redraft(
     row.origin is :fixed or are_in_steps(row.rule.conditions, steps)
   }
 
-  var rows = options.fixed.map(rule => Row { rule, origin: :fixed })
+  var rows = start_draft(options)
   for at, learned in rules {
     invariant is_sound_draft(rows, examples, options) and rows.size <= options.fixed.size + at
 

@@ -1,10 +1,27 @@
 // Leaves out the learned rules that turn out to change no decision, or to add mistakes.
-part of learner
+import ../cases { cases_at }
+import ../counting { count_as_decided, right_count }
+import ../deciding { decided_by, label_for, left_by }
+import ../groups/earning { has_sound_groups }
+import ../groups/shortening { shorten_groups }
+import ../harms { is_harmful, mistake_count }
+import ../lists { Row, first_match, gives_commonest_label }
+import ../options { Options }
+import ../promises {
+  decided_or_left, has_good_groups, is_best_fallback, learns_in_steps, left_count,
+}
+import ../records { Example, commonest_label, label_count, label_counts }
+import ../rules { Rule }
+import ./drafts { is_sound_draft }
+import ./lemmas {
+  groups_stay_good, is_good_twin, leave_alike, mistakes_without_a_row, removing_a_row,
+  rewording_a_row,
+}
 
 // The examples that a dropped rule hands down may change what a later rule is worth, or let its
 // group take its shorter form. That form treats other categories the opposite way, which may in
 // turn make a rule above it needless.
-fn trim(rows: [Row], fallback: Str, examples: [Example], options: Options) -> List<Row> {
+pub fn trim(rows: [Row], fallback: Str, examples: [Example], options: Options) -> List<Row> {
   proved require is_sound_draft(rows, examples, options)
   proved require is_best_fallback(fallback, rows, examples)
   claim is_sound_draft(result, examples, options) and result.size <= rows.size
@@ -117,7 +134,7 @@ fn is_needless(rows: [Row], at: Size, fallback: Str, examples: [Example]) -> Boo
 }
 
 // How many fewer mistakes the list makes with this rule than without it, given what it decides.
-fn saved_by(rows: [Row], at: Size, fallback: Str, examples: [Example], decided: [Int]) -> Int {
+pub fn saved_by(rows: [Row], at: Size, fallback: Str, examples: [Example], decided: [Int]) -> Int {
   proved require count_as_decided(decided, rows, at, examples, examples)
 
   spec others = rows[..at] + rows[at + 1..]

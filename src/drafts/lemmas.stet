@@ -1,41 +1,19 @@
-// The terms and lemmas that the learner's proofs use for a list that isn't finished.
-part of learner
-
-// What holds of the rows before they have a fallback or counts.
-spec fn is_sound_draft(rows: [Row], examples: [Example], options: Options) -> Bool {
-  starts_with_fixed_rules(rows, options)
-    and has_no_forbidden_field(rows, options)
-    and (rows.size == options.fixed.size or left_count(rows, examples) > 0)
-    and every at, row in rows {
-      if at < options.fixed.size {
-        row.origin is :fixed
-      } else {
-        row.origin is :learned
-          and can_test_all(row.rule.conditions, examples)
-          and row.rule.conditions.size <= options.max_conditions
-          and coverage_of(rows, at, examples) >= max(options.min_coverage, 1)
-          and gives_commonest_label(rows, at, examples)
-          and has_good_groups(row.rule, rows[..at], examples, options.max_group_size)
-      }
-    }
+// What stays true of a draft when a row is added, removed or reworded.
+import ../counting { coverage_below, right_without, votes_below }
+import ../groups/shortening { is_shortened_from }
+import ../harms { gets_right, is_harmful, mistake_count }
+import ../lists {
+  Row, coverage_of, decides, gives_commonest_label, have_same_rules, later_rows_change_nothing,
+  votes_at,
 }
-
-// What holds of a list that could be returned, if it had no thresholds to round.
-spec fn is_finished(rows: [Row], examples: [Example], options: Options) -> Bool {
-  keeps_promises(rows, examples, options)
-    and has_no_harmful_rule(rows, examples)
-    and every example in examples { can_run(rows, example.record) }
-}
-
-// What has to hold of a learned rule, whichever examples reach it.
-spec fn is_allowed(rule: Rule, examples: [Example], options: Options) -> Bool {
-  rule.conditions.size <= options.max_conditions
-    and avoids(rule.conditions, options.forbidden)
-    and can_test_all(rule.conditions, examples)
-}
+import ../options { Options }
+import ../promises { has_good_groups, is_left, left_count, votes_left }
+import ../records { Example }
+import ../rules { Rule }
+import ./drafts { is_sound_draft }
 
 // A new last row decides what it matches of the examples that were left, and disturbs no other.
-proof fn adding_a_row(rows: [Row], row: Row, examples: [Example]) {
+pub proof fn adding_a_row(rows: [Row], row: Row, examples: [Example]) {
   spec longer = rows + [row]
 
   claim left_count(longer, examples)
@@ -54,7 +32,7 @@ proof fn adding_a_row(rows: [Row], row: Row, examples: [Example]) {
 }
 
 // Without a row, those above it decide the same, and those below it and the fallback no fewer.
-proof fn removing_a_row(rows: [Row], gone: Int, examples: [Example]) {
+pub proof fn removing_a_row(rows: [Row], gone: Int, examples: [Example]) {
   require 0 <= gone < rows.size
 
   spec shorter = rows[..gone] + rows[gone + 1..]
@@ -73,7 +51,7 @@ proof fn removing_a_row(rows: [Row], gone: Int, examples: [Example]) {
 }
 
 // Without a row, only the examples that it decided can change from right to wrong, or back.
-proof fn mistakes_without_a_row(rows: [Row], gone: Int, fallback: Str, examples: [Example]) {
+pub proof fn mistakes_without_a_row(rows: [Row], gone: Int, fallback: Str, examples: [Example]) {
   require 0 <= gone < rows.size
   claim mistake_count(rows[..gone] + rows[gone + 1..], fallback, examples)
       + right_without(rows, gone, fallback, examples)
@@ -100,22 +78,22 @@ proof fn only_its_own_change(rows: [Row], gone: Int, fallback: Str, example: Exa
   }
 }
 
-proof fn same_rules_leave_the_same(a: [Row], b: [Row], examples: [Example]) {
-  require lists.have_same_rules(a, b)
+pub proof fn same_rules_leave_the_same(a: [Row], b: [Row], examples: [Example]) {
+  require have_same_rules(a, b)
   claim left_count(a, examples) == left_count(b, examples)
   claim every label: Text {
     votes_left(a, label, examples) == votes_left(b, label, examples)
   }
 }
 
-proof fn same_rules_do_the_same_harm(
+pub proof fn same_rules_do_the_same_harm(
   a: [Row],
   b: [Row],
   at: Int,
   fallback: Str,
   examples: [Example],
 ) {
-  require lists.have_same_rules(a, b), 0 <= at < a.size
+  require have_same_rules(a, b), 0 <= at < a.size
   claim is_harmful(a, at, fallback, examples) == is_harmful(b, at, fallback, examples)
 
   spec fewer_a = a[..at] + a[at + 1..]
@@ -131,12 +109,12 @@ proof fn same_rules_do_the_same_harm(
 }
 
 proof fn same_rules_err_alike(a: [Row], b: [Row], fallback: Str, examples: [Example]) {
-  require lists.have_same_rules(a, b)
+  require have_same_rules(a, b)
   claim mistake_count(a, fallback, examples) == mistake_count(b, fallback, examples)
 }
 
 // A name that has earned its place keeps it if more examples reach its rule.
-proof fn groups_stay_good(
+pub proof fn groups_stay_good(
   rule: Rule,
   before: [Row],
   after: [Row],
@@ -180,13 +158,13 @@ spec fn match_alike(a: Rule, b: Rule, above: [Row], examples: [Example]) -> Bool
   }
 }
 
-spec fn leave_alike(a: [Row], b: [Row], examples: [Example]) -> Bool {
+pub spec fn leave_alike(a: [Row], b: [Row], examples: [Example]) -> Bool {
   left_count(a, examples) == left_count(b, examples) and every label: Text {
     votes_left(a, label, examples) == votes_left(b, label, examples)
   }
 }
 
-spec fn is_good_twin(
+pub spec fn is_good_twin(
   twin: Rule,
   rule: Rule,
   above: [Row],
@@ -199,7 +177,7 @@ spec fn is_good_twin(
     and has_good_groups(twin, above, examples, max_group_size)
 }
 
-proof fn rewording_a_row(
+pub proof fn rewording_a_row(
   rows: [Row],
   reworded: [Row],
   changed: Int,
