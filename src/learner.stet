@@ -2,37 +2,33 @@
 import random
 import ./cases { cases_at }
 import ./conditions { Condition }
-import ./deciding { decide_same_examples, decided_by, deciding_rows, give_same_labels, left_by }
-import ./drafts/admission { admit, may_decide }
+import ./deciding { decided_by, deciding_rows, left_by }
 import ./drafts/drafts { is_allowed, is_sound_draft, start_draft }
-import ./drafts/finishing { fallback_for, finish, is_finished, learned_and_fallback, learned_rules }
+import ./drafts/finishing { fallback_for, finish, is_finished, learned_rules }
 import ./drafts/lemmas { adding_a_row }
 import ./drafts/trimming { saved_by }
 import ./fields { allowed_fields, check_steps }
 import ./harms { has_no_harmful_rule }
 import ./lists { Row, RuleList, burden, can_run, total_mistakes }
 import ./meaning { has_flaw_at }
-import ./multiples { Step, is_on_step }
 import ./options { Options }
 import ./problems {
   BadExample, ForbiddenInFixedRule, NoExamples, StepForCategories, UnknownForbiddenField,
   UnknownStepField,
 }
 import ./promises {
-  are_in_steps, avoids, can_test_all, is_field, is_forbidden_in_rule, is_good_input,
-  is_step_for_categories, keeps_promises, labels_agree, learns_in_steps,
+  avoids, is_field, is_forbidden_in_rule, is_good_input, is_step_for_categories, keeps_promises,
+  learns_in_steps,
 }
 import ./records { Example, label_counts }
-import ./rounding/one_rule { round_other_way, round_thresholds }
+import ./rounding/rule_by_rule { redraft }
+import ./rounding/whole_list { round_list }
 import ./rules { Rule }
 import ./search/candidates { Strategy, next_rule }
 import ./search/columns { Column }
 import ./search/growth { tests_only }
-import ./tiers/order { count_before_rounding, count_kept, lost_tier }
-import ./tiers/placements { Placement }
-import ./tiers/tiers { RowId, Tier, Tiers }
 
-part mending, ordering, stepping
+part mending
 
 pub fn learn(examples: [Example], options: Options) -> RuleList {
   claim succeeds == is_good_input(examples, options)

@@ -73,6 +73,10 @@ pub spec fn is_finished(rows: [Row], examples: [Example], options: Options) -> B
     and every example in examples { can_run(rows, example.record) }
 }
 
+pub spec fn is_rounded(rows: [Row], examples: [Example], options: Options) -> Bool {
+  is_finished(rows, examples, options) and learns_in_steps(rows, options)
+}
+
 // Returns the rules between the fixed ones and the fallback.
 pub fn learned_rules(finished: [Row], examples: [Example], options: Options) -> List<Rule> {
   proved require is_finished(finished, examples, options)

@@ -1,10 +1,25 @@
-// Puts a finished list's learned thresholds in the caller's steps.
-part of learner
+// Rounds each of a list's learned rules by itself, from the top down.
+import ../deciding { decide_same_examples, left_by }
+import ../drafts/admission { admit, may_decide }
+import ../drafts/drafts { is_allowed, is_sound_draft, start_draft }
+import ../drafts/finishing { finish, is_finished, is_rounded, learned_rules }
+import ../drafts/lemmas { adding_a_row }
+import ../lists { Row, RuleList }
+import ../multiples { Step, is_on_step }
+import ../options { Options }
+import ../promises { are_in_steps, avoids, learns_in_steps }
+import ../records { Example }
+import ../rules { Rule }
+import ./one_rule { round_other_way, round_thresholds }
 
 // `is_exact` is whether every rule decided the same examples once it was rounded.
-data RoundedByRule { list: RuleList, is_exact: Bool }
+pub data RoundedByRule { list: RuleList, is_exact: Bool }
 
-fn round_rule_by_rule(finished: RuleList, examples: [Example], options: Options) -> RoundedByRule {
+pub fn round_rule_by_rule(
+  finished: RuleList,
+  examples: [Example],
+  options: Options,
+) -> RoundedByRule {
   proved require is_finished(finished.rows, examples, options)
   claim succeeds and is_rounded(result.list.rows, examples, options)
   claim if succeeds and not needs_rounding(finished.rows, options) {
@@ -22,7 +37,7 @@ fn round_rule_by_rule(finished: RuleList, examples: [Example], options: Options)
   }
 }
 
-fn needs_rounding(rows: [Row], options: Options) -> Bool {
+pub fn needs_rounding(rows: [Row], options: Options) -> Bool {
   claim result or learns_in_steps(rows, options)
 
   rows.any(
@@ -37,7 +52,7 @@ fn needs_rounding(rows: [Row], options: Options) -> Bool {
 
 // Returns the fixed rules, and each of these that still keeps the promises once it's rounded. Even
 // a rule with nothing to round is checked again, since other examples may now reach it.
-fn redraft(
+pub fn redraft(
   rules: [Rule],
   steps: Map<Text, Step>,
   examples: [Example],
