@@ -3,9 +3,8 @@ import random
 import ./cases { cases_at }
 import ./conditions { Condition }
 import ./deciding { decided_by, deciding_rows, left_by }
-import ./drafts/drafts { is_allowed, is_sound_draft, start_draft }
+import ./drafts/drafts { adding_a_row, is_allowed, is_sound_draft, recheck, start_draft }
 import ./drafts/finishing { fallback_for, finish, is_finished, learned_rules }
-import ./drafts/lemmas { adding_a_row }
 import ./drafts/trimming { saved_by }
 import ./fields { allowed_fields, check_steps }
 import ./harms { has_no_harmful_rule }
@@ -21,7 +20,6 @@ import ./promises {
   learns_in_steps,
 }
 import ./records { Example, label_counts }
-import ./rounding/rule_by_rule { redraft }
 import ./rounding/whole_list { round_list }
 import ./rules { Rule }
 import ./search/candidates { Strategy, next_rule }

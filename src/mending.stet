@@ -118,7 +118,7 @@ fn with_rule(
     _ = rules.remove(weakest)
   }
 
-  finish(redraft(rules, Map(), examples, options), examples, options)
+  finish(recheck(rules, examples, options), examples, options)
 }
 
 // Returns the position of the rule that saves the fewest mistakes, or the first on a tie.

@@ -1,5 +1,5 @@
 // What stays true of a draft when a row is added, removed or reworded.
-import ../counting { coverage_below, right_without, votes_below }
+import ../counting { right_without }
 import ../groups/shortening { is_shortened_from }
 import ../harms { gets_right, is_harmful, mistake_count }
 import ../lists {
@@ -11,25 +11,6 @@ import ../promises { has_good_groups, is_left, left_count, votes_left }
 import ../records { Example }
 import ../rules { Rule }
 import ./drafts { is_sound_draft }
-
-// A new last row decides what it matches of the examples that were left, and disturbs no other.
-pub proof fn adding_a_row(rows: [Row], row: Row, examples: [Example]) {
-  spec longer = rows + [row]
-
-  claim left_count(longer, examples)
-    == left_count(rows, examples) - coverage_below(rows, row.rule, examples)
-  claim coverage_of(longer, rows.size, examples) == coverage_below(rows, row.rule, examples)
-  claim every label: Text {
-    votes_at(longer, rows.size, label, examples) == votes_below(rows, row.rule, label, examples)
-  }
-
-  claim every at in 0..rows.size {
-    coverage_of(longer, at, examples) == coverage_of(rows, at, examples)
-      and gives_commonest_label(longer, at, examples) == gives_commonest_label(rows, at, examples)
-  } by {
-    later_rows_change_nothing(longer, rows, at, examples)
-  }
-}
 
 // Without a row, those above it decide the same, and those below it and the fallback no fewer.
 pub proof fn removing_a_row(rows: [Row], gone: Int, examples: [Example]) {

@@ -1,11 +1,10 @@
 // Rounds each of a list's learned rules by itself, from the top down.
 import ../deciding { decide_same_examples, left_by }
 import ../drafts/admission { admit, may_decide }
-import ../drafts/drafts { is_allowed, is_sound_draft, start_draft }
+import ../drafts/drafts { adding_a_row, is_allowed, is_sound_draft, start_draft }
 import ../drafts/finishing { finish, is_finished, is_rounded, learned_rules }
-import ../drafts/lemmas { adding_a_row }
 import ../lists { Row, RuleList }
-import ../multiples { Step, is_on_step }
+import ../multiples { is_on_step }
 import ../options { Options }
 import ../promises { are_in_steps, avoids, learns_in_steps }
 import ../records { Example }
@@ -30,7 +29,7 @@ pub fn round_rule_by_rule(
     return RoundedByRule { list: finished, is_exact: true }
   }
 
-  draft = redraft(learned_rules(finished.rows, examples, options), options.steps, examples, options)
+  draft = draft_rounded(learned_rules(finished.rows, examples, options), examples, options)
   RoundedByRule {
     list: finish(draft, examples, options),
     is_exact: decide_same_examples(draft, finished.rows[..finished.rows.size - 1], examples),
@@ -52,24 +51,19 @@ pub fn needs_rounding(rows: [Row], options: Options) -> Bool {
 
 // Returns the fixed rules, and each of these that still keeps the promises once it's rounded. Even
 // a rule with nothing to round is checked again, since other examples may now reach it.
-pub fn redraft(
-  rules: [Rule],
-  steps: Map<Text, Step>,
-  examples: [Example],
-  options: Options,
-) -> List<Row> {
+pub fn draft_rounded(rules: [Rule], examples: [Example], options: Options) -> List<Row> {
   proved require every rule in options.fixed { avoids(rule.conditions, options.forbidden) }
   proved require every rule in rules { is_allowed(rule, examples, options) }
   claim is_sound_draft(result, examples, options) and result.size <= options.fixed.size + rules.size
   claim every row in result {
-    row.origin is :fixed or are_in_steps(row.rule.conditions, steps)
+    row.origin is :fixed or are_in_steps(row.rule.conditions, options.steps)
   }
 
   var rows = start_draft(options)
   for at, learned in rules {
     invariant is_sound_draft(rows, examples, options) and rows.size <= options.fixed.size + at
 
-    rule = round_rule(learned, steps, examples, left_by(rows, examples), options) else continue
+    rule = round_rule(learned, examples, left_by(rows, examples), options) else continue
     row = Row { rule, origin: :learned }
     proof adding_a_row(rows, row, examples)
     rows.push(row)
@@ -78,24 +72,18 @@ pub fn redraft(
   rows
 }
 
-fn round_rule(
-  learned: Rule,
-  steps: Map<Text, Step>,
-  examples: [Example],
-  reaching: [Int],
-  options: Options,
-) -> Rule? {
+fn round_rule(learned: Rule, examples: [Example], reaching: [Int], options: Options) -> Rule? {
   proved require is_allowed(learned, examples, options)
   claim if result is some(rule) {
     is_allowed(rule, examples, options)
-      and are_in_steps(rule.conditions, steps)
+      and are_in_steps(rule.conditions, options.steps)
       and may_decide(rule, examples, reaching, options)
   }
 
-  rounded = try round_thresholds(learned.conditions, steps, examples, reaching)
+  rounded = try round_thresholds(learned.conditions, options.steps, examples, reaching)
   if admit(rounded, learned.label, examples, reaching, options) is some(rule) { return rule }
   for at in 0..rounded.size {
-    other = round_other_way(learned.conditions, rounded, at, steps) else continue
+    other = round_other_way(learned.conditions, rounded, at, options.steps) else continue
     if admit(other, learned.label, examples, reaching, options) is some(rule) { return rule }
   }
 

@@ -10,8 +10,8 @@ fn rounded_to_tens(wordings: [Str], history: [(Int, Str, Str, Int)]) -> List<Tex
   }))
 
   rules = wordings.map(wording => Rule.parse(wording))
-  redraft(rules, Map.of_pairs([("amount", 10.0)]), examples, Options { min_coverage: 1 })
-    .map(row => row.rule.wording)
+  options = Options { steps: Map.of_pairs([("amount", 10.0)]), min_coverage: 1 }
+  draft_rounded(rules, examples, options).map(row => row.rule.wording)
 }
 
 test "of several thresholds, the first whose other multiple will do takes it, and no other does" {
@@ -83,7 +83,8 @@ test "whichever names leave its groups, a rule still decides its examples past t
     })
     .repeat(2)
 
-  rows = redraft([rule], Map.of_pairs([("n", 10.0)]), examples, Options { min_coverage: 1 })
+  options = Options { steps: Map.of_pairs([("n", 10.0)]), min_coverage: 1 }
+  rows = draft_rounded([rule], examples, options)
   for example in examples.filter(example => example.record["n"] == :number(50.0)) {
     expect label_for(example.record, rows, "-") == example.label
   }

@@ -8,7 +8,7 @@ import ../records { Example }
 import ../tiers/order { lost_tier }
 import ../tiers/placements { Placement }
 import ../tiers/tiers { RowId, Tier, Tiers }
-import ./rule_by_rule { redraft }
+import ./rule_by_rule { draft_rounded }
 
 // Works down the rules, to the fallback. One that loses its tiers tries their edges' other
 // multiples. If none will do, each tier that's lost joins the neighbor that makes fewer mistakes.
@@ -80,10 +80,7 @@ fn attempt(
   claim succeeds and is_rounded(result.list.rows, examples, options)
 
   moved = placement.learned_rules(tiers)
-  Attempt {
-    placement,
-    list: finish(redraft(moved, options.steps, examples, options), examples, options),
-  }
+  Attempt { placement, list: finish(draft_rounded(moved, examples, options), examples, options) }
 }
 
 spec fn can_round(tiers: Tiers, examples: [Example], options: Options) -> Bool {
