@@ -9,7 +9,7 @@ import ../promises {
 }
 import ../records { Example }
 import ../rules { Rule }
-import ./admission { admit }
+import ./admission { admit, may_decide }
 
 pub fn start_draft(options: Options) -> List<Row> {
   options.fixed.map(rule => Row { rule, origin: :fixed })
@@ -26,16 +26,24 @@ pub fn recheck(rules: [Rule], examples: [Example], options: Options) -> List<Row
   for at, learned in rules {
     invariant is_sound_draft(rows, examples, options) and rows.size <= options.fixed.size + at
 
-    // A rule that decides nothing goes, though losing names from `is not one of` might widen it.
-    reaching = left_by(rows, examples)
-    if not reaching.any(index => learned.matches(examples[index].record)) { continue }
-    rule = admit(learned.conditions, learned.label, examples, reaching, options) else continue
+    rule = readmit(learned, examples, left_by(rows, examples), options) else continue
     row = Row { rule, origin: :learned }
     proof adding_a_row(rows, row, examples)
     rows.push(row)
   }
 
   rows
+}
+
+// A rule that decides nothing goes, though losing names from `is not one of` might widen it.
+fn readmit(learned: Rule, examples: [Example], reaching: [Int], options: Options) -> Rule? {
+  proved require is_allowed(learned, examples, options)
+  claim if result is some(rule) {
+    is_allowed(rule, examples, options) and may_decide(rule, examples, reaching, options)
+  }
+
+  if not reaching.any(index => learned.matches(examples[index].record)) { return none }
+  admit(learned.conditions, learned.label, examples, reaching, options)
 }
 
 pub spec fn is_sound_draft(rows: [Row], examples: [Example], options: Options) -> Bool {
