@@ -1,14 +1,11 @@
 // Learns a rule list, by adding one rule at a time below the fixed ones.
 import random
-import ./cases { cases_at }
-import ./conditions { Condition }
-import ./deciding { decided_by, deciding_rows, left_by }
-import ./drafts/drafts { adding_a_row, is_allowed, is_sound_draft, recheck, start_draft }
-import ./drafts/finishing { fallback_for, finish, is_finished, learned_rules }
-import ./drafts/trimming { saved_by }
+import ./deciding { left_by }
+import ./drafts/drafts { adding_a_row, is_sound_draft, start_draft }
+import ./drafts/finishing { finish }
 import ./fields { allowed_fields, check_steps }
 import ./harms { has_no_harmful_rule }
-import ./lists { Row, RuleList, burden, can_run, total_mistakes }
+import ./lists { Row, RuleList, burden, can_run }
 import ./meaning { has_flaw_at }
 import ./options { Options }
 import ./problems {
@@ -19,14 +16,11 @@ import ./promises {
   avoids, is_field, is_forbidden_in_rule, is_good_input, is_step_for_categories, keeps_promises,
   learns_in_steps,
 }
-import ./records { Example, label_counts }
+import ./records { Example }
 import ./rounding/whole_list { round_list }
-import ./rules { Rule }
 import ./search/candidates { Strategy, next_rule }
-import ./search/columns { Column }
-import ./search/growth { tests_only }
-
-part mending
+import ./search/columns { Column, are_usable }
+import ./search/never_wrong_rules { add_never_wrong_rules, turn_last_rule }
 
 pub fn learn(examples: [Example], options: Options) -> RuleList {
   claim succeeds == is_good_input(examples, options)
@@ -64,7 +58,8 @@ pub fn learn(examples: [Example], options: Options) -> RuleList {
   bold = finish(cover(examples, columns, options, :bold), examples, options)
   careful = finish(cover(examples, columns, options, :careful), examples, options)
   found = if burden(careful) < burden(bold) { careful } else { bold }
-  best = add_sure_rules(found, examples, columns, options)
+  mended = add_never_wrong_rules(found, examples, columns, options)
+  best = turn_last_rule(mended, examples, columns, options)
 
   // Rounding comes last. If the search saw the mistakes that it leaves, it would keep proposing the
   // threshold that mends them, and miss the smaller rules.
@@ -79,8 +74,7 @@ fn cover(
   strategy: Strategy,
 ) -> List<Row> {
   proved require every rule in options.fixed { avoids(rule.conditions, options.forbidden) }
-  proved require every column in columns { not options.forbidden.has(column.field) }
-  proved require every column in columns { column.agrees_with(examples) }
+  proved require are_usable(columns, examples, options)
   claim is_sound_draft(result, examples, options)
   claim result.size <= options.fixed.size + options.max_rules
 

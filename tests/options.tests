@@ -35,7 +35,7 @@ test "with no options, learning stops at ten rules" {
   expect learn(examples, Options { max_rules: 50 }).rows.count(row => row.origin is :learned) == 14
 }
 
-// With many more records, the rule would be sure enough to need none held out.
+// With many more records, the rule would be so far beyond chance as to need none held out.
 fn finds_rule(held_out_percent: HeldOutPercent) -> Bool {
   learn(two_groups(6, 6), Options { held_out_percent }).rows.size > 1
 }

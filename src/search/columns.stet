@@ -4,11 +4,12 @@ import ../conditions { Test, Threshold, names_categories }
 import ../groups/choices { Choice, Form, Room }
 import ../groups/earning { min_backers }
 import ../information { Tally, bits_to_choose, evidence, gain }
+import ../options { Options }
 import ../promises { has_category, has_number, is_usable }
 import ../records { Example }
 import ../thresholds { Side, separating_test }
 
-part group_picks, purity
+part group_picks, never_wrong_tests
 
 // The field's different values are in `numbers` or in `categories`, in rising order. `levels` has
 // the position there of each example's value, and the position after the last if it's missing.
@@ -52,6 +53,12 @@ pub spec fn Column.agrees_with(self, examples: [Example]) -> Bool {
   is_usable(@field, examples)
     and (@numbers.is_empty() or has_number(@field, examples))
     and (@categories.is_empty() or has_category(@field, examples))
+}
+
+pub spec fn are_usable(columns: [Column], examples: [Example], options: Options) -> Bool {
+  every column in columns {
+    not options.forbidden.has(column.field) and column.agrees_with(examples)
+  }
 }
 
 // The field has to be one that `allowed_fields` returned for these examples.

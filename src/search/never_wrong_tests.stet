@@ -3,7 +3,7 @@ part of columns
 
 // Returns the widest such tests of each kind. Each keeps enough cases, and explains `min_bits` more
 // than it takes to name its categories. No case may be held out.
-pub fn Column.pure_tests(
+pub fn Column.never_wrong_tests(
   self,
   cases: [Case],
   min_coverage: Int,
@@ -18,12 +18,12 @@ pub fn Column.pure_tests(
   if bar.is_cleared_by(histogram.missing) { tests.push(:is_missing) }
   if bar.is_cleared_by(histogram.all.minus(histogram.missing)) { tests.push(:is_not_missing) }
   if not @categories.is_empty() {
-    for pick in bar.pure_picks(histogram, max(max_group_size, 1)) {
+    for pick in bar.never_wrong_picks(histogram, max(max_group_size, 1)) {
       tests.push(pick.to_test(@categories))
     }
   } else if not @numbers.is_empty() {
     for side in Side.all {
-      if bar.pure_end(@numbers, histogram.bins, side) is some(found) { tests.push(found) }
+      if bar.never_wrong_end(@numbers, histogram.bins, side) is some(found) { tests.push(found) }
     }
   }
 
@@ -42,7 +42,7 @@ fn Bar.is_cleared_by(self, kept: Bin) -> Bool {
 
 // Takes in the numbers from that side, as far as the first that a negative case has. There's only
 // one such place, so it takes no bits to name.
-fn Bar.pure_end(self, numbers: [Threshold], bins: [Bin], side: Side) -> Test? {
+fn Bar.never_wrong_end(self, numbers: [Threshold], bins: [Bin], side: Side) -> Test? {
   claim if result is some(found) { found is :compare(_, _) }
 
   var kept = Bin {}, last_kept: Threshold? = none
@@ -62,7 +62,7 @@ fn Bar.pure_end(self, numbers: [Threshold], bins: [Bin], side: Side) -> Test? {
 
 // Tries the clearest group of the categories that have no negative case, each of them alone, and
 // excluding all the others.
-fn Bar.pure_picks(self, histogram: Histogram, max_names: Size) -> List<Pick> {
+fn Bar.never_wrong_picks(self, histogram: Histogram, max_names: Size) -> List<Pick> {
   bins = histogram.bins
   levels = List.filled_by(bins.size, level => level).filter(level => bins[level].coverage > 0)
   mixed = levels.filter(level => bins[level].growing.negatives > 0)

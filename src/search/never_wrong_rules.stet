@@ -1,22 +1,33 @@
-// Adds the rules of one condition that are never wrong, where a finished list gets some of their
-// examples wrong. The search can miss one, since a broad condition that only makes a label likelier
-// gains more, and a broad rule can take its examples first.
-part of learner
+// Improves a finished list with rules of one condition that are never wrong. It adds those that
+// growing missed, and turns the last rule round if growing found only the opposite of one.
+import ../cases { cases_at }
+import ../conditions { Condition }
+import ../deciding { decided_by, deciding_rows, left_by }
+import ../drafts/drafts { is_allowed, recheck }
+import ../drafts/finishing { fallback_for, finish, is_finished, learned_rules }
+import ../drafts/trimming { saved_by }
+import ../lists { Row, RuleList, burden, total_mistakes }
+import ../options { Options }
+import ../records { Example, label_counts }
+import ../rules { Rule }
+import ./columns { Column, are_usable }
+import ./growth { tests_only }
 
 // No held-out examples bear such a rule out, so it has to explain this much more than it takes to
 // state. Chance does that about one time in ten thousand, at most.
-const sure_bits = 14.0
+const bits_beyond_chance = 14.0
 
-// Works down the list, and tries one rule in each place.
-fn add_sure_rules(
+// Works down the list, and tries one rule in each place. Growing can miss one, since a broad
+// condition that only makes a label likelier gains more, and a broad rule can take its examples
+// first.
+pub fn add_never_wrong_rules(
   take found: RuleList,
   examples: [Example],
   columns: [Column],
   options: Options,
 ) -> RuleList {
   proved require is_finished(found.rows, examples, options)
-  proved require every column in columns { not options.forbidden.has(column.field) }
-  proved require every column in columns { column.agrees_with(examples) }
+  proved require are_usable(columns, examples, options)
   claim succeeds and is_finished(result.rows, examples, options)
 
   if options.max_conditions == 0 { return found }
@@ -24,7 +35,7 @@ fn add_sure_rules(
   while at < list.rows.size {
     reaching = decided_from(at, deciders)
     wrong = reaching.filter(index => list.rows[deciders[index]].rule.label != examples[index].label)
-    if sure_rule(examples, columns, reaching, wrong, options) is some(rule)
+    if never_wrong_rule(examples, columns, reaching, wrong, options) is some(rule)
         and with_rule(list.rows, at, rule, examples, options) is some(mended)
         and total_mistakes(mended) < total_mistakes(list) {
       list = mended
@@ -34,15 +45,28 @@ fn add_sure_rules(
     at += 1
   }
 
-  // The search may have found only such a rule's opposite, and left its examples to the fallback.
-  // The narrower one wins, so that the fallback has the usual label.
-  last = list.rows.size - 2
-  if last < options.fixed.size or list.rows[last].covered <= list.rows[last + 1].covered {
-    return list
-  }
+  list
+}
 
-  left = decided_from(last + 1, deciders)
-  rule = sure_rule(examples, columns, decided_from(last, deciders), left, options) else return list
+// Swaps the last learned rule for one that's never wrong and decides the fallback's examples, if
+// those are the fewer. The fallback then has the usual label.
+pub fn turn_last_rule(
+  take list: RuleList,
+  examples: [Example],
+  columns: [Column],
+  options: Options,
+) -> RuleList {
+  proved require is_finished(list.rows, examples, options)
+    and are_usable(columns, examples, options)
+  claim succeeds and is_finished(result.rows, examples, options)
+
+  last = list.rows.size - 2
+  if options.max_conditions == 0 or last < options.fixed.size { return list }
+  if list.rows[last].covered <= list.rows[last + 1].covered { return list }
+
+  reaching = left_by(list.rows[..last], examples)
+  left = reaching.filter(index => not list.rows[last].rule.matches(examples[index].record))
+  rule = never_wrong_rule(examples, columns, reaching, left, options) else return list
   turned = with_rule(list.rows, last, rule, examples, options) else return list
   if total_mistakes(turned) <= total_mistakes(list) and burden(turned) <= burden(list) {
     turned
@@ -58,7 +82,7 @@ fn decided_from(at: Int, deciders: [Size]) -> List<Int> {
 
 // Returns the rule that decides the most of the `wanted` examples, of those with one condition that
 // are never wrong on the `reaching` ones.
-fn sure_rule(
+fn never_wrong_rule(
   examples: [Example],
   columns: [Column],
   reaching: [Int],
@@ -73,7 +97,7 @@ fn sure_rule(
   wanted_by_label = wanted.group_by(index => examples[index].label)
 
   // These are the bits to pick the label, the field and the direction.
-  min_bits = sure_bits + F64(counts.size).log2() + F64(columns.size).log2() + 1.0
+  min_bits = bits_beyond_chance + F64(counts.size).log2() + F64(columns.size).log2() + 1.0
   var best: Rule? = none, most_decided = 0
   for label in wanted_by_label.keys()
       .sorted_by(label => (-wanted_by_label[label].size, label[..])) {
@@ -82,7 +106,9 @@ fn sure_rule(
     if counts[label] < options.min_coverage { continue }
     cases = cases_at(reaching, label, examples)
     for column in columns {
-      for test in column.pure_tests(cases, options.min_coverage, options.max_group_size, min_bits) {
+      for test in column.never_wrong_tests(
+        cases, options.min_coverage, options.max_group_size, min_bits,
+      ) {
         condition = Condition { field: column.field, test }
         decided = own.count(index => condition.holds(examples[index].record))
         if decided > most_decided {

@@ -1,13 +1,13 @@
-import ./grid { spelled }
+import ../grid { spelled }
 
-test "in a full list, a sure rule takes the place of one that saves fewer mistakes" {
+test "in a full list, a rule that's never wrong takes the place of one that saves fewer mistakes" {
   count = each(15, 25)
   examples =
     spelled("ppa ".repeat(30) + "qpb ".repeat(count) + "rpc ".repeat(20) + "spd ".repeat(99))
   wordings = ["if x is p then a", "if x is q then b"]
   rows = wordings.map(wording => Row { rule: Rule.parse(wording), origin: :learned })
   options = Options { max_rules: 2 }
-  list =
-    add_sure_rules(finish(rows, examples, options), examples, [Column.new("x", examples)], options)
+  found = finish(rows, examples, options)
+  list = add_never_wrong_rules(found, examples, [Column.new("x", examples)], options)
   expect list.rows.map(row => row.rule.label).join("") == if count < 20 { "cad" } else { "abd" }
 }
