@@ -1,42 +1,25 @@
 // One field of all the examples, indexed so that one pass over some cases finds its best test.
 import ../cases { Case }
 import ../conditions { Test, Threshold, names_categories }
-import ../groups/choices { Choice, Form, Room }
-import ../groups/earning { min_backers }
-import ../information { Tally, bits_to_choose, evidence, gain }
+import ../groups/choices { Form, Room }
+import ../information { gain }
 import ../options { Options }
 import ../promises { has_category, has_number, is_usable }
 import ../records { Example }
-import ../thresholds { Side, separating_test }
-
-part group_picks, never_wrong_tests
+import ../thresholds { Side }
+import ./group_picks { clearest_pick }
+import ./histograms { Bin, Gap, Histogram }
 
 // The field's different values are in `numbers` or in `categories`, in rising order. `levels` has
 // the position there of each example's value, and the position after the last if it's missing.
 pub type Column {
   pub readonly field: Text,
-  numbers: List<Threshold>,
-  categories: List<Text>,
+  pub readonly numbers: List<Threshold>,
+  pub readonly categories: List<Text>,
   levels: List<Int>,
 }
 
 pub data ScoredTest { test: Test, bits: F64 }
-
-// Held-out cases count toward a test's coverage, but their labels aren't looked at.
-data Bin { coverage: Int = 0, growing: Tally = Tally {} }
-
-fn Bin.plus(self, other: Bin) -> Bin {
-  Bin { coverage: @coverage + other.coverage, growing: @growing.plus(other.growing) }
-}
-
-fn Bin.minus(self, part: Bin) -> Bin {
-  Bin { coverage: @coverage - part.coverage, growing: @growing.minus(part.growing) }
-}
-
-fn Bin.held_out(self) -> Int { @coverage - @growing.total() }
-
-// `bins` has one for each of the column's values.
-data Histogram { bins: List<Bin>, missing: Bin, all: Bin }
 
 // Whether the column has values of the kind that the test asks about.
 pub spec fn Column.offers(self, test: Test) -> Bool {
@@ -101,9 +84,9 @@ pub fn Column.value_count(self) -> Int { @numbers.size + @categories.size }
 pub fn Column.best_test(self, cases: [Case], min_coverage: Int, room: Room) -> ScoredTest? {
   claim if result is some(best) { @offers(best.test) }
 
-  histogram = @histogram(cases)
-  present = histogram.all.minus(histogram.missing)
-  var contest = Contest { measure: :gain, all: histogram.all, min_coverage }
+  histogram = @histogram(cases, min_coverage)
+  present = histogram.present()
+  var contest = Contest { measure: :gain, histogram }
 
   // A tie goes to the earlier entry, so `is yes` is preferred to `is not no`.
   for level, name in @categories {
@@ -120,12 +103,12 @@ pub fn Column.best_test(self, cases: [Case], min_coverage: Int, room: Room) -> S
 
   for (form, max_names) in [(Form.including, room.to_include), (Form.excluding, room.to_exclude)] {
     if @categories.is_empty() or max_names <= 1 { continue }
-    if contest.clearest_pick(histogram, form, max_names) is some(pick) {
+    if clearest_pick(histogram, form, max_names) is some(pick) {
       contest.keep_if_best(pick.kept, () => pick.to_test(@categories))
     }
   }
 
-  for side in Side.all { contest.enter_thresholds(@numbers, histogram.bins, side) }
+  for side in Side.all { contest.enter_thresholds(@numbers, side) }
   contest.best
 }
 
@@ -134,13 +117,22 @@ pub fn Column.best_test(self, cases: [Case], min_coverage: Int, room: Room) -> S
 pub fn Column.clearest_threshold(self, cases: [Case], side: Side, min_coverage: Int) -> Test? {
   claim if result is some(clearest) { @offers(clearest) }
 
-  histogram = @histogram(cases)
-  var contest = Contest { measure: :evidence, all: histogram.all, min_coverage }
-  contest.enter_thresholds(@numbers, histogram.bins, side)
+  histogram = @histogram(cases, min_coverage)
+  var contest = Contest { measure: :evidence, histogram }
+  contest.enter_thresholds(@numbers, side)
   contest.best?.test
 }
 
-fn Column.histogram(self, cases: [Case]) -> Histogram {
+// Returns the clearest test of the column's categories, of those that keep enough cases.
+pub fn Column.clearest_group(self, cases: [Case], min_coverage: Int, max_names: Size) -> Test? {
+  claim if result is some(clearest) { names_categories(clearest) }
+
+  histogram = @histogram(cases, min_coverage)
+  picks = Form.all.filter_map(form => clearest_pick(histogram, form, max_names))
+  picks.max_by(pick => pick.net_bits).map(pick => pick.to_test(@categories))
+}
+
+pub fn Column.histogram(self, cases: [Case], min_coverage: Int) -> Histogram {
   var bins = List.filled(@value_count() + 1, Bin {}), all = Bin {}
   for case in cases {
     edit bin = bins[@levels[case.index]]
@@ -150,69 +142,44 @@ fn Column.histogram(self, cases: [Case]) -> Histogram {
 
   for bin in bins { all = all.plus(bin) }
   missing = bins.remove(@value_count())
-  Histogram { bins, missing, all }
+  Histogram { bins, missing, all, min_coverage }
 }
 
 type Measure = gain | evidence
 
 // Keeps the best of the tests that are entered.
-data Contest { measure: Measure, all: Bin, min_coverage: Int, best: ScoredTest? = none }
+data Contest { measure: Measure, histogram: read Histogram, best: ScoredTest? = none }
 
-// A test has to keep the minimum, and at least two thirds of the usual share of those have to be
-// held out. Otherwise, of many small groups, the winner would be the one with nothing left to bear
-// it out.
-fn Contest.is_enough(self, kept: Bin) -> Bool {
-  kept.coverage >= @min_coverage
-    and i128(kept.held_out()) * @all.coverage * 3 >= i128(@all.held_out()) * kept.coverage * 2
-}
-
-fn Contest.score(self, kept: Tally) -> F64 {
+fn Contest.score(self, kept: Bin) -> F64 {
   match @measure {
-    :gain => gain(kept, @all.growing)
-    :evidence => evidence(kept, @all.growing.minus(kept))
+    :gain => gain(kept.growing, @histogram.all.growing)
+    :evidence => @histogram.explained_by(kept)
   }
 }
 
 fn Contest.enter(edit self, kept: Bin, make_test: fn() -> Test) {
-  if @is_enough(kept) { @keep_if_best(kept, make_test) }
+  if @histogram.is_enough(kept) { @keep_if_best(kept, make_test) }
 }
 
 fn Contest.keep_if_best(edit self, kept: Bin, make_test: fn() -> Test) {
-  bits = @score(kept.growing)
+  bits = @score(kept)
   if bits > (@best?.bits else 0.0) { @best = ScoredTest { test: make_test(), bits } }
 }
 
-// Takes in the numbers one by one from that side, and enters the best place to stop.
-fn Contest.enter_thresholds(edit self, numbers: [Threshold], bins: [Bin], side: Side) {
+// Enters the best threshold that keeps the numbers on that side.
+fn Contest.enter_thresholds(edit self, numbers: [Threshold], side: Side) {
   claim identical(@best, old @best)
     or (not numbers.is_empty() and @best is some(entered) and entered.test is :compare(_, _))
 
-  var kept = Bin {}, last_kept: Threshold? = none, best: Gap? = none, best_bits = 0.0
-  for step in 0..numbers.size {
-    level = if side is :lower { step } else { numbers.size - 1 - step }
-    if last_kept is some(inside) and @is_enough(kept) {
-      // A number that no growing case has is left in the gap, which allows a rounder threshold.
-      if bins[level].growing.total() == 0 {
-        kept = kept.plus(bins[level])
-        continue
-      }
-
-      bits = @score(kept.growing)
-      if bits > best_bits {
-        best = Gap { inside, outside: numbers[level], kept }
-        best_bits = bits
-      }
+  if numbers.is_empty() { return }
+  var best: Gap? = none, best_bits = 0.0
+  for gap in @histogram.gaps_from(side) {
+    bits = @score(gap.kept)
+    if bits > best_bits {
+      best = gap
+      best_bits = bits
     }
-
-    kept = kept.plus(bins[level])
-    last_kept = numbers[level]
   }
 
-  if best is some(gap) {
-    @enter(gap.kept, () => separating_test(gap.inside, gap.outside))
-  }
+  if best is some(gap) { @enter(gap.kept, () => gap.to_test(numbers)) }
 }
-
-// Any threshold between `inside` and `outside` keeps enough. `kept` also counts the held-out cases
-// in the gap, which it may not keep.
-data Gap { inside: Threshold, outside: Threshold, kept: Bin }

@@ -1,34 +1,28 @@
 // Finds the categories of a column that stand out from the rest by more than chance would explain.
-part of columns
-
-// Returns the clearest test of the column's categories, of those that keep enough cases.
-pub fn Column.clearest_group(self, cases: [Case], min_coverage: Int, max_names: Size) -> Test? {
-  claim if result is some(clearest) { names_categories(clearest) }
-
-  histogram = @histogram(cases)
-  contest = Contest { measure: :evidence, all: histogram.all, min_coverage }
-  picks = Form.all.filter_map(form => contest.clearest_pick(histogram, form, max_names))
-  picks.max_by(pick => pick.net_bits).map(pick => pick.to_test(@categories))
-}
+import ../conditions { Test }
+import ../groups/choices { Choice, Form }
+import ../groups/earning { min_backers }
+import ../information { bits_to_choose }
+import ./histograms { Bin, Histogram }
 
 // `levels` has the positions of the categories to name. `net_bits` is how much more they explain
 // than it takes to name them.
-data Pick { form: Form, levels: List<Int>, kept: Bin, net_bits: F64 }
+pub data Pick { form: Form, levels: List<Int>, kept: Bin, net_bits: F64 }
 
-fn Pick.to_test(self, categories: [Text]) -> Test {
+pub fn Pick.to_test(self, categories: [Text]) -> Test {
   Choice { form: @form, names: @levels.map(level => categories[level]) }.to_test()
 }
 
 // Names the categories one by one, strongest first, and returns the best place to stop. Each name
 // has to pay for itself, so one that's only lucky doesn't get in along with the true ones.
-fn Contest.clearest_pick(self, histogram: Histogram, form: Form, max_names: Size) -> Pick? {
+pub fn clearest_pick(histogram: Histogram, form: Form, max_names: Size) -> Pick? {
   // This leaves out ids, which could never earn a place.
   var levels = List<Int>()
   for level, bin in histogram.bins {
     if bin.coverage >= min_backers { levels.push(level) }
   }
 
-  present = histogram.all.minus(histogram.missing)
+  present = histogram.present()
   if present.growing.total() == 0 { return none }
   usual_share = F64(form.backers(present.growing)) / F64(present.growing.total())
 
@@ -39,10 +33,9 @@ fn Contest.clearest_pick(self, histogram: Histogram, form: Form, max_names: Size
     var named = Bin {}
     for at, level in ranked.first_items(max_names) {
       named = named.plus(histogram.bins[level])
-      kept = if form is :including { named } else { present.minus(named) }
-      if not @is_enough_for(at + 1, kept) { continue }
-      explained = evidence(kept.growing, @all.growing.minus(kept.growing))
-      net_bits = explained - bits_to_choose(at + 1, levels.size)
+      kept = histogram.kept_by(form, named)
+      if not is_enough_for(at + 1, kept, histogram) { continue }
+      net_bits = histogram.explained_by(kept) - bits_to_choose(at + 1, levels.size)
       if net_bits > (best?.net_bits else 0.0) {
         best = Pick { form, levels: ranked[..at + 1], kept, net_bits }
       }
@@ -54,8 +47,9 @@ fn Contest.clearest_pick(self, histogram: Histogram, form: Form, max_names: Size
 
 // The strongest of many small categories are those with the fewest cases held out, so a group of
 // them seldom has the usual share. A couple of held-out cases can still bear it out.
-fn Contest.is_enough_for(self, name_count: Int, kept: Bin) -> Bool {
-  @is_enough(kept) or (name_count > 1 and kept.coverage >= @min_coverage and kept.held_out() >= 2)
+fn is_enough_for(name_count: Int, kept: Bin, histogram: Histogram) -> Bool {
+  histogram.is_enough(kept)
+    or (name_count > 1 and kept.coverage >= histogram.min_coverage and kept.held_out() >= 2)
 }
 
 // Returns the categories whose share of backers reaches the bar, by how many they have to spare.

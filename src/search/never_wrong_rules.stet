@@ -12,6 +12,7 @@ import ../records { Example, label_counts }
 import ../rules { Rule }
 import ./columns { Column, are_usable }
 import ./growth { tests_only }
+import ./never_wrong_tests { never_wrong_tests }
 
 // No held-out examples bear such a rule out, so it has to explain this much more than it takes to
 // state. Chance does that about one time in ten thousand, at most.
@@ -106,9 +107,7 @@ fn never_wrong_rule(
     if counts[label] < options.min_coverage { continue }
     cases = cases_at(reaching, label, examples)
     for column in columns {
-      for test in column.never_wrong_tests(
-        cases, options.min_coverage, options.max_group_size, min_bits,
-      ) {
+      for test in never_wrong_tests(column, cases, min_bits, options) {
         condition = Condition { field: column.field, test }
         decided = own.count(index => condition.holds(examples[index].record))
         if decided > most_decided {
