@@ -23,6 +23,8 @@ pub fn Grid.new(growing: fn(Int, Int) -> Bool, held_out: fn(Int, Int) -> Bool) -
   Grid { columns: [Column.new("x", examples), Column.new("y", examples)], examples, cases }
 }
 
+pub fn corner(x: Int, y: Int) -> Bool { x >= 5 and y < 3 }
+
 pub fn conditions_of(text: Str) -> List<Condition> { Rule.parse("if {text} then yes").conditions }
 
 // Each example is written as three letters: its x, its y and its label.

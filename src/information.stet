@@ -3,11 +3,6 @@ import ./cases { Case }
 
 pub data Tally { positives: Int = 0, negatives: Int = 0 }
 
-pub fn Tally.of(cases: [Case]) -> Tally {
-  positives = cases.count(case => case.is_positive)
-  Tally { positives, negatives: cases.size - positives }
-}
-
 pub fn Tally.total(self) -> Int { @positives + @negatives }
 
 pub fn Tally.add(edit self, case: Case) {

@@ -24,3 +24,5 @@ pub data Options {
   // Chooses which examples are held out.
   seed: Int = 0,
 }
+
+pub fn allows_groups(options: Options) -> Bool { options.max_group_size > 1 }

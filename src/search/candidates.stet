@@ -8,12 +8,13 @@ import ../groups/choices { choice_of }
 import ../groups/earning { are_groups_backed, has_sound_groups }
 import ../groups/shortening { shorten_groups }
 import ../information { Tally, bits_to_choose, evidence }
-import ../options { HeldOutPercent, Options }
+import ../options { HeldOutPercent, Options, allows_groups }
 import ../records { Example, label_counts, most_votes }
 import ../rules { Rule }
 import ./columns { Column, column_for }
-import ./growth { grow, settle_groups, settle_thresholds, tests_only }
+import ./growth { grow, tests_only }
 import ./pruning { is_surer_than, prune }
+import ./settling { settle }
 
 // With one split, an unlucky choice of held-out examples could spoil a rule or end the list early.
 const splits_per_rule = 3
@@ -75,11 +76,10 @@ fn propose(
     draft.size <= options.max_conditions and tests_only(draft, columns)
   }
 
-  Options { max_conditions, min_coverage, max_group_size, .. } = options
-  grown = grow(examples, columns, cases, max_conditions, min_coverage, max_group_size)
+  grown = grow(examples, columns, cases, options)
   pruned = prune(grown, examples, cases)
-  if max_group_size <= 1 { return [pruned] }
-  settled = settle_groups(pruned, examples, columns, cases, min_coverage, max_group_size)
+  if not allows_groups(options) { return [pruned] }
+  settled = settle(:groups, pruned, examples, columns, cases, options)
   if is_surer_than(pruned, settled, examples, cases) { [settled, pruned] } else { [settled] }
 }
 
@@ -98,7 +98,7 @@ fn try_conditions(
     is_admissible(found.rule, examples, columns, remaining, options)
   }
 
-  settled = settle_thresholds(pruned, examples, columns, cases, options.min_coverage)
+  settled = settle(:thresholds, pruned, examples, columns, cases, options)
 
   // The clearest threshold may take in a band where other labels are commoner, so the settled
   // rule gives way if it saves fewer mistakes.

@@ -48,9 +48,12 @@ test "a rule has to explain more bits than it takes to state" {
 // How many of 10 positives, and of 200 negatives, are held out.
 fn held_out_at(percent: HeldOutPercent) -> Tally {
   examples = examples_of([("a", "q", 150), ("a", "p", 10), ("a", "r", 50)])
-  var rng = random.new(0)
-  cases = split(examples, positions(examples), "p", percent, edit rng)
-  Tally.of(cases.filter(case => case.is_held_out))
+  var rng = random.new(0), held_out = Tally {}
+  for case in split(examples, positions(examples), "p", percent, edit rng) {
+    if case.is_held_out { held_out.add(case) }
+  }
+
+  held_out
 }
 
 test "the chosen share of the positives and of the negatives is held out, to the nearest one" {
