@@ -1,7 +1,7 @@
 // Histories where every blocked record is denied, and other fields make denial likelier.
 import random { Rng }
 import rulelist { Example, Options, Record, Value, learn }
-import ./samples { mistakes, summary }
+import ./reports { mistakes, summary }
 
 fn example(combination: Int, blocked: Str, label: Str) -> Example {
   record: Record = Map.of_pairs([

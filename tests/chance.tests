@@ -2,7 +2,7 @@
 import random
 import rulelist { Example, Options, RuleList, learn }
 import ./insurance { draw_claims }
-import ./samples { mistakes }
+import ./reports { mistakes, wordings }
 
 fn has_found_policy(list: RuleList, fresh: [Example]) -> Bool {
   fields = list.rows.flat_map(row => row.rule.conditions.map(condition => condition.field))
@@ -39,6 +39,6 @@ test "tossed coins at 200 branches give a rule at most one time in twenty" {
 
 test "lucky branches don't get into a group along with the true ones" {
   examples = tosses(5000, each(0..5), branch => if branch < 4 { 0.95 } else { 0.25 })
-  expect learn(examples).rows.map(row => row.rule.wording)
+  expect wordings(learn(examples))
     == ["if branch is one of (0, 1, 2, 3) then heads", "otherwise tails"]
 }

@@ -1,14 +1,13 @@
 // The fixed rules, and the fallback that closes the list.
-import rulelist { Example, Options, Rule, learn }
+import rulelist { Example, learn }
+import ./inputs { fixing, holding }
 
 // The examples' x counts up from 0.
 fn table_for(labels: [Str], wordings: [Str]) -> Text {
-  examples = List.filled_by(labels.size, x => Example {
-    record: Map.of_pairs([("x", :number(F64(x)))]),
-    label: labels[x],
-  })
+  examples =
+    List.filled_by(labels.size, x => Example { record: holding("x", F64(x)), label: labels[x] })
 
-  "{learn(examples, Options { fixed: wordings.map(wording => Rule.parse(wording)) })}"
+  "{learn(examples, fixing(wordings))}"
 }
 
 test "fixed rules stay, even if they're wrong, repeated or unused" {

@@ -4,7 +4,8 @@ import rulelist {
   BadExample, BadField, Condition, Example, ForbiddenInFixedRule, Group, Options, Record, Rule,
   RuleList, Value, learn, read_csv,
 }
-import ./samples { summary }
+import ./inputs { fixing }
+import ./reports { summary }
 
 fn expenses() -> List<Example> {
   text = """
@@ -23,19 +24,17 @@ fn expenses() -> List<Example> {
 const approving = `if kind is one of (taxi,meal , "car, hired") then approve`
 const reviewing = "if kind is not one of (hotel, meal) then review"
 
-fn fixing(wordings: [Str]) -> Options {
-  Options { fixed: wordings.map(wording => Rule.parse(wording)), max_rules: 0 }
-}
+const no_learning = Options { max_rules: 0 }
 
 fn of_kind(kind: Value) -> Record { Map.of_pairs([("kind", kind)]) }
 
 test "fixed groups keep their words, and get their counts" {
-  expect summary(learn(expenses(), fixing([approving, reviewing])))
+  expect summary(learn(expenses(), fixing([approving, reviewing], no_learning)))
     == ["{approving} (4, 1)", "{reviewing} (1, 0)", "otherwise reject (2, 0)"]
 }
 
 test "they decide a new kind and a missing one, and refuse a number, saved or not" {
-  learned = learn(expenses(), fixing([approving, reviewing]))
+  learned = learn(expenses(), fixing([approving, reviewing], no_learning))
   list = each(learned, json.decode<RuleList>(json.encode(learned)))
   expect list.decide(of_kind(:category("train"))).label == "review"
   expect list.decide(of_kind(:missing)).label == "reject"
@@ -44,7 +43,7 @@ test "they decide a new kind and a missing one, and refuse a number, saved or no
 }
 
 test "a group on a forbidden, numeric or absent field is refused" {
-  options = fixing([each(approving, reviewing)])
+  options = fixing([each(approving, reviewing)], no_learning)
   forbidding = Options { ..options, forbidden: ["kind"] }
   expect learn(expenses(), forbidding) fails ForbiddenInFixedRule { field: "kind", .. }
 
@@ -56,7 +55,7 @@ test "a group on a forbidden, numeric or absent field is refused" {
 }
 
 test "a group may name a category that no record has, even one that's called missing" {
-  list = learn(expenses(), fixing([`if kind is one of (meal, "missing") then a`]))
+  list = learn(expenses(), fixing([`if kind is one of (meal, "missing") then a`], no_learning))
   expect list.decide(of_kind(:category("missing"))).row == 0
   expect list.decide(of_kind(:missing)).row == 1
 }

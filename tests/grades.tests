@@ -1,11 +1,12 @@
 // Histories where a label gets likelier as a number grows or shrinks.
 import rulelist { Example, Options, learn }
-import ./samples { mistakes, wordings }
+import ./inputs { holding }
+import ./reports { mistakes, wordings }
 
 // Each x from 0 to 49 has 20 examples, and `denials` says how many of them are denied.
 fn graded(denials: fn(Int) -> Int) -> List<Example> {
   List.filled_by(1000, at => Example {
-    record: Map.of_pairs([("x", :number(F64(at / 20)))]),
+    record: holding("x", F64(at / 20)),
     label: if at % 20 < denials(at / 20) { "deny" } else { "approve" },
   })
 }

@@ -2,7 +2,7 @@
 import json
 import random { Rng }
 import rulelist { Example, HeldOutPercent, Options, Record, Rule, RuleList, Test, Value, learn }
-import ./samples { mistakes }
+import ./reports { mistakes }
 
 const fields: List<Text> = ["x", "y", "z"]
 const names: List<Text> = ["b", "a", "A", "", "a,b", "(c)", "missing", "one", "é", "d e", "9", "10"]

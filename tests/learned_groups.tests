@@ -1,7 +1,8 @@
 // Which groups are learned, and that none is when they're turned off.
 import rulelist { Example, Options, Rule, learn, read_csv }
 import ./insurance { draw_claims }
-import ./samples { mistakes, summary }
+import ./reports { mistakes, summary }
+import ./samples { invoices }
 
 fn twelve_kinds() -> List<Example> {
   lines = List.filled_by(12, at => {
@@ -36,16 +37,7 @@ test "a learned group leaves out the kinds that a fixed group took" (seed: Int) 
 }
 
 test "a rule's exceptions are named, if they're the fewer" (seed: Int) {
-  var text = "vendor,amount,y\n"
-  for vendor in 1..=30 {
-    name: Text = if vendor == 17 { "v17(old)" } else { "v{vendor.zero_pad(2)}" }
-    for amount in 10..=200 by 10 {
-      label = if amount > 150 and not [4, 9, 17].has(vendor) { "review" } else { "pay" }
-      text.add("{name},{amount},{label}\n".repeat(2))
-    }
-  }
-
-  expect summary(learn(read_csv(text, "y", ["amount"]), Options { seed })) == [
+  expect summary(learn(invoices(), Options { seed })) == [
     `if amount >= 160 and vendor is not one of (v04, v09, "v17(old)") then review (270, 0)`,
     "otherwise pay (930, 0)",
   ]
@@ -82,7 +74,7 @@ test "the minimum is reached even if it needs a category whose records are all h
     == "if vendor is one of (0, 1, 2, 3, 4, 5, 6, 7, 8, 9) then true (20, 0)"
 }
 
-test "with at most one name, the lists have no group, and are as good as before there were groups" {
+test "with at most one name, the lists have no group, and still make few mistakes" {
   options = Options { max_group_size: each(0, 1) }
   expect summary(learn(twelve_kinds(), options)) == [
     "if kind is k11 then deny (50, 0)",

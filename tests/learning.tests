@@ -1,6 +1,7 @@
 // How good the learned rules are.
 import rulelist { Example, Options, Rule, learn, read_csv }
-import ./samples { loans, mistakes, wordings }
+import ./reports { mistakes, wordings }
+import ./samples { loans }
 
 test "a clean history gives back its policy" {
   expect wordings(learn(loans(3000, 0.0, 1))) == [

@@ -2,11 +2,8 @@
 // changes no decision that it needn't.
 import random { Rng }
 import rulelist { Condition, Example, Options, RuleList, Step, learn }
-import ./samples { mistakes, summary }
-
-fn stepping(step: Step, seed: Int) -> Options {
-  Options { steps: Map.of_pairs([("amount", step)]), seed }
-}
+import ./inputs { stepping }
+import ./reports { mistakes, summary }
 
 // Claims over `high` with no receipt are denied, gifts up to `low` are paid, and the rest reviewed.
 fn claims(low: Int, high: Int, amounts_for: fn(Str, Str) -> List<Int>) -> List<Example> {
@@ -46,12 +43,14 @@ test "a list that's round already keeps its rules" {
     "if amount <= 500 and kind is gift then pay (100, 0)",
     "otherwise review (1250, 0)",
   ]
-  for step in [100.0, 500.0, 0.01] { expect learn(examples, stepping(Step(step), seed)) == plain }
+  for step in [100.0, 500.0, 0.01] {
+    expect learn(examples, stepping("amount", Step(step), seed)) == plain
+  }
 }
 
 test "one limit isn't raised to meet the other" {
   (examples, seed) = (history(1000, 1500), each(0..10))
-  expect summary(learn(examples, each(Options { seed }, stepping(100.0, seed)))) == [
+  expect summary(learn(examples, each(Options { seed }, stepping("amount", 100.0, seed)))) == [
     "if amount > 1500 and receipt is no then deny (450, 0)",
     "if amount <= 1000 and kind is gift then pay (200, 0)",
     "otherwise review (1100, 0)",
@@ -59,7 +58,7 @@ test "one limit isn't raised to meet the other" {
 }
 
 test "each limit takes a multiple that decides the same records" {
-  expect summary(learn(history(500, 2000, spacing: 50), stepping(30.0, each(0..10)))) == [
+  expect summary(learn(history(500, 2000, spacing: 50), stepping("amount", 30.0, each(0..10)))) == [
     "if amount > 2010 and receipt is no then deny (60, 0)",
     "if amount <= 510 and kind is gift then pay (20, 0)",
     "otherwise review (250, 0)",
@@ -67,7 +66,7 @@ test "each limit takes a multiple that decides the same records" {
 }
 
 test "or else its own nearest multiple" {
-  expect summary(learn(history(1030, 1530), stepping(100.0, each(0..10)))) == [
+  expect summary(learn(history(1030, 1530), stepping("amount", 100.0, each(0..10)))) == [
     "if amount >= 1500 and receipt is no then deny (449, 8)",
     "if amount < 1000 and kind is gift then pay (198, 0)",
     "otherwise review (1103, 8)",
@@ -76,7 +75,7 @@ test "or else its own nearest multiple" {
 
 test "the nearest multiples stay even if the tier between two limits closes" {
   amounts = List.filled_by(300, at => (at + 1) * 10) + List.filled(20, 1090)
-  list = learn(claims(1060, 1130, (_, _) => amounts), stepping(100.0, 0))
+  list = learn(claims(1060, 1130, (_, _) => amounts), stepping("amount", 100.0, 0))
   expect list.rows.size == 3
   for row in list.rows[..2] {
     expect row.rule.conditions[0].test is :compare(_, limit) and limit == 1100.0
@@ -93,7 +92,7 @@ test "limits for two kinds of claim each go to their nearest multiple" {
     }
   })
 
-  expect summary(learn(examples, stepping(500.0, each(0..10)))) == [
+  expect summary(learn(examples, stepping("amount", 500.0, each(0..10)))) == [
     "if amount >= 1000 and kind is meal then deny (101, 13)",
     "if amount >= 1500 then refer (51, 0)",
     "otherwise pay (248, 11)",
@@ -119,7 +118,8 @@ test "wherever two limits are, each is rounded as if it were the only one" (seed
   var rng = random.new(seed)
   (low, step) = (rng.between(600, 1400), Step(F64(rng.between(1, 40) * 10)))
   examples = history(low, low + rng.between(50, 1000), spacing: 50)
-  (plain, list) = (learn(examples, Options { seed }), learn(examples, stepping(step, seed)))
+  (plain, list) =
+    (learn(examples, Options { seed }), learn(examples, stepping("amount", step, seed)))
   expect list.rows.size == plain.rows.size
   for at, row in plain.rows {
     for place, learned in row.rule.conditions {
@@ -136,7 +136,7 @@ test "limits that meet may part, if each needs its own multiple to decide the sa
     amounts.map(amount => if amount == 1000 { instead } else { amount })
   })
 
-  expect summary(learn(examples, stepping(30.0, each(0..10)))) == [
+  expect summary(learn(examples, stepping("amount", 30.0, each(0..10)))) == [
     "if amount > 1020 and receipt is no then deny (121, 0)",
     "if amount <= 990 and kind is gift then pay (38, 0)",
     "otherwise review (201, 0)",
@@ -161,7 +161,7 @@ test "a step that divides every threshold changes no decision" (seed: Int) {
     if rng.chance(noise) { example.label = ["pay", "deny"][rng.below(2)] }
   }
 
-  list = learn(examples, stepping([1.0, 0.5, 0.01][rng.below(3)], 0))
+  list = learn(examples, stepping("amount", [1.0, 0.5, 0.01][rng.below(3)], 0))
   expect decisions(list, examples) == decisions(learn(examples), examples)
 }
 
@@ -194,5 +194,6 @@ test "nor does one with which every rule can decide the same records" (seed: Int
   (examples, step) = (drawn_claims(edit rng), Step(F64(rng.between(2, 12))))
   plain = learn(examples)
   if mistakes(plain) > 0 or not can_round_exactly(plain, examples, step) { return }
-  expect decisions(learn(examples, stepping(step, 0)), examples) == decisions(plain, examples)
+  expect decisions(learn(examples, stepping("amount", step, 0)), examples)
+    == decisions(plain, examples)
 }

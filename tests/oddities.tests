@@ -1,7 +1,7 @@
 // The proofs don't rule out a panic in the search, so these tests give it awkward but valid input.
 import json
 import rulelist { Example, HeldOutPercent, Options, RuleList, Threshold, Value, learn }
-import ./samples { mistakes }
+import ./reports { mistakes }
 
 type Few = Int where 0 <= it <= 3
 type Copies = Int where 1 <= it <= 20

@@ -1,6 +1,7 @@
 // Each option has the default that README.md gives, and reaches the search.
 import rulelist { Example, HeldOutPercent, Options, learn, read_csv }
-import ./samples { loans, wordings }
+import ./reports { wordings }
+import ./samples { loans }
 
 test "the defaults are the documented ones" {
   expect Options {} == Options {

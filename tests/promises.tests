@@ -1,6 +1,7 @@
 // Checks the promises as a reader would, by applying each rule's printed words to the records.
 import rulelist { Decision, Options, Record, Rule, Value, learn }
-import ./samples { loans, mistakes, wordings }
+import ./reports { mistakes, wordings }
+import ./samples { loans }
 
 type Few = Int where 0 <= it <= 4
 type Minimum = Int where 0 <= it <= 60

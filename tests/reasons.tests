@@ -1,6 +1,6 @@
 // Clean histories that have more reasons for a decision than one rule has room for.
 import rulelist { Example, Options, Record, learn, read_csv }
-import ./samples { mistakes }
+import ./reports { mistakes }
 
 test "without groups, five kinds that are always denied are all denied, in five conditions" {
   lines = List.filled_by(12, kind => "{kind},{if kind < 5 { "deny" } else { "approve" }}\n")

@@ -1,6 +1,7 @@
 // A list can be counted on records that it wasn't learned from.
 import rulelist { Options, learn, read_csv }
-import ./samples { reviewing_over, summary }
+import ./reports { summary }
+import ./samples { reviewing_over }
 
 test "a label that the list never gives is a mistake, even if only its case differs" {
   list = learn(reviewing_over(700), Options { seed: each(0..10) })

@@ -1,11 +1,11 @@
 // What `learn` refuses, as its callers see it.
-import rulelist { BadExample, Example, Options, Rule, Value, learn }
+import rulelist { BadExample, Example, Options, Value, learn }
+import ./inputs { fixing }
+import ./reports { wordings }
 
 fn with_ages(ages: [Value]) -> List<Example> {
   ages.map(age => Example { record: Map.of_pairs([("age", age)]), label: "yes" })
 }
-
-fn fixing(wording: Str) -> Options { Options { fixed: [Rule.parse(wording)] } }
 
 test "there has to be an example" { expect learn([]) fails rulelist.NoExamples {} }
 
@@ -41,13 +41,13 @@ test "every example has every field" {
 
 test "a fixed rule that doesn't fit the records is refused" {
   examples = with_ages([:number(30.0)])
-  expect learn(examples, fixing("if Age > 3 then no")) fails BadExample {
+  expect learn(examples, fixing(["if Age > 3 then no"])) fails BadExample {
     index: 0,
     field: "Age",
     flaw: :absent,
   }
 
-  expect learn(examples, fixing("if age is 30 then no")) fails BadExample {
+  expect learn(examples, fixing(["if age is 30 then no"])) fails BadExample {
     index: 0,
     field: "age",
     flaw: :not_a_category,
@@ -61,7 +61,7 @@ test "a misspelled forbidden field is refused" {
 }
 
 test "a fixed rule can't test a forbidden field" {
-  options = Options { ..fixing("if age > 3 then no"), forbidden: ["age"] }
+  options = Options { ..fixing(["if age > 3 then no"]), forbidden: ["age"] }
   expect learn(with_ages([:missing]), options) fails rulelist.ForbiddenInFixedRule {
     field: "age",
     wording: "if age > 3 then no",
@@ -70,5 +70,5 @@ test "a fixed rule can't test a forbidden field" {
 
 test "a forbidden field may hold anything" {
   list = learn(with_ages([:number(F64.nan()), :category("old")]), Options { forbidden: ["age"] })
-  expect list.rows.map(row => row.rule.wording) == ["otherwise yes"]
+  expect wordings(list) == ["otherwise yes"]
 }

@@ -1,6 +1,7 @@
 // Made-up histories for the other tests, which follow known policies.
 import random { Rng }
-import rulelist { Example, RuleList }
+import rulelist { Example }
+import ./inputs { holding }
 
 const labels: List<Text> = ["approve", "deny", "review"]
 
@@ -39,16 +40,19 @@ fn loan(id: Int, noise: F64, edit rng: Rng) -> Example {
 // There's one record for each amount from 1 to 1,000.
 pub fn reviewing_over(limit: Int) -> List<Example> {
   List.filled_by(1000, at => Example {
-    record: Map.of_pairs([("amount", :number(F64(at + 1)))]),
+    record: holding("amount", F64(at + 1)),
     label: if at + 1 > limit { "review" } else { "pay" },
   })
 }
 
-pub fn wordings(list: RuleList) -> List<Text> { list.rows.map(row => row.rule.wording) }
-
-// Each rule's wording, with its coverage and its mistakes.
-pub fn summary(list: RuleList) -> List<Text> {
-  list.rows.map(row => "{row.rule} ({row.covered}, {row.mistakes})")
+// Each of 30 vendors has each amount from 10 to 200 twice. Over 150, all but three are reviewed.
+pub fn invoices() -> List<Example> {
+  List.filled_by(1200, at => {
+    (vendor, amount) = (at / 40 + 1, (at % 20 + 1) * 10)
+    name: Text = if vendor == 17 { "v17(old)" } else { "v{vendor.zero_pad(2)}" }
+    Example {
+      record: Map.of_pairs([("vendor", :category(name)), ("amount", :number(F64(amount)))]),
+      label: if amount > 150 and vendor is not 4 | 9 | 17 { "review" } else { "pay" },
+    }
+  })
 }
-
-pub fn mistakes(list: RuleList) -> Int { list.rows.sum(row => row.mistakes) }

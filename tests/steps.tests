@@ -1,12 +1,10 @@
 // Learned thresholds come in the steps that the caller gives.
 import json
 import random
-import rulelist { Example, Options, Record, Rule, RuleList, Step, Value, learn }
-import ./samples { reviewing_over, summary, wordings }
-
-fn stepping(field: Str, step: Step) -> Options { Options { steps: Map.of_pairs([(field, step)]) } }
-
-fn holding(field: Str, number: F64) -> Record { Map.of_pairs([(field, :number(number))]) }
+import rulelist { Example, Options, Rule, RuleList, Step, Value, learn }
+import ./inputs { holding, stepping }
+import ./reports { summary, wordings }
+import ./samples { invoices, reviewing_over }
 
 test "a threshold goes to the nearest multiple" {
   examples = reviewing_over(730)
@@ -21,17 +19,6 @@ test "a threshold goes to the nearest multiple" {
 test "a tie goes to the larger multiple" {
   expect summary(learn(reviewing_over(750), stepping("amount", 100.0)))
     == ["if amount > 800 then review (200, 0)", "otherwise pay (800, 50)"]
-}
-
-fn invoices() -> List<Example> {
-  List.filled_by(1200, at => {
-    (vendor, amount) = (at / 40 + 1, (at % 20 + 1) * 10)
-    name: Text = if vendor == 17 { "v17(old)" } else { "v{vendor.zero_pad(2)}" }
-    Example {
-      record: Map.of_pairs([("vendor", :category(name)), ("amount", :number(F64(amount)))]),
-      label: if amount > 150 and vendor is not 4 | 9 | 17 { "review" } else { "pay" },
-    }
-  })
 }
 
 test "the equals sign goes if a multiple then decides the same records" {
@@ -115,13 +102,12 @@ test "a fixed rule may have `!=` on a field with a step, and leave only missing 
 
 test "before a rule is left out, it tries the multiple on the other side of its threshold" {
   (examples, seed) = (reviewing_over(750), each(0..10))
-  options = Options { ..stepping("amount", 100.0), seed }
+  options = stepping("amount", 100.0, seed)
   expect summary(learn(examples, Options { ..options, min_coverage: 220 }))
     == ["if amount > 700 then review (300, 50)", "otherwise pay (700, 0)"]
   expect summary(learn(examples, options))
     == ["if amount > 800 then review (200, 0)", "otherwise pay (800, 50)"]
-  expect summary(learn(examples, Options { ..stepping("amount", 1000.0), seed }))
-    == ["otherwise pay (1000, 250)"]
+  expect summary(learn(examples, stepping("amount", 1000.0, seed))) == ["otherwise pay (1000, 250)"]
 }
 
 test "a rule stays if either of the two multiples keeps the promises" (seed: Int) {
@@ -180,7 +166,7 @@ fn two_group_history() -> List<Example> {
 }
 
 test "a rule with two groups loses the names that no longer earn their places, and stays" {
-  options = Options { ..stepping("amount", 80.0), seed: each(0..10) }
+  options = stepping("amount", 80.0, each(0..10))
   expect summary(learn(two_group_history(), options)) == [
     "if amount >= 160 and state is one of (s0, s1) then review (120, 0)",
     "otherwise pay (2340, 108)",

@@ -1,7 +1,8 @@
 // Ties are settled by names, and not by the order that the input happens to have.
 import random
 import rulelist { Example, learn, read_csv }
-import ./samples { loans, wordings }
+import ./reports { wordings }
+import ./samples { loans }
 
 test "of two fields that say the same, the one that sorts first is tested" {
   text = each("u,v,y\n", "v,u,y\n") + "a,a,p\n".repeat(20) + "b,b,q\n".repeat(30)
