@@ -1,6 +1,7 @@
 // Learns from far more records than the other tests do, starting from their CSV.
 import random
 import rulelist
+import /tests/reports { wordings }
 
 const record_count = 50_000
 const fields_of_each_kind = 10
@@ -29,7 +30,6 @@ fn main() -> u8 {
   Console.print("{list}")
 
   is_right = list.rows.sum(row => row.covered) == record_count
-    and list.rows.map(row => row.rule.wording)
-      == ["if n0 < 500 and n1 >= 600 then a", "if c2 is 3 then b", "otherwise c"]
+    and wordings(list) == ["if n0 < 500 and n1 >= 600 then a", "if c2 is 3 then b", "otherwise c"]
   if is_right { 0 } else { 1 }
 }

@@ -2,6 +2,7 @@
 // Other fields make denial likelier, but never likely.
 import random
 import rulelist { Example }
+import /tests/reports { mistakes }
 
 fn history(seed: Int) -> List<Example> {
   var rng = random.new(seed)
@@ -24,7 +25,7 @@ fn main() -> u8 {
   for seed in 0..20 {
     examples = history(seed)
     blocked = examples.filter(example => example.record["blocked"] == :category("yes"))
-    paid = rulelist.learn(examples).recount(blocked).rows.sum(row => row.mistakes)
+    paid = mistakes(rulelist.learn(examples).recount(blocked))
     Console.print("History {seed} pays {paid} of {blocked.size} blocked records.")
     if paid > 0 { failures += 1 }
   }

@@ -1,8 +1,9 @@
-import ../grid { spelled }
+import ../fixtures { spelled }
+import /tests/reports { row_wordings }
 
 fn rechecked(wordings: [Str], history: Str) -> List<Text> {
   rules = wordings.map(wording => Rule.parse(wording))
-  recheck(rules, spelled(history), Options { min_coverage: 1 }).map(row => row.rule.wording)
+  row_wordings(recheck(rules, spelled(history), Options { min_coverage: 1 }))
 }
 
 test "a name leaves its group if a rule above now takes its examples" {

@@ -1,3 +1,6 @@
+import ../fixtures { learned_rows }
+import /tests/reports { row_wordings }
+
 test "every rule at the end that repeats the fallback is left out, but not one above another label" {
   examples = List.filled_by(5, x => Example {
     record: Map.of_pairs([("x", :number(F64(x)))]),
@@ -5,7 +8,7 @@ test "every rule at the end that repeats the fallback is left out, but not one a
   })
 
   wordings = ["if x < 1 then a", "if x < 2 then b", "if x < 3 then a", "if x < 4 then a"]
-  rows = wordings.map(wording => Row { rule: Rule.parse(wording), origin: :learned })
-  expect finish(rows, examples, Options { min_coverage: 1 }).rows.map(row => row.rule.wording)
+  rows = learned_rows(wordings)
+  expect row_wordings(finish(rows, examples, Options { min_coverage: 1 }).rows)
     == ["if x < 1 then a", "if x < 2 then b", "otherwise a"]
 }

@@ -1,9 +1,10 @@
-import ../grid { spelled }
+import ../fixtures { learned_rows, spelled }
+import /tests/reports { row_wordings }
 
 fn trimmed(history: Str, wordings: [Str], fallback: Str) -> List<Text> {
   examples = spelled(history)
-  rows = wordings.map(wording => Row { rule: Rule.parse(wording), origin: :learned })
-  trim(rows, fallback, examples, Options { min_coverage: 1 }).map(row => row.rule.wording)
+  rows = learned_rows(wordings)
+  row_wordings(trim(rows, fallback, examples, Options { min_coverage: 1 }))
 }
 
 test "a rule that changes no decision stays if its mistakes would outvote a later rule" {

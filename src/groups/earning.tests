@@ -1,4 +1,4 @@
-import ../grid { spelled }
+import ../fixtures { spelled }
 
 fn is_earned(conditions: Str, history: Str, taken: Size = 0) -> Bool {
   examples = spelled(history)

@@ -1,8 +1,9 @@
-import ../grid { cases_for, conditions_of, spelled }
+import ../cases { cases_at }
+import ../fixtures { conditions_of, positions, spelled }
 
 fn shortened(draft: Str, history: Str) -> List<Condition>? {
   examples = spelled(history)
-  shorten_groups(conditions_of(draft), examples, cases_for("+", examples))
+  shorten_groups(conditions_of(draft), examples, cases_at(positions(examples), "+", examples))
 }
 
 test "a name that doesn't earn its place is dropped" {

@@ -1,5 +1,5 @@
 import random
-import ../grid { conditions_of, positions }
+import ../fixtures { conditions_of, positions }
 import ../rules { Rule }
 
 const tens: Map<Text, Step> = Map.of_pairs([("x", 10.0), ("y", 10.0)])

@@ -1,6 +1,7 @@
 import random
 import ../deciding { label_for }
 import ../records { Record }
+import /tests/reports { row_wordings }
 
 // Each entry is an amount, a vendor, a label, and how many examples have the three.
 fn rounded_to_tens(wordings: [Str], history: [(Int, Str, Str, Int)]) -> List<Text> {
@@ -11,7 +12,7 @@ fn rounded_to_tens(wordings: [Str], history: [(Int, Str, Str, Int)]) -> List<Tex
 
   rules = wordings.map(wording => Rule.parse(wording))
   options = Options { steps: Map.of_pairs([("amount", 10.0)]), min_coverage: 1 }
-  draft_rounded(rules, examples, options).map(row => row.rule.wording)
+  row_wordings(draft_rounded(rules, examples, options))
 }
 
 test "of several thresholds, the first whose other multiple will do takes it, and no other does" {

@@ -1,5 +1,5 @@
 import random
-import ../grid { positions }
+import ../fixtures { positions }
 
 // Each group is a category of the field x, a label, and how many examples have the two.
 fn examples_of(groups: [(Str, Str, Size)]) -> List<Example> {

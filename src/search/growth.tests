@@ -1,4 +1,4 @@
-import ../grid { Grid, conditions_of, corner }
+import ../fixtures { Grid, conditions_of, corner }
 
 // No held-out case is positive, which would spoil each rule here if their labels were used.
 fn grown(

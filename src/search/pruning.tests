@@ -1,4 +1,4 @@
-import ../grid { Grid, conditions_of }
+import ../fixtures { Grid, conditions_of }
 
 // The growing cases favor both conditions of `x >= 5 and y < 3`, and should have no say.
 fn pruned(grown: Str, held_out: fn(Int, Int) -> Bool) -> List<Condition> {

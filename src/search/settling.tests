@@ -1,4 +1,5 @@
-import ../grid { Grid, cases_for, conditions_of, corner, spelled }
+import ../cases { cases_at }
+import ../fixtures { Grid, conditions_of, corner, positions, spelled }
 
 fn settled(pruned: Str, points: Grid, min_coverage: Size) -> List<Condition> {
   options = Options { min_coverage }
@@ -28,7 +29,8 @@ fn regrouped(pruned: Str, tallies: [(Size, Size)], max_group_size: Size = 15) ->
   }
 
   examples = spelled(history)
-  cases = cases_for("+", examples).map(case => Case { ..case, is_held_out: true })
+  cases =
+    cases_at(positions(examples), "+", examples).map(case => Case { ..case, is_held_out: true })
   options = Options { min_coverage: 1, max_group_size }
   settle(:groups, conditions_of(pruned), examples, [Column.new("x", examples)], cases, options)
 }

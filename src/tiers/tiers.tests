@@ -1,4 +1,4 @@
-import ../rules { Rule }
+import ../fixtures { learned_rows }
 import ./placements { Placement }
 
 // The usual amounts are 0 and 100, and a blocked record has 27. The step is 10.
@@ -8,7 +8,7 @@ fn tiers_of(wordings: [Str]) -> Tiers? {
     label: "any",
   })
 
-  rows = wordings.map(wording => Row { rule: Rule.parse(wording), origin: :learned })
+  rows = learned_rows(wordings)
   Tiers.of(rows, Map.of_pairs([("amount", 10.0)]), examples, [0, 1, 2])
 }
 

@@ -1,10 +1,12 @@
-// Examples for the other tests: each point of a grid, with x and y from 0 to 9.
+// Examples and rules for the modules' own tests.
 import ./cases { Case }
 import ./conditions { Condition }
+import ./lists { Row }
 import ./records { Example }
 import ./rules { Rule }
 import ./search/columns { Column }
 
+// Each point of a grid, with x and y from 0 to 9.
 pub data Grid { examples: List<Example>, columns: List<Column>, cases: List<Case> }
 
 // Each point is there twice, once to grow on and once held out, and the two may disagree.
@@ -27,19 +29,15 @@ pub fn corner(x: Int, y: Int) -> Bool { x >= 5 and y < 3 }
 
 pub fn conditions_of(text: Str) -> List<Condition> { Rule.parse("if {text} then yes").conditions }
 
+pub fn learned_rows(wordings: [Str]) -> List<Row> {
+  wordings.map(wording => Row { rule: Rule.parse(wording), origin: :learned })
+}
+
 // Each example is written as three letters: its x, its y and its label.
 pub fn spelled(history: Str) -> List<Example> {
   history.words().map(word => Example {
     record: Map.of_pairs([("x", :category(word[..1])), ("y", :category(word[1..2]))]),
     label: word[2..],
-  })
-}
-
-pub fn cases_for(label: Str, examples: [Example]) -> List<Case> {
-  List.filled_by(examples.size, index => Case {
-    index,
-    is_positive: examples[index].label == label,
-    is_held_out: false,
   })
 }
 
