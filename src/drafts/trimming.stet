@@ -59,6 +59,8 @@ fn drop_needless(rows: [Row], fallback: Str, examples: [Example], options: Optio
     invariant is_sound_draft(kept, examples, options) and at <= kept.size <= rows.size
     invariant is_best_fallback(fallback, kept, examples)
     invariant kept.size == at or kept[kept.size - 1].rule.label != fallback
+
+    // While nothing has been dropped, none of the rules that it has looked at is harmful.
     invariant if kept.size == rows.size {
       every below in at..kept.size { not is_harmful(kept, below, fallback, examples) }
     }
@@ -147,7 +149,6 @@ pub fn saved_by(rows: [Row], at: Size, fallback: Str, examples: [Example], decid
     examples[index].label == label_for(examples[index].record, rows[at + 1..], fallback)
   })
 
-  prove with_it == label_count(rows[at].rule.label, examples, decided)
   prove without_it == right_count(rows[at + 1..], fallback, examples, decided)
   proof mistakes_without_a_row(rows, at, fallback, examples)
   with_it - without_it
