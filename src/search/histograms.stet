@@ -67,8 +67,10 @@ pub Gaps is Iterator {
     bins = @histogram.bins
     while @taken < bins.size {
       level = if @side is :lower { @taken } else { bins.size - 1 - @taken }
-      kept = @kept
       @taken += 1
+      if bins[level].coverage == 0 { continue }
+
+      kept = @kept
       @kept = kept.plus(bins[level])
       if @inside is some(inside) and @histogram.is_enough(kept) {
         // A number that no growing case has is left in the gap, which allows a rounder threshold.
